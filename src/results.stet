@@ -1,0 +1,102 @@
+// The official results, and which of them stand after replays and corrections.
+import json { Json }
+
+pub type Robot = Int where it >= 1  // A robot goes by its team's number.
+pub type MatchNumber = Int where it >= 1
+pub type Play = Int where it >= 1  // The first replay is play 2.
+pub type Points = u32
+
+// `penalty_points` were awarded for the opponents' penalties, and aren't part of any task.
+pub data Score is Json { tasks: Map<Text, Points>, penalty_points: Points = 0 }
+
+// Robots that played on one side. They have no score while the match is only scheduled.
+pub data Group is Json { robots: List<Robot>, score: Score? = none }
+
+// One version of a match's result. A replay has a higher `play`, and a correction to a play has a
+// higher `revision`.
+pub data Match { number: MatchNumber, play: Play = 1, revision: u32 = 0, groups: List<Group> }
+
+pub Match is Json { number as "match" }
+
+// All that the results server has published, in any order.
+pub data Published is Json { tasks: List<Text>, results: List<Match> }
+
+pub type Event { pub readonly tasks: List<Text>, pub readonly matches: Map<MatchNumber, Match> }
+
+pub type Inconsistent { pub readonly message: Text }
+
+// Keeps the latest correction of each match's latest play.
+fn latest_versions(versions: [Match]) -> Map<MatchNumber, Match> {
+  claim every number, kept in result { kept.number == number and versions.has(kept) }
+  claim every version in versions {
+    result.get(version.number) is some(kept)
+      and version.play <= kept.play
+      and (version.play < kept.play or version.revision <= kept.revision)
+  }
+
+  var latest = Map<MatchNumber, Match>()
+  for version in versions {
+    if latest.get(version.number) is some(kept) and not version.is_after(kept) { continue }
+    latest[version.number] = version
+  }
+
+  latest
+}
+
+fn Match.is_after(self, other: Match) -> Bool { (@play, @revision) > (other.play, other.revision) }
+
+pub fn Match.robots(self) -> List<Robot> { @groups.flat_map(group => group.robots) }
+
+pub fn Match.is_scored(self) -> Bool { @groups.any(group => group.score is not none) }
+
+// Says what makes this result unusable, if anything does.
+fn Match.defect(self, tasks: [Text]) -> Str? {
+  if @groups.is_empty() { return "has no groups" }
+  if @groups.any(group => group.robots.is_empty()) { return "has a group with no robots" }
+  robots = @robots()
+  if Set.of(robots).size < robots.size { return "lists a robot twice" }
+  if not @is_scored() { return none }
+  for group in @groups {
+    score = group.score else return "has a score for only some of its groups"
+    if not tasks.all(task => score.tasks.has(task)) { return "has a score that lacks a task" }
+    if score.tasks.size > tasks.size { return "has points for a task that isn't listed" }
+  }
+
+  none
+}
+
+// The order in which a server lists groups or robots means nothing.
+fn Match.sorted_groups(self) -> List<Group> {
+  @groups
+    .map(group => Group { ..group, robots: group.robots.sorted() })
+    .sorted_by(group => group.robots)
+}
+
+// Only the results that stand are checked, so that a correction can mend a faulty one.
+pub fn Event.of(published: Published) -> Event fails Inconsistent {
+  tasks = published.tasks
+  if tasks.is_empty() { fail Inconsistent { message: "no tasks are listed" } }
+  if Set.of(tasks).size < tasks.size { fail Inconsistent { message: "a task is listed twice" } }
+
+  matches = latest_versions(published.results)
+  for version in published.results {
+    kept = matches[version.number]
+    if kept.is_after(version) { continue }
+    if version.sorted_groups() != kept.sorted_groups() {
+      fail Inconsistent {
+        message: "match {kept.number} has two results with the same play and revision",
+      }
+    }
+
+    if kept.defect(tasks) is some(defect) {
+      fail Inconsistent { message: "match {kept.number} {defect}" }
+    }
+  }
+
+  Event { tasks, matches }
+}
+
+// Returns the robots that have played or are due to, in order.
+pub fn Event.robots(self) -> List<Robot> {
+  Set.of(@matches.values().flat_map(played => played.robots())).keys().sorted()
+}

@@ -1,0 +1,20 @@
+// Short ways to write a contest in a test. Its tasks are cargo and climb.
+import ./results { Event, Group, Match, MatchNumber, Points, Published, Robot, Score }
+
+pub fn scored(
+  take robots: List<Robot>,
+  cargo: Points,
+  climb: Points,
+  penalty: Points = 0,
+) -> Group {
+  tasks = Map<Text, Points>.of_pairs([("cargo", cargo), ("climb", climb)])
+  Group { robots, score: Score { tasks, penalty_points: penalty } }
+}
+
+pub fn first_play(number: MatchNumber, take groups: List<Group>) -> Match {
+  Match { number, groups }
+}
+
+pub fn event_of(take versions: List<Match>) -> Event {
+  Event.of(Published { tasks: ["cargo", "climb"], results: versions })
+}
