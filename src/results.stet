@@ -100,3 +100,7 @@ pub fn Event.of(published: Published) -> Event fails Inconsistent {
 pub fn Event.robots(self) -> List<Robot> {
   Set.of(@matches.values().flat_map(played => played.robots())).keys().sorted()
 }
+
+pub fn Event.times_played(self, robot: Robot) -> Int {
+  @matches.count((_, played) => played.is_scored() and played.robots().has(robot))
+}

@@ -1,0 +1,52 @@
+import ./results { Match }
+import ./samples { event_of, first_play, scored }
+
+fn points(shares: Shares, robot: Robot) -> List<F64?> {
+  shares.by_robot[robot].map(share => share.points())
+}
+
+// Robots 1, 2 and 3 score 10, 4 and 0 in cargo, and 0, 5 and 15 in climb.
+fn triangle(penalties: [u32; 3]) -> List<Match> {
+  [
+    first_play(1, [scored([1, 2], 14, 5, penalties[0])]),
+    first_play(2, [scored([2, 3], 4, 20, penalties[1])]),
+    first_play(3, [scored([1, 3], 10, 15, penalties[2])]),
+  ]
+}
+
+test "each task is shared out, and penalties go to nobody" (penalties: [u32; 3]) {
+  shares = estimate(event_of(triangle(penalties)))
+  expect points(shares, 1) == [10.0, 0.0]
+  expect points(shares, 2) == [4.0, 5.0]
+  expect points(shares, 3) == [0.0, 15.0]
+  expect shares.tangles.is_empty()
+}
+
+test "a play that was replaced leaves no trace" (cargo: u32, climb: u32) {
+  replays = triangle([0, 0, 0]).map(played => Match { ..played, play: 2 })
+  original = Match { number: 2, revision: 9, groups: [scored([1, 4], cargo, climb)] }
+  expect estimate(event_of(replays + [original])) == estimate(event_of(replays))
+}
+
+test "robots that always play together are marked, and one that's only scheduled hasn't played" {
+  shares = estimate(event_of([
+    first_play(1, [scored([8, 7], 20, 4)]),
+    first_play(2, [scored([7, 8], 30, 4)]),
+    first_play(3, [Group { robots: [7, 9] }]),
+  ]))
+  expect shares.by_robot[7] == [:inseparable, :inseparable]
+  expect shares.by_robot[9] == [:not_played, :not_played]
+  expect shares.tangles == [
+    Tangle { task: "cargo", robots: [7, 8], total: 25.0 },
+    Tangle { task: "climb", robots: [7, 8], total: 4.0 },
+  ]
+}
+
+test "the margin is the standard error" {
+  shares =
+    estimate(event_of([first_play(1, [scored([1], 4, 3)]), first_play(2, [scored([1], 10, 3)])]))
+  expect shares.by_robot[1] == [
+    :known(Estimate { points: 7.0, margin: 3.0 }),
+    :known(Estimate { points: 3.0, margin: 0.0 }),
+  ]
+}
