@@ -1,4 +1,5 @@
 // Short ways to write a contest in a test. Its tasks are cargo and climb.
+import ./notes { Note }
 import ./results { Event, Group, Match, MatchNumber, Points, Published, Robot, Score }
 
 pub fn scored(
@@ -17,4 +18,15 @@ pub fn first_play(number: MatchNumber, take groups: List<Group>) -> Match {
 
 pub fn event_of(take versions: List<Match>) -> Event {
   Event.of(Published { tasks: ["cargo", "climb"], results: versions })
+}
+
+pub fn note(
+  scout: Str,
+  match_number: MatchNumber,
+  robot: Robot,
+  cargo: Points? = none,
+  climb: Points? = none,
+) -> Note {
+  tasks = Map<Text, Points?>.of_pairs([("cargo", cargo), ("climb", climb)])
+  Note { scout, match_number, robot, tasks }
 }

@@ -1,0 +1,87 @@
+// The scouts' notes, and whether each one fits the official results.
+import json { Json }
+import ./results { Event, Group, Match, MatchNumber, Play, Points, Robot, Score }
+
+// What one scout saw one robot score in one match. A task that's missing or null wasn't recorded.
+pub data Note {
+  scout: Text,
+  match_number: MatchNumber,
+  play: Play? = none,
+  robot: Robot,
+  tasks: Map<Text, Points?>,
+}
+
+pub Note is Json { match_number as "match" }
+
+pub fn Note.points(self, task: Str) -> Points? { try @tasks.get(task) }
+
+// Why a note can't be used.
+pub type Flaw =
+  | no_such_match
+  | no_such_play
+  | replaced
+  | robot_absent
+  | unclear_play  // The match was replayed, and the note doesn't say which play it saw.
+  | not_scored
+  | above_score(task: Text)
+  | no_points
+
+pub data SetAside { note: Note, flaw: Flaw }
+
+// Both lists keep the order that the notes came in.
+pub data Review { usable: List<Note>, set_aside: List<SetAside> }
+
+// The note is about the play that stands, and its robot's group scored at least what it says.
+spec fn agrees_with_results(event: Event, note: Note) -> Bool {
+  event.matches.get(note.match_number) is some(played)
+    and (note.play else 1) == played.play
+    and any group in played.groups {
+      group.robots.has(note.robot) and group.score is some(score) and every task in event.tasks {
+        if note.tasks.get(task) is some(some(points)) {
+          score.tasks.get(task) is some(total) and points <= total
+        }
+      }
+    }
+}
+
+fn is_within(note: Note, score: Score, task: Str) -> Bool {
+  points = note.points(task) else return true
+  score.tasks.get(task) is some(total) and points <= total
+}
+
+fn find_flaw(event: Event, note: Note) -> Flaw? {
+  claim if result is none { agrees_with_results(event, note) }
+
+  played = event.matches.get(note.match_number) else return :no_such_match
+  if note.play is some(play) {
+    if play < played.play { return :replaced }
+    if play > played.play { return :no_such_play }
+  }
+
+  group = played.groups.first_where(each_group => each_group.robots.has(note.robot))
+    else return :robot_absent
+  if note.play is none and played.play > 1 { return :unclear_play }
+  score = group.score else return :not_scored
+  if event.tasks.first_where(task => not is_within(note, score, task)) is some(task) {
+    return :above_score(task)
+  }
+
+  if event.tasks.all(task => note.points(task) is none) { return :no_points }
+  none
+}
+
+pub fn review(event: Event, notes: [Note]) -> Review {
+  claim every note in result.usable { agrees_with_results(event, note) }
+  claim result.usable.size + result.set_aside.size == notes.size
+
+  var usable = List<Note>(), set_aside = List<SetAside>()
+  for note in notes {
+    if find_flaw(event, note) is some(flaw) {
+      set_aside.push(SetAside { note, flaw })
+    } else {
+      usable.push(note)
+    }
+  }
+
+  Review { usable, set_aside }
+}

@@ -1,0 +1,46 @@
+import ./results { Group, Match }
+import ./samples { event_of, first_play, note, scored }
+
+fn contest() -> Event {
+  event_of([
+    first_play(12, [scored([254, 118], 20, 5, penalty: 50), scored([971, 33], 8, 0)]),
+    first_play(13, [scored([1678, 33], 30, 10)]),
+    first_play(21, [scored([1678, 118], 6, 10)]),
+    first_play(30, [scored([254, 971], 90, 90)]),
+    Match { number: 30, play: 2, groups: [scored([254, 971], 9, 9)] },
+    first_play(40, [Group { robots: [254, 33] }]),
+  ])
+}
+
+test "a note has to name a robot that played in a scored match" {
+  expect find_flaw(contest(), note("Ana", 12, 254, 7)) is none
+  expect find_flaw(contest(), note("Ana", 14, 254, 7)) == :no_such_match
+  expect find_flaw(contest(), note("Ana", 13, 254, 7)) == :robot_absent
+  expect find_flaw(contest(), note("Ana", 40, 254, 7)) == :not_scored
+  expect find_flaw(contest(), note("Ana", 40, 118, 7)) == :robot_absent
+}
+
+test "a robot can't outscore its own group, whatever the penalties and the opponents add" {
+  expect find_flaw(contest(), note("Ana", 12, 254, 20, 5)) is none
+  expect find_flaw(contest(), note("Ana", 12, 254, 20, 6)) == :above_score("climb")
+  expect find_flaw(contest(), note("Ana", 12, 971, 9)) == :above_score("cargo")
+}
+
+test "a note on a replayed match has to be about the replay" {
+  seen = note("Ana", 30, 254, 7)
+  expect find_flaw(contest(), seen) == :unclear_play
+  expect find_flaw(contest(), Note { ..seen, play: 1 }) == :replaced
+  expect find_flaw(contest(), Note { ..seen, play: 2 }) is none
+  expect find_flaw(contest(), Note { ..seen, play: 3 }) == :no_such_play
+}
+
+test "a zero is an observation, and a blank isn't" {
+  expect find_flaw(contest(), note("Ana", 12, 254, climb: 0)) is none
+  expect find_flaw(contest(), note("Ana", 12, 254)) == :no_points
+}
+
+test "every note is used or set aside" {
+  (good, bad) = (note("Ana", 12, 254, 7), note("Bo", 13, 254, 7))
+  expect review(contest(), [bad, good])
+    == Review { usable: [good], set_aside: [SetAside { note: bad, flaw: :robot_absent }] }
+}
