@@ -39,7 +39,7 @@ fn run(options: Options) {
     fail failure(:unusable_data, "the results can't be used: {problem.message}")
   }
 
-  estimates = shares.estimate(event) catch _ {
+  estimates = shares.estimate(event, []) catch _ {
     fail failure(:unusable_data, "an estimate is too large to show")
   }
 

@@ -1,4 +1,5 @@
 // Each robot's share of each task: the points that it adds to its group in an average match.
+import ./appearances { Appearance }
 import ./least_squares { Equation, Solution }
 import ./results { Event, Group, Robot }
 
@@ -13,36 +14,44 @@ pub data Tangle { task: Text, robots: List<Robot>, total: F64? }
 // Each robot has a share for each of the event's tasks, in the same order.
 pub data Shares { by_robot: Map<Robot, List<Share>>, tangles: List<Tangle> }
 
-// Evidence that these robots scored this much between them, in one match.
-data Measurement { robots: List<Robot>, points: Int }
+// Evidence that these robots scored this much between them, in one match. A group's score and a
+// scouted appearance are one measurement each, and weigh the same.
+data Measurement { robots: List<Robot>, half_points: Int }
 
 fn official_measurements(groups: [Group], task: Str) -> List<Measurement> {
-  // Every score is used once, and gives just the task's own points, so never a penalty's.
+  // There are as many as scores, and each is just the task's own points, so never a penalty's.
   claim result.size == groups.count(group => group.score is not none)
   claim every measurement in result {
     any group in groups {
       group.robots == measurement.robots
         and group.score is some(score)
         and score.tasks.get(task) is some(points)
-        and measurement.points == points
+        and measurement.half_points == 2 * points
     }
   }
 
   var measurements = List<Measurement>()
   for group in groups {
     score = group.score else continue
-    measurements.push(Measurement { robots: group.robots, points: score.tasks[task] })
+    measurements.push(Measurement { robots: group.robots, half_points: 2 * Int(score.tasks[task]) })
   }
 
   measurements
 }
 
-// The solution's unknowns are positions in `robots`.
+fn scouted_measurements(seen: [Appearance], task: Str) -> List<Measurement> {
+  seen.filter_map(one => Measurement {
+    robots: [one.robot],
+    half_points: try one.half_points(task),
+  })
+}
+
+// The solution's unknowns are positions in `robots`, and its values are half points.
 fn solve(robots: [Robot], measurements: [Measurement]) -> Solution {
   positions = Map.of_pairs(List.filled_by(robots.size, i => (robots[i], Size(i))))
   equations = measurements.map(measurement => Equation {
     unknowns: measurement.robots.map(robot => positions[robot]),
-    total: measurement.points,
+    total: measurement.half_points,
   })
 
   least_squares.solve(robots.size, equations)
@@ -50,22 +59,27 @@ fn solve(robots: [Robot], measurements: [Measurement]) -> Solution {
 
 fn share_of(value: least_squares.Determined?) -> Share {
   determined = value else return :inseparable
-  margin = determined.variance.map(variance => variance.to_float().sqrt())
-  :known(Estimate { points: determined.value.to_float(), margin })
+  margin = determined.variance.map(variance => variance.to_float().sqrt() / 2.0)
+  :known(Estimate { points: determined.value.to_float() / 2.0, margin })
 }
 
-pub fn estimate(event: Event) -> Shares {
+pub fn estimate(event: Event, seen: [Appearance]) -> Shares {
   groups = event.matches.values().flat_map(played => played.groups)
   players = event.robots().filter(robot => event.times_played(robot) > 0)
   var by_robot =
     Map.of(event.robots(), robot => (robot, List.filled(event.tasks.size, Share.not_played)))
   var tangles = List<Tangle>()
   for task_index, task in event.tasks {
-    solution = solve(players, official_measurements(groups, task))
+    measurements = official_measurements(groups, task) + scouted_measurements(seen, task)
+    solution = solve(players, measurements)
     for i, robot in players { by_robot[robot][task_index] = share_of(solution.values[i]) }
     for tangle in solution.tangles {
       robots = tangle.unknowns.map(i => players[i])
-      tangles.push(Tangle { task, robots, total: tangle.total.map(total => total.to_float()) })
+      tangles.push(Tangle {
+        task,
+        robots,
+        total: tangle.total.map(total => total.to_float() / 2.0),
+      })
     }
   }
 

@@ -1,9 +1,16 @@
+import ./notes { Note }
 import ./results { Match }
-import ./samples { event_of, first_play, scored }
+import ./samples { event_of, first_play, note, scored }
 
 fn points(shares: Shares, robot: Robot) -> List<F64?> {
   shares.by_robot[robot].map(share => share.points())
 }
+
+fn with_notes(take versions: List<Match>, usable: [Note]) -> Shares {
+  estimate(event_of(versions), appearances.gather(usable))
+}
+
+fn from_results(take versions: List<Match>) -> Shares { with_notes(versions, []) }
 
 // Robots 1, 2 and 3 score 10, 4 and 0 in cargo, and 0, 5 and 15 in climb.
 fn triangle(penalties: [u32; 3]) -> List<Match> {
@@ -15,7 +22,7 @@ fn triangle(penalties: [u32; 3]) -> List<Match> {
 }
 
 test "each task is shared out, and penalties go to nobody" (penalties: [u32; 3]) {
-  shares = estimate(event_of(triangle(penalties)))
+  shares = from_results(triangle(penalties))
   expect points(shares, 1) == [10.0, 0.0]
   expect points(shares, 2) == [4.0, 5.0]
   expect points(shares, 3) == [0.0, 15.0]
@@ -25,15 +32,15 @@ test "each task is shared out, and penalties go to nobody" (penalties: [u32; 3])
 test "a play that was replaced leaves no trace" (cargo: u32, climb: u32) {
   replays = triangle([0, 0, 0]).map(played => Match { ..played, play: 2 })
   original = Match { number: 2, revision: 9, groups: [scored([1, 4], cargo, climb)] }
-  expect estimate(event_of(replays + [original])) == estimate(event_of(replays))
+  expect from_results(replays + [original]) == from_results(replays)
 }
 
 test "robots that always play together are marked, and one that's only scheduled hasn't played" {
-  shares = estimate(event_of([
+  shares = from_results([
     first_play(1, [scored([8, 7], 20, 4)]),
     first_play(2, [scored([7, 8], 30, 4)]),
     first_play(3, [Group { robots: [7, 9] }]),
-  ]))
+  ])
   expect shares.by_robot[7] == [:inseparable, :inseparable]
   expect shares.by_robot[9] == [:not_played, :not_played]
   expect shares.tangles == [
@@ -43,10 +50,23 @@ test "robots that always play together are marked, and one that's only scheduled
 }
 
 test "the margin is the standard error" {
-  shares =
-    estimate(event_of([first_play(1, [scored([1], 4, 3)]), first_play(2, [scored([1], 10, 3)])]))
+  shares = from_results([first_play(1, [scored([1], 4, 3)]), first_play(2, [scored([1], 10, 3)])])
   expect shares.by_robot[1] == [
     :known(Estimate { points: 7.0, margin: 3.0 }),
     :known(Estimate { points: 3.0, margin: 0.0 }),
   ]
+}
+
+test "a note separates a pair in just the task that it records" {
+  shares = with_notes([first_play(1, [scored([7, 8], 20, 4)])], [note("Ana", 1, 7, cargo: 15)])
+  expect points(shares, 7) == [15.0, none]
+  expect points(shares, 8) == [5.0, none]
+  expect shares.tangles == [Tangle { task: "climb", robots: [7, 8], total: 4.0 }]
+}
+
+test "a crowd of scouts who agree counts for no more than one" {
+  crowd = List.filled_by(each(2, 3, 10), i => note("Scout {i}", 1, 1, cargo: 3))
+  alone = with_notes(triangle([0, 0, 0]), crowd[..1])
+  expect with_notes(triangle([0, 0, 0]), crowd) == alone
+  expect points(alone, 1) == [7.0, 0.0]
 }
