@@ -1,17 +1,21 @@
 // real-share EVENT
 //
-// Fetches a contest's results, and prints each robot's share of the points.
+// Fetches a contest's results and scouting notes, and prints each robot's share of the points.
 import cli
 import io
 import system
+import tasks
+import ./analysis { Analysis }
+import ./least_squares
 import ./report
-import ./results { Event }
-import ./servers { ResultsServer }
-import ./shares
+import ./results { Event, Published }
+import ./servers { ResultsServer, Scouting, ScoutingServer }
 
-// Estimates each robot's share of its groups' scores. RESULTS_URL says where the results are.
+// Estimates each robot's share of its groups' scores. RESULTS_URL and SCOUTING_URL say where the
+// servers are, and RESULTS_TOKEN and SCOUTING_TOKEN are their tokens, if they need any.
 data Options {
-  event: Text,  // the event's code on the servers
+  event: Text,     // the event's code on the servers
+  no_notes: Bool,  // use the official results alone
 }
 
 Options is cli.Cli { event as "EVENT" }
@@ -27,23 +31,37 @@ type Failure { kind: FailureKind, message: Text }
 
 fn failure(kind: FailureKind, take message: Text) -> Failure { Failure { kind, message } }
 
-fn fetch(options: Options) -> results.Published {
-  server = ResultsServer.from_settings() catch e { fail failure(:bad_setting, "{e}") }
-  server.fetch(options.event) catch e {
-    fail failure(:not_fetched, "can't get the results: {e.operator_message()}")
-  }
+fn connect(options: Options) -> (ResultsServer, ScoutingServer?) {
+  official = ResultsServer.from_settings()
+  (official, if options.no_notes { none } else { ScoutingServer.from_settings() })
+}
+
+fn fetch(options: Options) -> (Published, Scouting) {
+  (official, scouts) = connect(options) catch e { fail failure(:bad_setting, "{e}") }
+  tasks.all(
+    () => official.fetch(options.event) catch e {
+      fail failure(:not_fetched, "can't get the results: {e.operator_message()}")
+    },
+    () => (scouts else return Scouting {}).fetch(options.event) catch e {
+      fail failure(
+        :not_fetched,
+        "can't get the notes (--no-notes does without): {e.operator_message()}",
+      )
+    },
+  )
 }
 
 fn run(options: Options) {
-  event = Event.of(fetch(options)) catch results.Inconsistent(problem) {
-    fail failure(:unusable_data, "the results can't be used: {problem.message}")
+  (published, scouting) = fetch(options)
+  event = Event.of(published) catch e {
+    fail failure(:unusable_data, "the results can't be used: {e.message}")
   }
 
-  estimates = shares.estimate(event, []) catch _ {
+  findings = Analysis.of(event, scouting.notes) catch least_squares.TooLargeForFloat(_) {
     fail failure(:unusable_data, "an estimate is too large to show")
   }
 
-  io.write_stdout(report.render(event, estimates)) catch e {
+  io.write_stdout(report.render(findings, scouting.unreadable)) catch e {
     fail failure(:output_lost, "the output is incomplete: {e}")
   }
 }

@@ -8,6 +8,7 @@ with scenarios
 
 // Match 1 was replayed, match 2 was corrected, and robots 7 and 8 have only played together.
 const results_json: Str = embed "../test/spring-results.json"
+const notes_json: Str = embed "../test/spring-notes.json"
 const usual_report: Str = embed "../test/spring-report.txt"
 
 shared type Servers {}
@@ -16,6 +17,7 @@ Servers is Peers {
   fn respond(edit self, request: PeerRequest) -> FakeResponse {
     match (request.peer, request.route) {
       ("results", ["GET", "events", "spring", "results"]) => FakeResponse { body: results_json }
+      ("scouting", ["GET", "events", "spring", "notes"]) => FakeResponse { body: notes_json }
       else => FakeResponse { status: 404 }
     }
   }
@@ -24,7 +26,10 @@ Servers is Peers {
 with Peers = Servers {}
 
 fn with_servers(scene: fn()) {
-  variables: [Str] = ["RESULTS_URL={peer_address("results")}"]
+  variables: [Str] = [
+    "RESULTS_URL={peer_address("results")}",
+    "SCOUTING_URL={peer_address("scouting")}",
+  ]
   scenarios.run(main, autostart: false, settings: variables, scene)
 }
 
@@ -89,7 +94,33 @@ test "a missing setting is named" {
 test "a server's text can't control the terminal" {
   with_servers(() => {
     set_peer_behavior("results", Behavior { body: results_json.replace("cargo", `\u001b[2J`) })
+    set_peer_behavior("scouting", Behavior { body: notes_json.replace("Bo", `\u001b[2J`) })
     result = run_command(usual_command)
     expect result.exit_code == 0 and not result.stdout.bytes.has(27)
+  })
+}
+
+test "without the scouting server there's no report, unless the user asks to do without" {
+  with_servers(() => {
+    set_peer("scouting", :down)
+    refused = run_command(usual_command)
+    expect refused.exit_code == 3 and refused.stdout == "" and refused.stderr.contains("--no-notes")
+
+    result = run_command("{usual_command} --no-notes")
+    expect result.exit_code == 0 and result.stdout.contains("\n0 notes used")
+  })
+}
+
+test "each token goes to its own server, and isn't printed" {
+  with_servers(() => {
+    since = checkpoint()
+    result = run_command("RESULTS_TOKEN=first-key SCOUTING_TOKEN=second-key {usual_command}")
+    expect result == CommandResult { stdout: usual_report }
+    keys_sent = ["results", "notes"].map(path => {
+      call = since.outgoing_calls("GET /events/spring/{path}")[0]
+      (call.contains("Bearer first-key"), call.contains("Bearer second-key"))
+    })
+
+    expect keys_sent == [(true, false), (false, true)]
   })
 }

@@ -1,8 +1,11 @@
 // The text that the command prints.
 import printf
 import unicode
+import ./analysis { Analysis }
+import ./notes { Flaw, SetAside }
 import ./results { Event }
-import ./shares { Estimate, Share, Shares, Tangle }
+import ./servers { Unreadable }
+import ./shares { Estimate, Share, Tangle }
 
 // Rounding first, and adding 0, keeps a small negative number from being shown as -0.0.
 fn points_text(points: F64) -> Text { ((points * 10.0).round() / 10.0 + 0.0).to_fixed(1) }
@@ -39,7 +42,7 @@ fn section(title: Str, lines: [Text]) -> Text {
   text
 }
 
-fn summary(event: Event) -> Text {
+fn results_summary(event: Event) -> Text {
   scored = event.matches.values().filter(played => played.is_scored())
   replayed = scored.count(played => played.play > 1)
   corrected = scored.count(played => played.revision > 0)
@@ -50,11 +53,15 @@ fn summary(event: Event) -> Text {
     + "with {penalty_points.with_noun("penalty point", "penalty points")} credited to no robot.\n"
 }
 
-fn share_lines(event: Event, estimates: Shares) -> List<Text> {
-  var rows: List<List<Text>> = [["Robot", "Played"]]
-  rows[0].extend(event.tasks)
-  for robot, robot_shares in estimates.by_robot {
-    counts: List<Text> = ["{robot}", "{event.times_played(robot)}"]
+fn share_lines(findings: Analysis) -> List<Text> {
+  var rows: List<List<Text>> = [["Robot", "Played", "Watched"]]
+  rows[0].extend(findings.event.tasks)
+  for robot, robot_shares in findings.shares.by_robot {
+    counts: List<Text> = [
+      "{robot}",
+      "{findings.event.times_played(robot)}",
+      "{findings.times_watched(robot)}",
+    ]
     rows.push(counts + robot_shares.map(share => share_text(share)))
   }
 
@@ -66,8 +73,43 @@ fn tangle_line(tangle: Tangle) -> Text {
   "{tangle.task}: {listed(tangle.robots.map(robot => "{robot}"))}{together}"
 }
 
-pub fn render(event: Event, estimates: Shares) -> Text {
-  summary(event)
-    + section("Each robot's points per match (± one standard error)", share_lines(event, estimates))
-    + section("Can't be separated", estimates.tangles.map(tangle => tangle_line(tangle)))
+// Some notes are set aside through no fault of the scout's, and there's nothing to check in them.
+fn flaw_text(flaw: Flaw) -> Text? {
+  match flaw {
+    :replaced | :not_scored => none
+    :no_such_match => "there's no such match"
+    :no_such_play => "there's no such play of that match"
+    :robot_absent => "that robot isn't in that match"
+    :unclear_play => "the match was replayed, and the note doesn't say which play it saw"
+    :above_score(task) => "that's more {task} than its whole group scored"
+    :no_points => "it has no points for any official task"
+  }
+}
+
+fn set_aside_line(set_aside: SetAside) -> Text? {
+  note = set_aside.note
+  "Match {note.match_number}, robot {note.robot}, by {note.scout}: {try flaw_text(set_aside.flaw)}."
+}
+
+fn unused_note_lines(findings: Analysis, unreadable: [Unreadable]) -> List<Text> {
+  findings.review.set_aside.filter_map(set_aside => set_aside_line(set_aside))
+    + unreadable.map(note => "Note {note.position} in the list can't be read: {note.reason}.")
+}
+
+fn notes_summary(findings: Analysis, unreadable: [Unreadable]) -> Text {
+  review = findings.review
+  replaced = review.set_aside.count(set_aside => set_aside.flaw is :replaced)
+  waiting = review.set_aside.count(set_aside => set_aside.flaw is :not_scored)
+  faulty = review.set_aside.size - replaced - waiting + unreadable.size
+  "{review.usable.size.with_noun("note", "notes")} used, of "
+    + "{findings.seen.size.with_noun("appearance", "appearances")}. "
+    + "Not used: {faulty} to check, {replaced} on replaced plays, {waiting} awaiting a score.\n"
+}
+
+pub fn render(findings: Analysis, unreadable: [Unreadable]) -> Text {
+  results_summary(findings.event)
+    + notes_summary(findings, unreadable)
+    + section("Each robot's points per match (± one standard error)", share_lines(findings))
+    + section("Can't be separated", findings.shares.tangles.map(tangle => tangle_line(tangle)))
+    + section("Notes to check, which weren't used", unused_note_lines(findings, unreadable))
 }

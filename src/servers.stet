@@ -1,10 +1,13 @@
 // Calls to the servers. They only read, so a call that fails can simply be made again.
 import error
+import json { Json }
 import settings
 import web
+import ./notes { Note }
 import ./results { Published }
 
 pub type ResultsServer { api: web.Client }
+pub type ScoutingServer { api: web.Client }
 
 fn client_for(url: Url, take auth: web.Auth?) -> web.Client {
   retry = web.Retry { max_attempts: 3, statuses: [429, 500, 502, 503, 504], time_limit: 1m }
@@ -24,4 +27,40 @@ pub fn ResultsServer.from_settings() -> ResultsServer {
 
 pub fn ResultsServer.fetch(self, event: Str) -> Published {
   @api.get_json<Published>("/events/{event}/results")
+}
+
+pub fn ScoutingServer.from_settings() -> ScoutingServer {
+  url = settings.url("SCOUTING_URL") else fail error.other("SCOUTING_URL isn't set")
+  auth = if settings.has("SCOUTING_TOKEN") {
+    web.bearer_from_env("SCOUTING_TOKEN", url)
+  } else {
+    none
+  }
+
+  ScoutingServer { api: client_for(url, auth) }
+}
+
+// Each note is read by itself, so that one student's slip doesn't cost all the others.
+data NoteList is Json { notes: List<json.RawJson> }
+
+// `position` counts from 1, in the server's list.
+pub data Unreadable { position: Int, reason: Text }
+pub data Scouting { notes: List<Note> = [], unreadable: List<Unreadable> = [] }
+
+pub fn ScoutingServer.fetch(self, event: Str) -> Scouting {
+  var scouting = Scouting {}
+  for index, raw in @api.get_json<NoteList>("/events/{event}/notes").notes {
+    note = raw.decode<Note>() catch e {
+      scouting.unreadable.push(Unreadable {
+        position: index + 1,
+        reason: "{e.path} {e.reason}".trim(),
+      })
+
+      continue
+    }
+
+    scouting.notes.push(note)
+  }
+
+  scouting
 }

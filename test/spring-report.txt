@@ -1,14 +1,23 @@
 3 matches scored (1 replayed, 1 corrected), with 30 penalty points credited to no robot.
+3 notes used, of 2 appearances. Not used: 7 to check, 1 on replaced plays, 1 awaiting a score.
 
 Each robot's points per match (± one standard error)
-  Robot  Played        cargo        climb
-      1       2      16.0 ±?       0.0 ±?
-      2       2       8.0 ±?       2.0 ±?
-      3       2       2.0 ±?      15.0 ±?
-      7       1  inseparable  inseparable
-      8       1  inseparable  inseparable
-      9       0            -            -
+  Robot  Played  Watched        cargo    climb
+      1       2        1    14.5 ±1.7   0.0 ±?
+      2       2        0     8.5 ±2.2   2.0 ±?
+      3       2        0     2.5 ±2.2  15.0 ±?
+      7       1        1  inseparable   6.0 ±?
+      8       1        0  inseparable   0.0 ±?
+      9       0        0            -        -
 
 Can't be separated
   cargo: 7 and 8 (9.0 between them)
-  climb: 7 and 8 (6.0 between them)
+
+Notes to check, which weren't used
+  Match 2, robot 1, by Bo: that robot isn't in that match.
+  Match 1, robot 2, by Bo: the match was replayed, and the note doesn't say which play it saw.
+  Match 2, robot 3, by Cy: that's more cargo than its whole group scored.
+  Match 33, robot 3, by Cy: there's no such match.
+  Match 3, robot 3, by Cy: there's no such play of that match.
+  Match 3, robot 3, by Di: it has no points for any official task.
+  Note 12 in the list can't be read: robot must be a whole number.
