@@ -49,7 +49,7 @@ fn is_within(note: Note, score: Score, task: Str) -> Bool {
   score.tasks.get(task) is some(total) and points <= total
 }
 
-fn find_flaw(event: Event, note: Note) -> Flaw? {
+pub fn find_flaw(event: Event, note: Note) -> Flaw? {
   claim if result is none { agrees_with_results(event, note) }
 
   played = event.matches.get(note.match_number) else return :no_such_match

@@ -6,6 +6,7 @@ import ./notes { Flaw, SetAside }
 import ./results { Event }
 import ./servers { Unreadable }
 import ./shares { Estimate, Share, Tangle }
+import ./slips { Guess }
 
 // Rounding first, and adding 0, keeps a small negative number from being shown as -0.0.
 fn points_text(points: F64) -> Text { ((points * 10.0).round() / 10.0 + 0.0).to_fixed(1) }
@@ -86,13 +87,23 @@ fn flaw_text(flaw: Flaw) -> Text? {
   }
 }
 
-fn set_aside_line(set_aside: SetAside) -> Text? {
+fn guess_text(guess: Guess) -> Text {
+  match guess {
+    :other_match(number) => "match {number}"
+    :other_robot(robot) => "robot {robot}"
+  }
+}
+
+fn set_aside_line(event: Event, set_aside: SetAside) -> Text? {
+  reason = try flaw_text(set_aside.flaw)
+  guesses = slips.guesses(event, set_aside).map(guess => guess_text(guess))
+  question = if guesses.is_empty() { "" } else { " Was it {listed(guesses, "or")}?" }
   note = set_aside.note
-  "Match {note.match_number}, robot {note.robot}, by {note.scout}: {try flaw_text(set_aside.flaw)}."
+  "Match {note.match_number}, robot {note.robot}, by {note.scout}: {reason}.{question}"
 }
 
 fn unused_note_lines(findings: Analysis, unreadable: [Unreadable]) -> List<Text> {
-  findings.review.set_aside.filter_map(set_aside => set_aside_line(set_aside))
+  findings.review.set_aside.filter_map(set_aside => set_aside_line(findings.event, set_aside))
     + unreadable.map(note => "Note {note.position} in the list can't be read: {note.reason}.")
 }
 

@@ -14,9 +14,9 @@ Can't be separated
   cargo: 7 and 8 (9.0 between them)
 
 Notes to check, which weren't used
-  Match 2, robot 1, by Bo: that robot isn't in that match.
+  Match 2, robot 1, by Bo: that robot isn't in that match. Was it match 1 or match 3?
   Match 1, robot 2, by Bo: the match was replayed, and the note doesn't say which play it saw.
-  Match 2, robot 3, by Cy: that's more cargo than its whole group scored.
+  Match 2, robot 3, by Cy: that's more cargo than its whole group scored. Was it match 3?
   Match 33, robot 3, by Cy: there's no such match.
   Match 3, robot 3, by Cy: there's no such play of that match.
   Match 3, robot 3, by Di: it has no points for any official task.
