@@ -17,6 +17,6 @@
 3. A robot's share is the least-squares answer. If the data can't separate it from other robots',
    it's marked, and no number is made up for it.
 4. However many scouts watch one performance, it counts as one appearance.
-5. A note that contradicts the official results never changes an estimate, and we're told of it.
+5. A note that the official results rule out never changes an estimate, and we're told of it.
 6. A task that a scout didn't record is unknown, and is never taken for zero.
 7. Our own robot is never on our shortlist, and no robot is left off it for one that fits worse.

@@ -2,8 +2,9 @@
 import printf
 import unicode
 import ./analysis { Analysis }
+import ./doubts { Doubt }
 import ./notes { Flaw, SetAside }
-import ./results { Event }
+import ./results { Event, Robot }
 import ./servers { Unreadable }
 import ./shares { Estimate, Share, Tangle }
 import ./slips { Guess }
@@ -29,6 +30,8 @@ fn listed(words: [Text], conjunction: Str = "and") -> Text {
   if words.size < 2 { return words.join("") }
   "{words[..words.size - 1].join(", ")} {conjunction} {words[words.size - 1]}"
 }
+
+fn numbers(robots: [Robot]) -> Text { listed(robots.map(robot => "{robot}")) }
 
 fn table_lines(rows: [List<Text>]) -> List<Text> {
   alignments = List.filled(rows[0].size, unicode.Align.right)
@@ -71,7 +74,7 @@ fn share_lines(findings: Analysis) -> List<Text> {
 
 fn tangle_line(tangle: Tangle) -> Text {
   together = if tangle.total is some(total) { " ({points_text(total)} between them)" } else { "" }
-  "{tangle.task}: {listed(tangle.robots.map(robot => "{robot}"))}{together}"
+  "{tangle.task}: {numbers(tangle.robots)}{together}"
 }
 
 // Some notes are set aside through no fault of the scout's, and there's nothing to check in them.
@@ -105,6 +108,18 @@ fn set_aside_line(event: Event, set_aside: SetAside) -> Text? {
 fn unused_note_lines(findings: Analysis, unreadable: [Unreadable]) -> List<Text> {
   findings.review.set_aside.filter_map(set_aside => set_aside_line(findings.event, set_aside))
     + unreadable.map(note => "Note {note.position} in the list can't be read: {note.reason}.")
+    + findings.unofficial_tasks.map(task => "Points for \"{task}\": that isn't an official task.")
+}
+
+fn doubt_line(doubt: Doubt) -> Text {
+  robots = if doubt.robots.size == 1 { "robot" } else { "robots" }
+  conflict = match doubt.conflict {
+    :notes_differ(low, high) => "the notes on {doubt.task} range from {low} to {high}"
+    :wrong_sum(half_points, scored) =>
+      "the notes add up to {F64(half_points) / 2.0} {doubt.task}, but the group scored {scored}"
+  }
+
+  "Match {doubt.match_number}, {robots} {numbers(doubt.robots)}: {conflict}."
 }
 
 fn notes_summary(findings: Analysis, unreadable: [Unreadable]) -> Text {
@@ -123,4 +138,5 @@ pub fn render(findings: Analysis, unreadable: [Unreadable]) -> Text {
     + section("Each robot's points per match (± one standard error)", share_lines(findings))
     + section("Can't be separated", findings.shares.tangles.map(tangle => tangle_line(tangle)))
     + section("Notes to check, which weren't used", unused_note_lines(findings, unreadable))
+    + section("Notes to check, which were used", findings.doubts.map(doubt => doubt_line(doubt)))
 }

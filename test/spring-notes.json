@@ -10,5 +10,9 @@
   {"scout": "Cy", "match": 33, "robot": 3, "tasks": {"cargo": 2}},
   {"scout": "Cy", "match": 3, "play": 2, "robot": 3, "tasks": {"cargo": 2}},
   {"scout": "Di", "match": 3, "robot": 3, "tasks": {"defense": 4}},
-  {"scout": "Di", "match": 3, "robot": "three", "tasks": {"cargo": 2}}
+  {"scout": "Di", "match": 3, "robot": "three", "tasks": {"cargo": 2}},
+  {"scout": "Ed", "match": 2, "robot": 3, "tasks": {"climb": 15}},
+  {"scout": "Flo", "match": 2, "robot": 3, "tasks": {"climb": 15}},
+  {"scout": "Gus", "match": 2, "robot": 3, "tasks": {"climb": 2}},
+  {"scout": "Di", "match": 2, "robot": 2, "tasks": {"climb": 16}}
 ]}

@@ -1,14 +1,14 @@
 3 matches scored (1 replayed, 1 corrected), with 30 penalty points credited to no robot.
-3 notes used, of 2 appearances. Not used: 7 to check, 1 on replaced plays, 1 awaiting a score.
+7 notes used, of 4 appearances. Not used: 7 to check, 1 on replaced plays, 1 awaiting a score.
 
 Each robot's points per match (± one standard error)
-  Robot  Played  Watched        cargo    climb
-      1       2        1    14.5 ±1.7   0.0 ±?
-      2       2        0     8.5 ±2.2   2.0 ±?
-      3       2        0     2.5 ±2.2  15.0 ±?
-      7       1        1  inseparable   6.0 ±?
-      8       1        0  inseparable   0.0 ±?
-      9       0        0            -        -
+  Robot  Played  Watched        cargo      climb
+      1       2        1    14.5 ±1.7  -2.3 ±6.2
+      2       2        1     8.5 ±2.2   7.8 ±4.9
+      3       2        1     2.5 ±2.2  13.8 ±4.9
+      7       1        1  inseparable   6.0 ±7.6
+      8       1        0  inseparable  0.0 ±10.7
+      9       0        0            -          -
 
 Can't be separated
   cargo: 7 and 8 (9.0 between them)
@@ -21,3 +21,8 @@ Notes to check, which weren't used
   Match 3, robot 3, by Cy: there's no such play of that match.
   Match 3, robot 3, by Di: it has no points for any official task.
   Note 12 in the list can't be read: robot must be a whole number.
+  Points for "defense": that isn't an official task.
+
+Notes to check, which were used
+  Match 2, robot 3: the notes on climb range from 2 to 15.
+  Match 2, robots 2 and 3: the notes add up to 31 climb, but the group scored 17.

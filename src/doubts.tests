@@ -1,0 +1,27 @@
+import ./samples { event_of, first_play, note, scored }
+
+fn conflicts(usable: [Note]) -> List<(List<Robot>, Conflict)> {
+  event = event_of([first_play(1, [scored([1, 2], 30, 0), scored([3, 4], 30, 0)])])
+  find(event, appearances.gather(usable)).map(doubt => (doubt.robots, doubt.conflict))
+}
+
+test "scouts may miscount a little" {
+  expect conflicts([note("Ana", 1, 1, 0), note("Bo", 1, 1, 3)]) == []
+  expect conflicts([note("Ana", 1, 1, 20), note("Bo", 1, 1, 30)]) == []
+  expect conflicts([note("Ana", 1, 1, 20), note("Bo", 1, 2, 14)]) == []
+}
+
+test "notes on one performance that are far apart are doubted, even from one scout" {
+  expect conflicts([note("Ana", 1, 1, 0), note("Bo", 1, 1, 4)]) == [([1], :notes_differ(0, 4))]
+  expect conflicts([note("Ana", 1, 1, 19), note("Ana", 1, 1, 30)]) == [([1], :notes_differ(19, 30))]
+}
+
+test "teammates' notes have to come near their group's score" {
+  expect conflicts([note("Ana", 1, 2, 28), note("Bo", 1, 1, 27)]) == [([1, 2], :wrong_sum(110, 30))]
+  expect conflicts([note("Ana", 1, 1, 2), note("Bo", 1, 2, 3)]) == [([1, 2], :wrong_sum(10, 30))]
+}
+
+test "an unwatched teammate may have scored the rest, and opponents aren't added in" {
+  expect conflicts([note("Ana", 1, 1, 2), note("Bo", 1, 2, climb: 0)]) == []
+  expect conflicts([note("Ana", 1, 1, 28), note("Bo", 1, 3, 27)]) == []
+}
