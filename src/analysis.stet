@@ -4,6 +4,7 @@ import ./doubts { Doubt }
 import ./notes { Note, Review }
 import ./results { Event, Robot }
 import ./shares { Shares }
+import ./shortlist { Shortlist }
 
 pub data Analysis {
   event: Event,
@@ -12,15 +13,20 @@ pub data Analysis {
   doubts: List<Doubt>,
   unofficial_tasks: List<Text>,
   shares: Shares,
+  ours: Robot,
+  shortlist: Shortlist,
 }
 
-pub fn Analysis.of(take event: Event, scouted: [Note]) -> Analysis {
+pub fn Analysis.of(take event: Event, scouted: [Note], ours: Robot, size: Size) -> Analysis {
   review = notes.review(event, scouted)
   seen = appearances.gather(review.usable)
+  estimates = shares.estimate(event, seen)
   Analysis {
+    shortlist: Shortlist.of(estimates, ours, size),
     doubts: doubts.find(event, seen),
     unofficial_tasks: doubts.unofficial_tasks(event, scouted),
-    shares: shares.estimate(event, seen),
+    shares: estimates,
+    ours,
     event,
     review,
     seen,

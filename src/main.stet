@@ -1,6 +1,6 @@
-// real-share EVENT
+// real-share EVENT --team NUMBER
 //
-// Fetches a contest's results and scouting notes, and prints each robot's share of the points.
+// Fetches a contest's results and scouting notes, and prints a shortlist of partners.
 import cli
 import io
 import system
@@ -8,17 +8,22 @@ import tasks
 import ./analysis { Analysis }
 import ./least_squares
 import ./report
-import ./results { Event, Published }
+import ./results { Event, Published, Robot }
 import ./servers { ResultsServer, Scouting, ScoutingServer }
 
-// Estimates each robot's share of its groups' scores. RESULTS_URL and SCOUTING_URL say where the
-// servers are, and RESULTS_TOKEN and SCOUTING_TOKEN are their tokens, if they need any.
+// Estimates each robot's share of its groups' scores, and shortlists partners for yours.
+// RESULTS_URL and SCOUTING_URL say where the servers are, and RESULTS_TOKEN and SCOUTING_TOKEN are
+// their tokens, if they need any.
 data Options {
-  event: Text,     // the event's code on the servers
-  no_notes: Bool,  // use the official results alone
+  event: Text,        // the event's code on the servers
+  team: Robot,        // your own robot's number
+  top: ListSize = 8,  // how many partners to list
+  no_notes: Bool,     // use the official results alone
 }
 
-Options is cli.Cli { event as "EVENT" }
+type ListSize = Size where it >= 1
+
+Options is cli.Cli { event as "EVENT", team as "--team NUMBER" }
 
 table FailureKind | exit_code: u8 {
   unusable_data   | 1
@@ -57,7 +62,13 @@ fn run(options: Options) {
     fail failure(:unusable_data, "the results can't be used: {e.message}")
   }
 
-  findings = Analysis.of(event, scouting.notes) catch least_squares.TooLargeForFloat(_) {
+  if not event.robots().has(options.team) {
+    fail failure(:unusable_data, "robot {options.team} isn't in any match of this event")
+  }
+
+  findings = Analysis.of(
+    event, scouting.notes, options.team, options.top,
+  ) catch least_squares.TooLargeForFloat(_) {
     fail failure(:unusable_data, "an estimate is too large to show")
   }
 

@@ -33,7 +33,7 @@ fn with_servers(scene: fn()) {
   scenarios.run(main, autostart: false, settings: variables, scene)
 }
 
-const usual_command = "spring"
+const usual_command = "spring --team 1"
 
 test "the whole report" {
   with_servers(() => {
@@ -122,5 +122,24 @@ test "each token goes to its own server, and isn't printed" {
     })
 
     expect keys_sent == [(true, false), (false, true)]
+  })
+}
+
+test "a team that isn't at the event is refused" {
+  with_servers(() => {
+    expect run_command("spring --team 55") == CommandResult {
+      exit_code: 1,
+      stderr: "real-share: robot 55 isn't in any match of this event\n",
+    }
+  })
+}
+
+test "before any match is scored, nobody is ranked" {
+  with_servers(() => {
+    schedule = `{"tasks": ["cargo"], "results": [{"match": 1, "groups": [{"robots": [1, 2]}]}]}`
+    set_peer_behavior("results", Behavior { body: schedule })
+    result = run_command(usual_command)
+    expect result.exit_code == 0
+    expect result.stdout.contains("Partners for 1\n  No other robot's share is known yet.\n")
   })
 }

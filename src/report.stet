@@ -7,6 +7,7 @@ import ./notes { Flaw, SetAside }
 import ./results { Event, Robot }
 import ./servers { Unreadable }
 import ./shares { Estimate, Share, Tangle }
+import ./shortlist { Candidate }
 import ./slips { Guess }
 
 // Rounding first, and adding 0, keeps a small negative number from being shown as -0.0.
@@ -55,6 +56,32 @@ fn results_summary(event: Event) -> Text {
     .sum(score => Int(score.penalty_points))
   "{scored.size.with_noun("match", "matches")} scored ({replayed} replayed, {corrected} corrected), "
     + "with {penalty_points.with_noun("penalty point", "penalty points")} credited to no robot.\n"
+}
+
+fn weights_line(findings: Analysis) -> Text {
+  parts = List.filled_by(findings.event.tasks.size, task => {
+    is_known = findings.shares.by_robot[findings.ours][task] is :known(_)
+    percent = (100.0 * findings.shortlist.weights[task]).to_fixed(0)
+    "{findings.event.tasks[task]} at {percent}%{if is_known { "" } else { " (ours is unknown)" }}"
+  })
+
+  "Fit counts {listed(parts)}."
+}
+
+fn fit_text(candidate: Candidate) -> Text {
+  "{if candidate.is_partial { "at least " } else { "" }}{estimate_text(candidate.fit)}"
+}
+
+fn shortlist_lines(findings: Analysis) -> List<Text> {
+  if findings.shortlist.chosen.is_empty() { return ["No other robot's share is known yet."] }
+  var rows: List<List<Text>> = [["Rank", "Robot", "Fit"]]
+  rows[0].extend(findings.event.tasks)
+  for index, candidate in findings.shortlist.chosen {
+    cells: List<Text> = ["{index + 1}", "{candidate.robot}", fit_text(candidate)]
+    rows.push(cells + findings.shares.by_robot[candidate.robot].map(share => share_text(share)))
+  }
+
+  table_lines(rows) + [weights_line(findings)]
 }
 
 fn share_lines(findings: Analysis) -> List<Text> {
@@ -135,6 +162,7 @@ fn notes_summary(findings: Analysis, unreadable: [Unreadable]) -> Text {
 pub fn render(findings: Analysis, unreadable: [Unreadable]) -> Text {
   results_summary(findings.event)
     + notes_summary(findings, unreadable)
+    + section("Partners for {findings.ours}", shortlist_lines(findings))
     + section("Each robot's points per match (± one standard error)", share_lines(findings))
     + section("Can't be separated", findings.shares.tangles.map(tangle => tangle_line(tangle)))
     + section("Notes to check, which weren't used", unused_note_lines(findings, unreadable))

@@ -19,7 +19,7 @@ expect_text() {
 }
 
 unset RESULTS_URL
-expect_exit 2 "$PROGRAM" spring
+expect_exit 2 "$PROGRAM" spring --team 1
 expect_text err "RESULTS_URL isn't set"
 
 expect_exit 0 "$PROGRAM" --help

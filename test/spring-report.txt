@@ -1,6 +1,14 @@
 3 matches scored (1 replayed, 1 corrected), with 30 penalty points credited to no robot.
 7 notes used, of 4 appearances. Not used: 7 to check, 1 on replaced plays, 1 awaiting a score.
 
+Partners for 1
+  Rank  Robot                 Fit        cargo      climb
+     1      3           15.1 ±5.0     2.5 ±2.2  13.8 ±4.9
+     2      2           12.1 ±5.0     8.5 ±2.2   7.8 ±4.9
+     3      7   at least 6.0 ±7.6  inseparable   6.0 ±7.6
+     4      8  at least 0.0 ±10.7  inseparable  0.0 ±10.7
+  Fit counts cargo at 50% and climb at 100%.
+
 Each robot's points per match (± one standard error)
   Robot  Played  Watched        cargo      climb
       1       2        1    14.5 ±1.7  -2.3 ±6.2

@@ -1,0 +1,65 @@
+fn known(points: F64, margin: F64? = 0.0) -> Share { :known(Estimate { points, margin }) }
+
+// The robots are numbered from 1, and robot 1 is ours.
+fn shortlist_of(robots: [List<Share>], size: Size = 9) -> Shortlist {
+  by_robot = Map.of_pairs(List.filled_by(robots.size, i => (Robot(i + 1), copy robots[i])))
+  Shortlist.of(Shares { by_robot, tangles: [] }, 1, size)
+}
+
+fn fits(candidates: [Candidate]) -> List<(Robot, F64)> {
+  candidates.map(one => (one.robot, one.fit.points))
+}
+
+test "a robot that does what we can't beats a higher scorer that does what we do" {
+  list =
+    shortlist_of([[known(30.0), known(0.0)], [known(25.0), known(0.0)], [known(0.0), known(15.0)]])
+  expect list.weights == [0.5, 1.0]
+  expect fits(list.chosen) == [(3, 15.0), (2, 12.5)]
+}
+
+test "a task's weight stays from a half to one" {
+  expect weight(5.0, 20.0) == 0.875
+  expect weight(-3.0, 20.0) == 1.0 and weight(-3.0, -1.0) == 1.0 and weight(0.0, 0.0) == 1.0
+  expect weight(none, 20.0) == 0.75
+}
+
+test "a robot is ranked by the shares that are known, and not at all if none are" {
+  list = shortlist_of([
+    [known(0.0), known(0.0)],
+    [:inseparable, :inseparable],
+    [known(4.0), :inseparable],
+    [:not_played, :not_played],
+    [known(1.0), known(2.0)],
+  ])
+  expect list.chosen.map(one => (one.robot, one.is_partial)) == [(3, true), (5, false)]
+  expect list.passed_over.is_empty()
+}
+
+test "margins add in squares, and one that's unknown makes the whole unknown" {
+  list = shortlist_of([
+    [known(9.0), known(0.0)],
+    [known(2.0, 6.0), known(2.0, 4.0)],
+    [known(1.0, none), known(1.0, 4.0)],
+  ])
+  expect list.chosen.map(one => one.fit.margin) == [5.0, none]
+}
+
+type Few = Int where -2 <= it <= 5
+
+test "every other robot is ranked once, the best first, and a tie goes to the lower number" (
+  ours: (Few, Few),
+  others: List<(Few, Few)>,
+  size: Few,
+) {
+  robots = ([ours] + others).map(
+    ((cargo, climb)) => List.filled(1, known(F64(cargo))) + [known(F64(climb))]
+  )
+  list = shortlist_of(robots, size + 2)
+  ranked = fits(list.chosen + list.passed_over)
+  expect list.chosen.size == min(size + 2, others.size)
+  expect ranked.map(((robot, _)) => Int(robot)).sorted() == List.filled_by(others.size, i => i + 2)
+  for i in 1..ranked.size {
+    (before, after) = (ranked[i - 1], ranked[i])
+    expect before.1 > after.1 or (before.1 == after.1 and before.0 < after.0)
+  }
+}
