@@ -9,6 +9,7 @@ import ./servers { Unreadable }
 import ./shares { Estimate, Share, Tangle }
 import ./shortlist { Candidate }
 import ./slips { Guess }
+import ./watchlist { Entry, Reason }
 
 // Rounding first, and adding 0, keeps a small negative number from being shown as -0.0.
 fn points_text(points: F64) -> Text { ((points * 10.0).round() / 10.0 + 0.0).to_fixed(1) }
@@ -72,16 +73,49 @@ fn fit_text(candidate: Candidate) -> Text {
   "{if candidate.is_partial { "at least " } else { "" }}{estimate_text(candidate.fit)}"
 }
 
-fn shortlist_lines(findings: Analysis) -> List<Text> {
+fn evidence_text(to_watch: [Entry], robot: Robot) -> Text {
+  entry = to_watch.first_where(one => one.robot == robot) else return "fair"
+  if entry.reasons == [:close_call] { "close call" } else { "thin" }
+}
+
+fn shortlist_lines(findings: Analysis, to_watch: [Entry]) -> List<Text> {
   if findings.shortlist.chosen.is_empty() { return ["No other robot's share is known yet."] }
-  var rows: List<List<Text>> = [["Rank", "Robot", "Fit"]]
+  var rows: List<List<Text>> = [["Rank", "Robot", "Fit", "Evidence"]]
   rows[0].extend(findings.event.tasks)
   for index, candidate in findings.shortlist.chosen {
-    cells: List<Text> = ["{index + 1}", "{candidate.robot}", fit_text(candidate)]
+    cells: List<Text> = [
+      "{index + 1}",
+      "{candidate.robot}",
+      fit_text(candidate),
+      evidence_text(to_watch, candidate.robot),
+    ]
     rows.push(cells + findings.shares.by_robot[candidate.robot].map(share => share_text(share)))
   }
 
   table_lines(rows) + [weights_line(findings)]
+}
+
+fn reason_text(reason: Reason) -> Text {
+  match reason {
+    :not_played => "hasn't played"
+    :inseparable(tasks) => "inseparable in {listed(tasks)}"
+    :few_matches(count) => "played only {count.with_noun("match", "matches")}"
+    :seldom_watched(0) => "never watched"
+    :seldom_watched(count) => "watched in only {count.with_noun("match", "matches")}"
+    :never_recorded(tasks) => "no notes on {listed(tasks, "or")}"
+    :doubtful_notes => "its notes conflict"
+    :close_call => "a close call for the shortlist"
+  }
+}
+
+fn watch_line(entry: Entry) -> Text {
+  next = if entry.next_match is some(number) {
+    "next in match {number}"
+  } else {
+    "no match scheduled"
+  }
+
+  "{entry.robot} ({next}): {entry.reasons.map(reason => reason_text(reason)).join("; ")}"
 }
 
 fn share_lines(findings: Analysis) -> List<Text> {
@@ -160,9 +194,11 @@ fn notes_summary(findings: Analysis, unreadable: [Unreadable]) -> Text {
 }
 
 pub fn render(findings: Analysis, unreadable: [Unreadable]) -> Text {
+  to_watch = watchlist.entries(findings)
   results_summary(findings.event)
     + notes_summary(findings, unreadable)
-    + section("Partners for {findings.ours}", shortlist_lines(findings))
+    + section("Partners for {findings.ours}", shortlist_lines(findings, to_watch))
+    + section("Worth watching again", to_watch.map(entry => watch_line(entry)))
     + section("Each robot's points per match (± one standard error)", share_lines(findings))
     + section("Can't be separated", findings.shares.tangles.map(tangle => tangle_line(tangle)))
     + section("Notes to check, which weren't used", unused_note_lines(findings, unreadable))

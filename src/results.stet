@@ -104,3 +104,14 @@ pub fn Event.robots(self) -> List<Robot> {
 pub fn Event.times_played(self, robot: Robot) -> Int {
   @matches.count((_, played) => played.is_scored() and played.robots().has(robot))
 }
+
+// Returns the robot's first match that has no score yet.
+pub fn Event.next_match(self, robot: Robot) -> MatchNumber? {
+  @matches
+    .filter_map((number, due) => if not due.is_scored() and due.robots().has(robot) {
+      number
+    } else {
+      none
+    })
+    .min()
+}

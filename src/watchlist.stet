@@ -1,0 +1,79 @@
+// The robots that are worth watching again: those whose evidence is thin, where that could change
+// our choice.
+import ./analysis { Analysis }
+import ./results { MatchNumber, Robot }
+import ./shortlist { Candidate, Shortlist }
+
+const enough_played = 3
+const enough_watched = 2
+
+pub type Reason =
+  | not_played
+  | inseparable(tasks: List<Text>)
+  | few_matches(Int)
+  | seldom_watched(Int)
+  | never_recorded(tasks: List<Text>)
+  | doubtful_notes
+  | close_call
+
+pub data Entry { robot: Robot, reasons: List<Reason>, next_match: MatchNumber? }
+
+fn gaps_in_evidence(findings: Analysis, robot: Robot) -> List<Reason> {
+  played = findings.event.times_played(robot)
+  if played == 0 { return [:not_played] }
+
+  var reasons = List<Reason>(), inseparable = List<Text>()
+  for task, share in findings.shares.by_robot[robot] {
+    if share is :inseparable { inseparable.push(findings.event.tasks[task]) }
+  }
+
+  if not inseparable.is_empty() { reasons.push(:inseparable(inseparable)) }
+  if played < enough_played { reasons.push(:few_matches(played)) }
+
+  watched = findings.times_watched(robot)
+  if watched < enough_watched { reasons.push(:seldom_watched(watched)) }
+  unrecorded = findings.event.tasks.filter(task => {
+    not findings.seen.any(one => one.robot == robot and one.half_points(task) is not none)
+  })
+
+  if watched > 0 and not unrecorded.is_empty() { reasons.push(:never_recorded(unrecorded)) }
+  if findings.doubts.any(doubt => doubt.robots.has(robot)) { reasons.push(:doubtful_notes) }
+  reasons
+}
+
+// Whether two fits are within this many standard errors of each other, or may be for all we know.
+fn are_within(errors: F64, a: Candidate, b: Candidate) -> Bool {
+  (some(first), some(second)) = (a.fit.margin, b.fit.margin) else return true
+  (a.fit.points - b.fit.points).abs() <= errors * first.hypot(second)
+}
+
+// Compares a robot with the nearest one on the other side of the shortlist's cut.
+fn is_near_cut(list: Shortlist, robot: Robot, errors: F64) -> Bool {
+  (some(last_in), some(first_out)) =
+    (list.chosen.last(), list.passed_over.first()) else return false
+  list.chosen.any(one => one.robot == robot and are_within(errors, one, first_out))
+    or list.passed_over.any(one => one.robot == robot and are_within(errors, one, last_in))
+}
+
+// Our own shares matter because they set the weights. A robot with an unknown share could be
+// anywhere in the ranking.
+fn could_change_choice(findings: Analysis, robot: Robot) -> Bool {
+  robot == findings.ours
+    or findings.shares.by_robot[robot].any(share => share is not :known(_))
+    or findings.shortlist.chosen.any(one => one.robot == robot)
+    or is_near_cut(findings.shortlist, robot, errors: 2.0)
+}
+
+// The ranked robots come first, best first, and then the others by number.
+pub fn entries(findings: Analysis) -> List<Entry> {
+  list = findings.shortlist
+  var robots = Set.of((list.chosen + list.passed_over).map(one => one.robot))
+  robots.extend(findings.event.robots())
+  robots.filter_map(robot => {
+    if not could_change_choice(findings, robot) { return none }
+    var reasons = gaps_in_evidence(findings, robot)
+    if is_near_cut(list, robot, errors: 1.0) { reasons.push(:close_call) }
+    if reasons.is_empty() { return none }
+    Entry { robot, reasons, next_match: findings.event.next_match(robot) }
+  })
+}

@@ -1,0 +1,67 @@
+import ./notes { Note }
+import ./results { Group, Match, Points }
+import ./samples { event_of, first_play, note, scored }
+
+// Robots 1 to 4 each play alone three times, and score their usual cargo, give or take 2.
+fn solo_matches(usual: [Points; 4]) -> List<Match> {
+  List.filled_by(3, round => {
+    groups = List.filled_by(4, i => scored([Robot(i + 1)], usual[i] + Points(2 * round) - 2, 0))
+    first_play(round + 1, groups)
+  })
+}
+
+// Scouts record both tasks for each robot, in its first and last match.
+fn thorough_notes(usual: [Points; 4]) -> List<Note> {
+  List.filled_by(4, i => note("Ana", 1, i + 1, usual[i] - 2, 0))
+    + List.filled_by(4, i => note("Ana", 3, i + 1, usual[i] + 2, 0))
+}
+
+// Robot 1 is ours, and the shortlist has one place.
+fn to_watch(take matches: List<Match>, scouted: [Note]) -> List<(Robot, List<Reason>)> {
+  entries(Analysis.of(event_of(matches), scouted, 1, 1)).map(entry => (entry.robot, entry.reasons))
+}
+
+const clear_winner: [Points; 4] = [10, 50, 20, 5]
+
+test "with good evidence and a clear winner, nobody needs watching" {
+  expect to_watch(solo_matches(clear_winner), thorough_notes(clear_winner)) == []
+}
+
+test "thin evidence matters for the shortlist and for us, but not for a robot that's far behind" {
+  expect to_watch(solo_matches(clear_winner), [note("Ana", 1, 2, cargo: 48)])
+    == [(2, [:seldom_watched(1), :never_recorded(["climb"])]), (1, [:seldom_watched(0)])]
+}
+
+test "both sides of a close call are worth watching" {
+  usual: [Points; 4] = [10, 49, 50, 5]
+  expect to_watch(solo_matches(usual), thorough_notes(usual))
+    == [(3, [:close_call]), (2, [:close_call])]
+}
+
+test "a robot that's a little further behind is worth watching only if its evidence is thin" {
+  usual: [Points; 4] = [10, 48, 50, 5]
+  expect to_watch(solo_matches(usual), thorough_notes(usual)) == []
+  expect to_watch(solo_matches(usual), thorough_notes(usual).filter(seen => seen.robot != 2))
+    == [(2, [:seldom_watched(0)])]
+}
+
+test "notes that disagree are a reason to watch again" {
+  scouted = thorough_notes(clear_winner) + [note("Bo", 1, 2, 48), note("Cy", 1, 2, 5)]
+  expect to_watch(solo_matches(clear_winner), scouted) == [(2, [:doubtful_notes])]
+}
+
+test "a robot with an unknown share is always listed, with its next match" {
+  later: List<Match> = [
+    first_play(4, [scored([7, 8], 1, 0)]),
+    first_play(9, [Group { robots: [7, 9] }]),
+    first_play(6, [Group { robots: [7] }]),
+  ]
+  findings =
+    Analysis.of(event_of(solo_matches(clear_winner) + later), thorough_notes(clear_winner), 1, 1)
+  tangled: List<Reason> = [:inseparable(["cargo", "climb"]), :few_matches(1), :seldom_watched(0)]
+  expect entries(findings) == [
+    Entry { robot: 7, reasons: tangled, next_match: 6 },
+    Entry { robot: 8, reasons: tangled, next_match: none },
+    Entry { robot: 9, reasons: [:not_played], next_match: 9 },
+  ]
+}
