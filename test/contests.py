@@ -1,0 +1,171 @@
+#!/usr/bin/env python3
+# Runs the built program over real sockets on made-up contests, and compares its table of shares
+# with a plain model in exact fractions. `contests.py ROBOTS` times one event of that size.
+import http.server
+import json
+import math
+import os
+import random
+import re
+import statistics
+import subprocess
+import sys
+import threading
+import time
+from fractions import Fraction
+
+TASKS = ["auto", "cargo", "panels", "climb", "park"]
+bodies = {}
+
+
+class Servers(http.server.BaseHTTPRequestHandler):
+    def do_GET(self):
+        body = json.dumps(bodies[self.path]).encode()
+        self.send_response(200)
+        self.send_header("Content-Length", str(len(body)))
+        self.end_headers()
+        self.wfile.write(body)
+
+    def log_message(self, *_):
+        pass
+
+
+server = http.server.ThreadingHTTPServer(("127.0.0.1", int(os.environ["PORT"])), Servers)
+threading.Thread(target=server.serve_forever, daemon=True).start()
+
+
+def printed_shares(results, notes):
+    """Returns each robot's cells: matches played, matches watched, and a share for each task."""
+    bodies["/events/e/results"] = {"tasks": TASKS, "results": results}
+    bodies["/events/e/notes"] = {"notes": notes}
+    url = f"http://127.0.0.1:{server.server_port}"
+    team = next(r for r in results if r["play"] == 2)["groups"][0]["robots"][0]
+    report = subprocess.run(
+        [os.environ["PROGRAM"], "e", "--team", str(team)],
+        env={"RESULTS_URL": url, "SCOUTING_URL": url},
+        check=True, stdout=subprocess.PIPE, encoding="utf-8",
+    ).stdout
+    table = report.split("Each robot's")[1].split("\n\n")[0].splitlines()[2:]
+    rows = [re.split(r"\s{2,}", line.strip()) for line in table]
+    return {int(row[0]): row[1:] for row in rows}
+
+
+def contest(rng, skill, matches, group_size, noise, watched):
+    """Returns what the servers send, and for each task the equations that ought to count."""
+    results, notes, equations = [], [], {task: [] for task in TASKS}
+    played, seen = dict.fromkeys(skill, 0), dict.fromkeys(skill, 0)
+    for number in range(1, matches + 1):
+        robots = rng.sample(sorted(skill), 2 * group_size)
+        play, revision = 2 if number % 7 == 1 else 1, rng.randrange(2)
+        about = {"match": number, "play": play}
+        groups = []
+        for members in robots[:group_size], robots[group_size:]:
+            did = {r: {t: skill[r][t] + rng.randint(0, noise) for t in TASKS} for r in members}
+            totals = {task: sum(did[r][task] for r in members) for task in TASKS}
+            groups.append({"robots": members, "score": {"tasks": totals, "penalty_points": rng.randrange(40)}})
+            for task in TASKS:
+                equations[task].append((members, totals[task]))
+            for robot in members:
+                played[robot] += 1
+                if rng.random() >= watched:
+                    continue
+                seen[robot] += 1
+                counts = [
+                    {t: max(0, did[robot][t] - rng.randint(0, noise)) for t in rng.sample(TASKS, 3)}
+                    for _ in range(rng.randint(1, 4))
+                ]
+                notes += [{**about, "scout": f"S{i}", "robot": robot, "tasks": c} for i, c in enumerate(counts)]
+                for task in TASKS:
+                    if votes := [Fraction(c[task]) for c in counts if task in c]:
+                        equations[task].append(([robot], statistics.median(votes)))
+        results.append({**about, "revision": revision, "groups": groups})
+
+        # None of these may count.
+        wrong = [{"robots": robots, "score": {"tasks": dict.fromkeys(TASKS, 999)}}]
+        if revision:
+            results.append({**about, "groups": wrong})
+        stray = {**about, "scout": "Stray", "robot": robots[0], "tasks": {"auto": 0}}
+        if play == 2:
+            results.append({"match": number, "play": 1, "revision": 3, "groups": wrong})
+            notes += [{**stray, "play": 1}, {**stray, "play": None}]
+        notes.append({**stray, "robot": rng.choice([r for r in skill if r not in robots])})
+        notes.append({**stray, "tasks": {"auto": 0, "climb": 5000}})
+    rng.shuffle(results)
+    rng.shuffle(notes)
+    return results, notes, equations, {r: [str(played[r]), str(seen[r])] for r in skill if played[r]}
+
+
+def model(robots, equations):
+    """Gauss-Jordan on the normal equations. Returns (share, standard error) for separable robots."""
+    n = len(robots)
+    rows = [
+        [Fraction(sum(a in members and b in members for members, _ in equations)) for b in robots]
+        + [Fraction(sum(total for members, total in equations if a in members))]
+        + [Fraction(a == b) for b in robots]
+        for a in robots
+    ]
+    pivots = []
+    for column in range(n):
+        top = len(pivots)
+        found = next((i for i in range(top, n) if rows[i][column]), None)
+        if found is None:
+            continue
+        rows[top], rows[found] = rows[found], rows[top]
+        pivot = [x / rows[top][column] for x in rows[top]]
+        rows = [pivot if i == top else [x - row[column] * p for x, p in zip(row, pivot)] for i, row in enumerate(rows)]
+        pivots.append(column)
+    fit = {robots[column]: row[n] for column, row in zip(pivots, rows)}
+    squares = sum((total - sum(fit.get(r, 0) for r in members)) ** 2 for members, total in equations)
+    spare = len(equations) - len(pivots)
+    return {
+        robots[column]: (row[n], math.sqrt(squares / spare * row[n + 1 + column]) if spare else None)
+        for column, row in zip(pivots, rows)
+        if sum(x != 0 for x in row[:n]) == 1
+    }
+
+
+def made_up_skill(rng, count):
+    return {robot: {task: rng.randrange(30) for task in TASKS} for robot in rng.sample(range(1, 9999), count)}
+
+
+def is_rounded(text, value):
+    return text == "?" if value is None else abs(float(text) - value) <= 0.05 + 1e-9
+
+
+def small_contests_match_the_model():
+    separable = inseparable = 0
+    for seed in range(40):
+        rng = random.Random(seed)
+        results, notes, equations, counts = contest(
+            rng, made_up_skill(rng, 12), rng.randint(2, 12), rng.randint(1, 3), 6, rng.choice([0, 0.1, 0.5])
+        )
+        shares = printed_shares(results, notes)
+        assert {robot: cells[:2] for robot, cells in shares.items()} == counts, seed
+        for index, task in enumerate(TASKS):
+            expected = model(sorted(counts), equations[task])
+            for robot, cells in shares.items():
+                cell = cells[2 + index]
+                if robot in expected:
+                    separable += 1
+                    assert all(map(is_rounded, cell.split(" ±"), expected[robot])), (seed, robot, task, cell)
+                else:
+                    inseparable += 1
+                    assert cell == "inseparable", (seed, robot, task, cell)
+    assert separable > 200 and inseparable > 200, (separable, inseparable)
+
+
+def a_large_contest_gives_back_the_true_skills(count):
+    rng = random.Random(0)
+    skill = made_up_skill(rng, count)
+    results, notes, _, counts = contest(rng, skill, 2 * count, 3, 0, 0.7)
+    start = time.monotonic()
+    shares = printed_shares(results, notes)
+    print(f"{count} robots, {2 * count} matches and {len(notes)} notes: {time.monotonic() - start:.1f} s")
+    assert shares == {r: counts[r] + [f"{skill[r][task]}.0 ±0.0" for task in TASKS] for r in counts}
+
+
+if len(sys.argv) > 1:
+    a_large_contest_gives_back_the_true_skills(int(sys.argv[1]))
+else:
+    small_contests_match_the_model()
+    a_large_contest_gives_back_the_true_skills(100)
