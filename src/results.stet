@@ -74,6 +74,17 @@ fn Match.sorted_groups(self) -> List<Group> {
 
 // Only the results that stand are checked, so that a correction can mend a faulty one.
 pub fn Event.of(published: Published) -> Event fails Inconsistent {
+  // Whatever stands was published, and no match is dropped or left at a play that was replayed.
+  claim if succeeds {
+    every number, kept in result.matches { kept.number == number and published.results.has(kept) }
+  }
+
+  claim if succeeds {
+    every version in published.results {
+      result.matches.get(version.number) is some(kept) and version.play <= kept.play
+    }
+  }
+
   tasks = published.tasks
   if tasks.is_empty() { fail Inconsistent { message: "no tasks are listed" } }
   if Set.of(tasks).size < tasks.size { fail Inconsistent { message: "a task is listed twice" } }

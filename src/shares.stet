@@ -40,6 +40,9 @@ fn official_measurements(groups: [Group], task: Str) -> List<Measurement> {
 }
 
 fn scouted_measurements(seen: [Appearance], task: Str) -> List<Measurement> {
+  // An appearance is never measured more than once, however many notes it has.
+  claim result.size <= seen.size
+
   seen.filter_map(one => Measurement {
     robots: [one.robot],
     half_points: try one.half_points(task),

@@ -45,6 +45,10 @@ fn candidate(robot: Robot, robot_shares: [Share], weights: [F64]) -> Candidate? 
 // The sort is stable, so a tie goes to the one that came first.
 fn choose(candidates: [Candidate], ours: Robot, size: Size) -> (List<Candidate>, List<Candidate>) {
   claim every chosen in result.0 { chosen.robot != ours }
+  claim every chosen in result.0 {
+    every other in result.1 { not (other.fit.points > chosen.fit.points) }
+  }
+
   claim result.0.size == min(size, candidates.count(other => other.robot != ours))
   claim result.0.size + result.1.size == candidates.count(other => other.robot != ours)
 
@@ -56,7 +60,11 @@ fn choose(candidates: [Candidate], ours: Robot, size: Size) -> (List<Candidate>,
 pub fn Shortlist.of(estimates: Shares, ours: Robot, size: Size) -> Shortlist {
   require estimates.by_robot.has(ours)
   claim every chosen in result.chosen { chosen.robot != ours }
-  claim result.chosen.size <= size
+  claim every chosen in result.chosen {
+    every other in result.passed_over { not (other.fit.points > chosen.fit.points) }
+  }
+
+  claim result.chosen.size == size or (result.chosen.size < size and result.passed_over.is_empty())
 
   weights = task_weights(estimates, ours)
   candidates =
