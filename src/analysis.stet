@@ -17,7 +17,7 @@ pub data Analysis {
   shortlist: Shortlist,
 }
 
-pub fn Analysis.of(take event: Event, scouted: [Note], ours: Robot, size: Size) -> Analysis {
+pub fn Analysis.of(take event: Event, scouted: [Note], ours: Robot, size: Int) -> Analysis {
   review = notes.review(event, scouted)
   seen = appearances.gather(review.usable)
   estimates = shares.estimate(event, seen)

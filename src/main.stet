@@ -4,7 +4,6 @@
 import cli
 import io
 import system
-import tasks
 import ./analysis { Analysis }
 import ./least_squares
 import ./report
@@ -21,7 +20,7 @@ data Options {
   no_notes: Bool,     // use the official results alone
 }
 
-type ListSize = Size where it >= 1
+type ListSize = Int where it >= 1
 
 Options is cli.Cli { event as "EVENT", team as "--team NUMBER" }
 
@@ -43,17 +42,18 @@ fn connect(options: Options) -> (ResultsServer, ScoutingServer?) {
 
 fn fetch(options: Options) -> (Published, Scouting) {
   (official, scouts) = connect(options) catch e { fail failure(:bad_setting, "{e}") }
-  tasks.all(
-    () => official.fetch(options.event) catch e {
-      fail failure(:not_fetched, "can't get the results: {e.operator_message()}")
-    },
-    () => (scouts else return Scouting {}).fetch(options.event) catch e {
-      fail failure(
-        :not_fetched,
-        "can't get the notes (--no-notes does without): {e.operator_message()}",
-      )
-    },
-  )
+  published = official.fetch(options.event) catch e {
+    fail failure(:not_fetched, "can't get the results: {e.operator_message()}")
+  }
+
+  // The notes come second, so that --no-notes is only suggested when it would help.
+  server = scouts else return (published, Scouting {})
+  scouting = server.fetch(options.event) catch e {
+    reason = e.operator_message()
+    fail failure(:not_fetched, "can't get the notes: {reason}. To do without, pass --no-notes")
+  }
+
+  (published, scouting)
 }
 
 fn run(options: Options) {

@@ -143,3 +143,21 @@ test "before any match is scored, nobody is ranked" {
     expect result.stdout.contains("Partners for 1\n  No other robot's share is known yet.\n")
   })
 }
+
+test "a mistyped event is blamed on the results, even if the scouting server says so first" {
+  with_servers(() => {
+    set_peer("results", :slow(1s))
+    expect run_command("sprung --team 1") == CommandResult {
+      exit_code: 3,
+      stderr: "real-share: can't get the results: the peer refused it: 404\n",
+    }
+  })
+}
+
+test "the shortlist is as long as was asked for" {
+  with_servers(() => {
+    report = run_command("{usual_command} --top 2").stdout
+    expect report.lines()[5..8].map(line => line.words().list()[..2].join(" "))
+      == ["1 3", "2 2", "Fit counts"]
+  })
+}

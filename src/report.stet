@@ -100,7 +100,7 @@ fn reason_text(reason: Reason) -> Text {
     :not_played => "hasn't played"
     :inseparable(tasks) => "inseparable in {listed(tasks)}"
     :few_matches(count) => "played only {count.with_noun("match", "matches")}"
-    :seldom_watched(0) => "never watched"
+    :seldom_watched(0) => "no usable notes"
     :seldom_watched(count) => "watched in only {count.with_noun("match", "matches")}"
     :never_recorded(tasks) => "no notes on {listed(tasks, "or")}"
     :doubtful_notes => "its notes conflict"

@@ -43,7 +43,8 @@ fn candidate(robot: Robot, robot_shares: [Share], weights: [F64]) -> Candidate? 
 }
 
 // The sort is stable, so a tie goes to the one that came first.
-fn choose(candidates: [Candidate], ours: Robot, size: Size) -> (List<Candidate>, List<Candidate>) {
+fn choose(candidates: [Candidate], ours: Robot, size: Int) -> (List<Candidate>, List<Candidate>) {
+  require size >= 0
   claim every chosen in result.0 { chosen.robot != ours }
   claim every chosen in result.0 {
     every other in result.1 { not (other.fit.points > chosen.fit.points) }
@@ -57,8 +58,8 @@ fn choose(candidates: [Candidate], ours: Robot, size: Size) -> (List<Candidate>,
   (ranked, rest)
 }
 
-pub fn Shortlist.of(estimates: Shares, ours: Robot, size: Size) -> Shortlist {
-  require estimates.by_robot.has(ours)
+pub fn Shortlist.of(estimates: Shares, ours: Robot, size: Int) -> Shortlist {
+  require estimates.by_robot.has(ours) and size >= 0
   claim every chosen in result.chosen { chosen.robot != ours }
   claim every chosen in result.chosen {
     every other in result.passed_over { not (other.fit.points > chosen.fit.points) }

@@ -13,7 +13,7 @@ Worth watching again
   3 (no match scheduled): played only 2 matches; watched in only 1 match; no notes on cargo; its notes conflict
   2 (no match scheduled): played only 2 matches; watched in only 1 match; no notes on cargo; its notes conflict
   7 (next in match 4): inseparable in cargo; played only 1 match; watched in only 1 match; no notes on cargo
-  8 (no match scheduled): inseparable in cargo; played only 1 match; never watched
+  8 (no match scheduled): inseparable in cargo; played only 1 match; no usable notes
   1 (no match scheduled): played only 2 matches; watched in only 1 match; no notes on climb
   9 (next in match 4): hasn't played
 
