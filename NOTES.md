@@ -20,3 +20,29 @@
 5. A note that the official results rule out never changes an estimate, and we're told of it.
 6. A task that a scout didn't record is unknown, and is never taken for zero.
 7. Our own robot is never on our shortlist, and no robot is left off it for one that fits worse.
+
+## Other rules
+- Robots and matches go by positive whole numbers, and points are whole and never negative.
+- The results are refused if one that stands makes no sense, or has a different twin with the same
+  play and revision. A replaced one only has to be well formed.
+- A note that can't be read is reported, and the others are still used. A note that's ruled out in
+  one task is set aside whole, since it may be about another robot.
+- A note on a replayed match that doesn't say which play it saw is set aside.
+- An appearance has the median of its scouts' figures. A scout has one vote, which is their last
+  usable figure, and their name's case and outer spaces don't matter.
+- In the least squares, an appearance weighs the same as a group's score. A share may be negative.
+- A guess at what a note meant changes one number, and has to fit the scores: a match within two or
+  with two digits swapped, or a robot with one digit changed, added or dropped, or two swapped.
+- Notes on one performance conflict if they differ by over 3 points and over a third of the larger.
+  So do teammates' notes whose sum is that far from their group's score, unless an unwatched teammate
+  could make up the rest. Such notes are used, and reported.
+- A robot that's inseparable in some tasks is ranked by the others, and its fit says "at least". One
+  with no known share isn't ranked. A tie goes to the lower number.
+- If our own share of a task is unknown, that task counts for 75% in a fit.
+- Evidence is thin if a share is unknown, the robot has played under 3 matches or been watched in
+  under 2, a task was never recorded for it, or its notes conflict.
+- A robot with thin evidence is worth watching again if it's ours, is shortlisted, has an unknown
+  share, or is within two standard errors of the shortlist's last place. So is any robot within one
+  standard error of the nearest on the other side of the cut, which is a "close call". An unknown
+  margin counts as within both.
+- Each server is tried up to three times. If either can't be read, there's no report.
