@@ -1,50 +1,24 @@
 #!/usr/bin/env python3
 # Runs the built program over real sockets on made-up contests, and compares its table of shares
 # with a plain model in exact fractions. `contests.py ROBOTS` times one event of that size.
-import http.server
-import json
 import math
-import os
 import random
 import re
 import statistics
-import subprocess
 import sys
-import threading
 import time
 from fractions import Fraction
 
+from model import least_squares
+from program import printed_report
+
 TASKS = ["auto", "cargo", "panels", "climb", "park"]
-bodies = {}
-
-
-class Servers(http.server.BaseHTTPRequestHandler):
-    def do_GET(self):
-        body = json.dumps(bodies[self.path]).encode()
-        self.send_response(200)
-        self.send_header("Content-Length", str(len(body)))
-        self.end_headers()
-        self.wfile.write(body)
-
-    def log_message(self, *_):
-        pass
-
-
-server = http.server.ThreadingHTTPServer(("127.0.0.1", int(os.environ["PORT"])), Servers)
-threading.Thread(target=server.serve_forever, daemon=True).start()
 
 
 def printed_shares(results, notes):
     """Returns each robot's cells: matches played, matches watched, and a share for each task."""
-    bodies["/events/e/results"] = {"tasks": TASKS, "results": results}
-    bodies["/events/e/notes"] = {"notes": notes}
-    url = f"http://127.0.0.1:{server.server_port}"
     team = next(r for r in results if r["play"] == 2)["groups"][0]["robots"][0]
-    report = subprocess.run(
-        [os.environ["PROGRAM"], "e", "--team", str(team)],
-        env={"RESULTS_URL": url, "SCOUTING_URL": url},
-        check=True, stdout=subprocess.PIPE, encoding="utf-8",
-    ).stdout
+    report = printed_report(TASKS, results, notes, team)
     table = report.split("Each robot's")[1].split("\n\n")[0].splitlines()[2:]
     rows = [re.split(r"\s{2,}", line.strip()) for line in table]
     return {int(row[0]): row[1:] for row in rows}
@@ -95,35 +69,6 @@ def contest(rng, skill, matches, group_size, noise, watched):
     return results, notes, equations, {r: [str(played[r]), str(seen[r])] for r in skill if played[r]}
 
 
-def model(robots, equations):
-    """Gauss-Jordan on the normal equations. Returns (share, standard error) for separable robots."""
-    n = len(robots)
-    rows = [
-        [Fraction(sum(a in members and b in members for members, _ in equations)) for b in robots]
-        + [Fraction(sum(total for members, total in equations if a in members))]
-        + [Fraction(a == b) for b in robots]
-        for a in robots
-    ]
-    pivots = []
-    for column in range(n):
-        top = len(pivots)
-        found = next((i for i in range(top, n) if rows[i][column]), None)
-        if found is None:
-            continue
-        rows[top], rows[found] = rows[found], rows[top]
-        pivot = [x / rows[top][column] for x in rows[top]]
-        rows = [pivot if i == top else [x - row[column] * p for x, p in zip(row, pivot)] for i, row in enumerate(rows)]
-        pivots.append(column)
-    fit = {robots[column]: row[n] for column, row in zip(pivots, rows)}
-    squares = sum((total - sum(fit.get(r, 0) for r in members)) ** 2 for members, total in equations)
-    spare = len(equations) - len(pivots)
-    return {
-        robots[column]: (row[n], math.sqrt(squares / spare * row[n + 1 + column]) if spare else None)
-        for column, row in zip(pivots, rows)
-        if sum(x != 0 for x in row[:n]) == 1
-    }
-
-
 def made_up_skill(rng, count):
     return {robot: {task: rng.randrange(30) for task in TASKS} for robot in rng.sample(range(1, 9999), count)}
 
@@ -142,12 +87,14 @@ def small_contests_match_the_model():
         shares = printed_shares(results, notes)
         assert {robot: cells[:2] for robot, cells in shares.items()} == counts, seed
         for index, task in enumerate(TASKS):
-            expected = model(sorted(counts), equations[task])
+            expected = least_squares(sorted(counts), equations[task])
             for robot, cells in shares.items():
                 cell = cells[2 + index]
                 if robot in expected:
                     separable += 1
-                    assert all(map(is_rounded, cell.split(" ±"), expected[robot])), (seed, robot, task, cell)
+                    share, variance = expected[robot]
+                    figures = share, None if variance is None else math.sqrt(variance)
+                    assert all(map(is_rounded, cell.split(" ±"), figures)), (seed, robot, task, cell)
                 else:
                     inseparable += 1
                     assert cell == "inseparable", (seed, robot, task, cell)
