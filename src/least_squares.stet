@@ -3,10 +3,9 @@
 // The arithmetic is exact. Whether the data separates two robots is a question of whether certain
 // numbers are zero, and floats could only answer it with a tolerance.
 import big { Integer }
+import ./fraction { Fraction }
 
 pub data Equation { unknowns: List<Size>, total: Int }
-
-pub type Fraction { pub readonly numerator: Integer, pub readonly denominator: Integer }
 
 // An unknown that has the same value in every best fit.
 pub data Determined {
@@ -66,9 +65,7 @@ fn Tableau.sweep(edit self, unknown: Size) {
   @scale = pivot
 }
 
-fn Tableau.fraction(self, take numerator: Integer) -> Fraction {
-  Fraction { numerator, denominator: @scale }
-}
+fn Tableau.fraction(self, take numerator: Integer) -> Fraction { Fraction(numerator, @scale) }
 
 // A free unknown is one that couldn't be swept. Raising it by 1, and lowering each swept unknown by
 // their shared cell, fits just as well. So it's tangled with those whose cell isn't zero.
@@ -107,15 +104,10 @@ fn Tableau.column_sum(self, rows: [Size], column: Size) -> Integer {
 // holds minus that of the inverse matrix.
 fn Tableau.determined(self, unknown: Size, spare_equations: Size) -> Determined {
   last = @rows.size - 1
-  variance = Fraction {
-    numerator: @cell(last, last).mul(@cell(unknown, unknown).neg()),
-    denominator: @scale.mul(@scale).mul_int(spare_equations),
-  }
-
-  Determined {
-    value: @fraction(@cell(last, unknown)),
-    variance: if spare_equations > 0 { variance } else { none },
-  }
+  value = @fraction(@cell(last, unknown))
+  if spare_equations == 0 { return Determined { value, variance: none } }
+  scatter = @fraction(@cell(last, last)).div(Fraction.of(spare_equations))
+  Determined { value, variance: scatter.mul(@fraction(@cell(unknown, unknown).neg())) }
 }
 
 // Finds the values of the unknowns 0..count that make the sum of the squared errors least.
@@ -142,10 +134,4 @@ pub fn solve(count: Size, equations: [Equation]) -> Solution {
   }
 
   Solution { values, tangles }
-}
-
-pub type TooLargeForFloat {}
-
-pub fn Fraction.to_float(self) -> F64 {
-  @numerator.divide_to_float(@denominator) else fail TooLargeForFloat {}
 }

@@ -5,7 +5,7 @@ import cli
 import io
 import system
 import ./analysis { Analysis }
-import ./least_squares
+import ./fraction
 import ./report
 import ./results { Event, Published, Robot }
 import ./servers { ResultsServer, Scouting, ScoutingServer }
@@ -66,15 +66,12 @@ fn run(options: Options) {
     fail failure(:unusable_data, "robot {options.team} isn't in any match of this event")
   }
 
-  findings = Analysis.of(
-    event, scouting.notes, options.team, options.top,
-  ) catch least_squares.TooLargeForFloat(_) {
+  findings = Analysis.of(event, scouting.notes, options.team, options.top)
+  text = report.render(findings, scouting.unreadable) catch fraction.TooLargeForFloat(_) {
     fail failure(:unusable_data, "an estimate is too large to show")
   }
 
-  io.write_stdout(report.render(findings, scouting.unreadable)) catch e {
-    fail failure(:output_lost, "the output is incomplete: {e}")
-  }
+  io.write_stdout(text) catch e { fail failure(:output_lost, "the output is incomplete: {e}") }
 }
 
 fn main() -> u8 {

@@ -15,8 +15,8 @@ import ./watchlist { Entry, Reason }
 fn points_text(points: F64) -> Text { ((points * 10.0).round() / 10.0 + 0.0).to_fixed(1) }
 
 fn estimate_text(estimate: Estimate) -> Text {
-  margin = if estimate.margin is some(known) { points_text(known) } else { "?" }
-  "{points_text(estimate.points)} ±{margin}"
+  margin = if estimate.variance is some(known) { points_text(known.to_float().sqrt()) } else { "?" }
+  "{points_text(estimate.points.to_float())} ±{margin}"
 }
 
 fn share_text(share: Share) -> Text {
@@ -62,7 +62,7 @@ fn results_summary(event: Event) -> Text {
 fn weights_line(findings: Analysis) -> Text {
   parts = List.filled_by(findings.event.tasks.size, task => {
     is_known = findings.shares.by_robot[findings.ours][task] is :known(_)
-    percent = (100.0 * findings.shortlist.weights[task]).to_fixed(0)
+    percent = (100.0 * findings.shortlist.weights[task].to_float()).to_fixed(0)
     "{findings.event.tasks[task]} at {percent}%{if is_known { "" } else { " (ours is unknown)" }}"
   })
 
@@ -134,7 +134,12 @@ fn share_lines(findings: Analysis) -> List<Text> {
 }
 
 fn tangle_line(tangle: Tangle) -> Text {
-  together = if tangle.total is some(total) { " ({points_text(total)} between them)" } else { "" }
+  together = if tangle.total is some(total) {
+    " ({points_text(total.to_float())} between them)"
+  } else {
+    ""
+  }
+
   "{tangle.task}: {numbers(tangle.robots)}{together}"
 }
 

@@ -1,6 +1,7 @@
 // Short ways to write a contest in a test. Its tasks are cargo and climb.
 import ./notes { Note }
 import ./results { Event, Group, Match, MatchNumber, Points, Published, Robot, Score }
+import ./shares { Estimate }
 
 pub fn scored(
   take robots: List<Robot>,
@@ -30,3 +31,5 @@ pub fn note(
   tasks = Map<Text, Points?>.of_pairs([("cargo", cargo), ("climb", climb)])
   Note { scout, match_number, robot, tasks }
 }
+
+pub fn margin(estimate: Estimate) -> F64? { (try estimate.variance).to_float().sqrt() }

@@ -1,15 +1,16 @@
 // Each robot's share of each task: the points that it adds to its group in an average match.
 import ./appearances { Appearance }
+import ./fraction { Fraction }
 import ./least_squares { Equation, Solution }
 import ./results { Event, Group, Robot }
 
-// `margin` is one standard error, and is none if there's too little data to tell.
-pub data Estimate { points: F64, margin: F64? }
+// `variance` is the square of the standard error, and is none if there's too little data to tell.
+pub data Estimate { points: Fraction, variance: Fraction? }
 
 pub type Share = known(Estimate) | inseparable | not_played
 
 // Robots whose shares of a task can't be separated, though their total may be known.
-pub data Tangle { task: Text, robots: List<Robot>, total: F64? }
+pub data Tangle { task: Text, robots: List<Robot>, total: Fraction? }
 
 // Each robot has a share for each of the event's tasks, in the same order.
 pub data Shares { by_robot: Map<Robot, List<Share>>, tangles: List<Tangle> }
@@ -60,10 +61,12 @@ fn solve(robots: [Robot], measurements: [Measurement]) -> Solution {
   least_squares.solve(robots.size, equations)
 }
 
+fn halved(number: Fraction) -> Fraction { number.mul(Fraction.of(1, 2)) }
+
 fn share_of(value: least_squares.Determined?) -> Share {
   determined = value else return :inseparable
-  margin = determined.variance.map(variance => variance.to_float().sqrt() / 2.0)
-  :known(Estimate { points: determined.value.to_float() / 2.0, margin })
+  variance = determined.variance.map(of_half_points => halved(halved(of_half_points)))
+  :known(Estimate { points: halved(determined.value), variance })
 }
 
 pub fn estimate(event: Event, seen: [Appearance]) -> Shares {
@@ -78,17 +81,13 @@ pub fn estimate(event: Event, seen: [Appearance]) -> Shares {
     for i, robot in players { by_robot[robot][task_index] = share_of(solution.values[i]) }
     for tangle in solution.tangles {
       robots = tangle.unknowns.map(i => players[i])
-      tangles.push(Tangle {
-        task,
-        robots,
-        total: tangle.total.map(total => total.to_float() / 2.0),
-      })
+      tangles.push(Tangle { task, robots, total: tangle.total.map(total => halved(total)) })
     }
   }
 
   Shares { by_robot, tangles }
 }
 
-pub fn Share.points(self) -> F64? {
+pub fn Share.points(self) -> Fraction? {
   if self is :known(known) { known.points } else { none }
 }

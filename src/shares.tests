@@ -1,9 +1,13 @@
 import ./notes { Note }
 import ./results { Match }
-import ./samples { event_of, first_play, note, scored }
+import ./samples { event_of, first_play, margin, note, scored }
 
 fn points(shares: Shares, robot: Robot) -> List<F64?> {
-  shares.by_robot[robot].map(share => share.points())
+  shares.by_robot[robot].map(share => (try share.points()).to_float())
+}
+
+fn tangles(shares: Shares) -> List<(Text, List<Robot>, F64?)> {
+  shares.tangles.map(one => (copy one.task, copy one.robots, one.total.map(sum => sum.to_float())))
 }
 
 fn with_notes(take versions: List<Match>, usable: [Note]) -> Shares {
@@ -43,25 +47,21 @@ test "robots that always play together are marked, and one that's only scheduled
   ])
   expect shares.by_robot[7] == [:inseparable, :inseparable]
   expect shares.by_robot[9] == [:not_played, :not_played]
-  expect shares.tangles == [
-    Tangle { task: "cargo", robots: [7, 8], total: 25.0 },
-    Tangle { task: "climb", robots: [7, 8], total: 4.0 },
-  ]
+  expect tangles(shares) == [("cargo", [7, 8], 25.0), ("climb", [7, 8], 4.0)]
 }
 
 test "the margin is the standard error" {
   shares = from_results([first_play(1, [scored([1], 4, 3)]), first_play(2, [scored([1], 10, 3)])])
-  expect shares.by_robot[1] == [
-    :known(Estimate { points: 7.0, margin: 3.0 }),
-    :known(Estimate { points: 3.0, margin: 0.0 }),
-  ]
+  [:known(cargo), :known(climb)] = shares.by_robot[1] else panic("it played alone")
+  expect points(shares, 1) == [7.0, 3.0]
+  expect (margin(cargo), margin(climb)) == (3.0, 0.0)
 }
 
 test "a note separates a pair in just the task that it records" {
   shares = with_notes([first_play(1, [scored([7, 8], 20, 4)])], [note("Ana", 1, 7, cargo: 15)])
   expect points(shares, 7) == [15.0, none]
   expect points(shares, 8) == [5.0, none]
-  expect shares.tangles == [Tangle { task: "climb", robots: [7, 8], total: 4.0 }]
+  expect tangles(shares) == [("climb", [7, 8], 4.0)]
 }
 
 test "a crowd of scouts who agree counts for no more than one" {

@@ -1,4 +1,5 @@
 // Ranks partners by how well they complement our own robot.
+import ./fraction { Fraction, is_less }
 import ./results { Robot }
 import ./shares { Estimate, Share, Shares }
 
@@ -7,53 +8,123 @@ import ./shares { Estimate, Share, Shares }
 pub data Candidate { robot: Robot, fit: Estimate, is_partial: Bool }
 
 // `chosen` and `passed_over` each have the best first. `weights` has one for each task.
-pub data Shortlist { weights: List<F64>, chosen: List<Candidate>, passed_over: List<Candidate> }
+pub data Shortlist {
+  weights: List<Fraction>,
+  chosen: List<Candidate>,
+  passed_over: List<Candidate>,
+}
 
 // What a partner's point in a task is worth to us: all of it if we score nothing there, and down to
 // half if we're the best. If our own share is unknown, it's midway.
-fn weight(ours: F64?, best: F64) -> F64 {
-  points = ours else return 0.75
-  if points <= 0.0 { 1.0 } else { 1.0 - 0.5 * points / best }
+fn weight(ours: Fraction?, best: Fraction) -> Fraction {
+  points = ours else return Fraction.of(3, 4)
+  if not points.is_positive() { return Fraction.of(1) }
+  Fraction.of(1).sub(Fraction.of(1, 2).mul(points.div(best)))
 }
 
-fn task_weights(estimates: Shares, ours: Robot) -> List<F64> {
+// Returns the largest known share of a task, or 0 if none is positive.
+fn best_share(estimates: Shares, task: Size) -> Fraction {
+  var best = Fraction.of(0)
+  for _, robot_shares in estimates.by_robot {
+    if robot_shares[task].points() is some(points) and best.is_below(points) { best = points }
+  }
+
+  best
+}
+
+fn task_weights(estimates: Shares, ours: Robot) -> List<Fraction> {
   own_shares = estimates.by_robot[ours]
-  List.filled_by(own_shares.size, task => {
-    known = estimates.by_robot.filter_map((_, robot_shares) => robot_shares[task].points())
-    weight(own_shares[task].points(), known.max() else 0.0)
-  })
+  List.filled_by(
+    own_shares.size,
+    task => weight(own_shares[task].points(), best_share(estimates, task)),
+  )
 }
 
-// Returns none for a robot with no known share. The margin takes the tasks' errors as independent.
-fn candidate(robot: Robot, robot_shares: [Share], weights: [F64]) -> Candidate? {
-  var points = 0.0, variance: F64? = 0.0, known_tasks = 0
+// Returns none for a robot with no known share. The variance takes the tasks' errors as
+// independent.
+fn candidate(robot: Robot, robot_shares: [Share], weights: [Fraction]) -> Candidate? {
+  var points = Fraction.of(0), variance: Fraction? = Fraction.of(0), known_tasks = 0
   for task, share in robot_shares {
     :known(estimate) = share else continue
     known_tasks += 1
-    points += weights[task] * estimate.points
-    variance = match (variance, estimate.margin) {
-      (some(sum), some(margin)) => sum + (weights[task] * margin).powi(2)
+    points = points.add(weights[task].mul(estimate.points))
+    variance = match (variance, estimate.variance) {
+      (some(sum), some(own)) => sum.add(weights[task].squared().mul(own))
       else => none
     }
   }
 
   if known_tasks == 0 { return none }
-  fit = Estimate { points, margin: variance.map(sum => sum.sqrt()) }
-  Candidate { robot, fit, is_partial: known_tasks < robot_shares.size }
+  Candidate {
+    robot,
+    fit: Estimate { points, variance },
+    is_partial: known_tasks < robot_shares.size,
+  }
 }
 
-// The sort is stable, so a tie goes to the one that came first.
+// `a` fits better than `b`, or just as well and has the lower number.
+pub spec fn ranks_above(a: Candidate, b: Candidate) -> Bool {
+  is_less(b.fit.points, a.fit.points)
+    or (not is_less(a.fit.points, b.fit.points) and a.robot < b.robot)
+}
+
+pub spec fn is_in_order(ranked: [Candidate]) -> Bool {
+  every j in 0..ranked.size {
+    every i in 0..j { not ranks_above(ranked[j], ranked[i]) }
+  }
+}
+
+fn Candidate.beats(self, other: Candidate) -> Bool {
+  claim result == ranks_above(self, other)
+
+  if other.fit.points.is_below(@fit.points) { return true }
+  @robot < other.robot and not @fit.points.is_below(other.fit.points)
+}
+
+fn place_for(newcomer: Candidate, ranked: [Candidate]) -> Size {
+  proved require is_in_order(ranked)
+  claim result <= ranked.size
+  claim every i in 0..ranked.size { ranks_above(newcomer, ranked[i]) == (i >= result) }
+
+  var low: Size = 0, high = ranked.size
+  while low < high {
+    invariant low <= high <= ranked.size
+    invariant every i in 0..low { not ranks_above(newcomer, ranked[i]) }
+    invariant every i in high..ranked.size { ranks_above(newcomer, ranked[i]) }
+
+    middle = (low + high) / 2
+    if newcomer.beats(ranked[middle]) { high = middle } else { low = middle + 1 }
+  }
+
+  low
+}
+
+// std's sorts promise an order only if the comparison is proved to return, and one that multiplies
+// big numbers can't be.
+fn best_first(candidates: [Candidate]) -> List<Candidate> {
+  claim is_permutation(result, candidates) and is_in_order(result)
+
+  var ranked = List<Candidate>()
+  for at, one in candidates {
+    invariant is_permutation(ranked, candidates[..at]) and is_in_order(ranked)
+
+    ranked.insert(place_for(one, ranked), one)
+  }
+
+  ranked
+}
+
 fn choose(candidates: [Candidate], ours: Robot, size: Int) -> (List<Candidate>, List<Candidate>) {
   require size >= 0
   claim every chosen in result.0 { chosen.robot != ours }
   claim every chosen in result.0 {
-    every other in result.1 { not (other.fit.points > chosen.fit.points) }
+    every other in result.1 { not is_less(chosen.fit.points, other.fit.points) }
   }
 
   claim result.0.size == min(size, candidates.count(other => other.robot != ours))
   claim result.0.size + result.1.size == candidates.count(other => other.robot != ours)
 
-  var ranked = candidates.filter(other => other.robot != ours).sorted_by(other => -other.fit.points)
+  var ranked = best_first(candidates.filter(other => other.robot != ours))
   rest = ranked.split_off(min(size, ranked.size))
   (ranked, rest)
 }
@@ -62,7 +133,7 @@ pub fn Shortlist.of(estimates: Shares, ours: Robot, size: Int) -> Shortlist {
   require estimates.by_robot.has(ours) and size >= 0
   claim every chosen in result.chosen { chosen.robot != ours }
   claim every chosen in result.chosen {
-    every other in result.passed_over { not (other.fit.points > chosen.fit.points) }
+    every other in result.passed_over { not is_less(chosen.fit.points, other.fit.points) }
   }
 
   claim result.chosen.size == size or (result.chosen.size < size and result.passed_over.is_empty())

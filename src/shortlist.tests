@@ -1,4 +1,8 @@
-fn known(points: F64, margin: F64? = 0.0) -> Share { :known(Estimate { points, margin }) }
+import ./samples
+
+fn known(points: Int, margin: Int? = 0) -> Share {
+  :known(Estimate { points: Fraction.of(points), variance: margin.map(it => Fraction.of(it * it)) })
+}
 
 // The robots are numbered from 1, and robot 1 is ours.
 fn shortlist_of(robots: [List<Share>], size: Size = 9) -> Shortlist {
@@ -7,41 +11,51 @@ fn shortlist_of(robots: [List<Share>], size: Size = 9) -> Shortlist {
 }
 
 fn fits(candidates: [Candidate]) -> List<(Robot, F64)> {
-  candidates.map(one => (one.robot, one.fit.points))
+  candidates.map(one => (one.robot, one.fit.points.to_float()))
 }
 
 test "a robot that does what we can't beats a higher scorer that does what we do" {
-  list =
-    shortlist_of([[known(30.0), known(0.0)], [known(25.0), known(0.0)], [known(0.0), known(15.0)]])
-  expect list.weights == [0.5, 1.0]
+  list = shortlist_of([[known(30), known(0)], [known(25), known(0)], [known(0), known(15)]])
+  expect list.weights.map(one => one.to_float()) == [0.5, 1.0]
   expect fits(list.chosen) == [(3, 15.0), (2, 12.5)]
 }
 
+fn weight_for(ours: Int?, best: Int) -> F64 {
+  weight(ours.map(points => Fraction.of(points)), Fraction.of(best)).to_float()
+}
+
 test "a task's weight stays from a half to one" {
-  expect weight(5.0, 20.0) == 0.875
-  expect weight(-3.0, 20.0) == 1.0 and weight(-3.0, -1.0) == 1.0 and weight(0.0, 0.0) == 1.0
-  expect weight(none, 20.0) == 0.75
+  expect weight_for(5, 20) == 0.875
+  expect weight_for(-3, 20) == 1.0 and weight_for(-3, -1) == 1.0 and weight_for(0, 0) == 1.0
+  expect weight_for(none, 20) == 0.75
+}
+
+test "a tie goes to the lower number, even if floats would round the two fits differently" {
+  list = shortlist_of([
+    [known(2), known(3), known(1)],
+    [known(2), known(0), known(3)],
+    [known(1), known(3), known(2)],
+    [known(3), known(0), known(0)],
+  ])
+  expect fits(list.chosen) == [(2, 23.0 / 6.0), (3, 23.0 / 6.0), (4, 2.0)]
 }
 
 test "a robot is ranked by the shares that are known, and not at all if none are" {
   list = shortlist_of([
-    [known(0.0), known(0.0)],
+    [known(0), known(0)],
     [:inseparable, :inseparable],
-    [known(4.0), :inseparable],
+    [known(4), :inseparable],
     [:not_played, :not_played],
-    [known(1.0), known(2.0)],
+    [known(1), known(2)],
   ])
   expect list.chosen.map(one => (one.robot, one.is_partial)) == [(3, true), (5, false)]
   expect list.passed_over.is_empty()
 }
 
 test "margins add in squares, and one that's unknown makes the whole unknown" {
-  list = shortlist_of([
-    [known(9.0), known(0.0)],
-    [known(2.0, 6.0), known(2.0, 4.0)],
-    [known(1.0, none), known(1.0, 4.0)],
-  ])
-  expect list.chosen.map(one => one.fit.margin) == [5.0, none]
+  list =
+    shortlist_of([[known(9), known(0)], [known(2, 6), known(2, 4)], [known(1, none), known(1, 4)]])
+  expect list.chosen.map(one => samples.margin(one.fit)) == [5.0, none]
 }
 
 type Few = Int where -2 <= it <= 5
@@ -51,9 +65,7 @@ test "every other robot is ranked once, the best first, and a tie goes to the lo
   others: List<(Few, Few)>,
   size: Few,
 ) {
-  robots = ([ours] + others).map(
-    ((cargo, climb)) => List.filled(1, known(F64(cargo))) + [known(F64(climb))]
-  )
+  robots = ([ours] + others).map(((cargo, climb)) => List.filled(1, known(cargo)) + [known(climb)])
   list = shortlist_of(robots, size + 2)
   ranked = fits(list.chosen + list.passed_over)
   expect list.chosen.size == min(size + 2, others.size)

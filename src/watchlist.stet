@@ -1,6 +1,7 @@
 // The robots that are worth watching again: those whose evidence is thin, where that could change
 // our choice.
 import ./analysis { Analysis }
+import ./fraction { Fraction }
 import ./results { MatchNumber, Robot }
 import ./shortlist { Candidate, Shortlist }
 
@@ -42,15 +43,16 @@ fn gaps_in_evidence(findings: Analysis, robot: Robot) -> List<Reason> {
 }
 
 // Whether two fits are within this many standard errors of each other, or may be for all we know.
-fn are_within(errors: F64, a: Candidate, b: Candidate) -> Bool {
-  (some(first), some(second)) = (a.fit.margin, b.fit.margin) else return true
-  (a.fit.points - b.fit.points).abs() <= errors * first.hypot(second)
+fn are_within(errors: Int, a: Candidate, b: Candidate) -> Bool {
+  (some(first), some(second)) = (a.fit.variance, b.fit.variance) else return true
+  gap = a.fit.points.sub(b.fit.points)
+  not Fraction.of(errors * errors).mul(first.add(second)).is_below(gap.squared())
 }
 
 // Compares a robot with the nearest one on the other side of the shortlist's cut.
-fn is_near_cut(list: Shortlist, robot: Robot, errors: F64) -> Bool {
-  (some(last_in), some(first_out)) =
-    (list.chosen.last(), list.passed_over.first()) else return false
+fn is_near_cut(list: Shortlist, robot: Robot, errors: Int) -> Bool {
+  last_in = list.chosen.last() else return false
+  first_out = list.passed_over.first() else return false
   list.chosen.any(one => one.robot == robot and are_within(errors, one, first_out))
     or list.passed_over.any(one => one.robot == robot and are_within(errors, one, last_in))
 }
@@ -61,7 +63,7 @@ fn could_change_choice(findings: Analysis, robot: Robot) -> Bool {
   robot == findings.ours
     or findings.shares.by_robot[robot].any(share => share is not :known(_))
     or findings.shortlist.chosen.any(one => one.robot == robot)
-    or is_near_cut(findings.shortlist, robot, errors: 2.0)
+    or is_near_cut(findings.shortlist, robot, errors: 2)
 }
 
 // The ranked robots come first, best first, and then the others by number.
@@ -72,7 +74,7 @@ pub fn entries(findings: Analysis) -> List<Entry> {
   robots.filter_map(robot => {
     if not could_change_choice(findings, robot) { return none }
     var reasons = gaps_in_evidence(findings, robot)
-    if is_near_cut(list, robot, errors: 1.0) { reasons.push(:close_call) }
+    if is_near_cut(list, robot, errors: 1) { reasons.push(:close_call) }
     if reasons.is_empty() { return none }
     Entry { robot, reasons, next_match: findings.event.next_match(robot) }
   })

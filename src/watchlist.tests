@@ -1,6 +1,7 @@
 import ./notes { Note }
 import ./results { Group, Match, Points }
 import ./samples { event_of, first_play, note, scored }
+import ./shares { Estimate }
 
 // Robots 1 to 4 each play alone three times, and score their usual cargo, give or take 2.
 fn solo_matches(usual: [Points; 4]) -> List<Match> {
@@ -64,4 +65,14 @@ test "a robot with an unknown share is always listed, with its next match" {
     Entry { robot: 8, reasons: tangled, next_match: none },
     Entry { robot: 9, reasons: [:not_played], next_match: 9 },
   ]
+}
+
+fn fit_of(take points: Fraction, take variance: Fraction) -> Candidate {
+  Candidate { robot: 1, fit: Estimate { points, variance }, is_partial: false }
+}
+
+test "a gap of exactly one standard error is within it" {
+  low = fit_of(Fraction.of(3, 10), Fraction.of(9, 100))
+  expect are_within(1, fit_of(Fraction.of(8, 10), Fraction.of(16, 100)), low)
+  expect not are_within(1, fit_of(Fraction.of(801, 1000), Fraction.of(16, 100)), low)
 }
