@@ -1,0 +1,120 @@
+#!/usr/bin/env python3
+# Compares every line that the built program prints with model.py's, on drawn contests.
+# `reports.py COUNT` tries that many.
+import random
+import re
+import sys
+from collections import Counter
+
+from model import Contest
+from program import printed_report
+
+# Many of these numbers are one slip apart.
+ROBOTS = [1, 2, 11, 12, 21, 25, 112, 121, 245, 254, 2540, 971]
+MATCHES = [*range(1, 15), 21, 31, 41, 120]
+SCOUTS = ["Ana", "ana ", " ANA", "Bo", "Cy", "Di"]
+
+# The order of these sections' lines isn't specified.
+UNORDERED = ["Can't be separated", "Notes to check, which were used"]
+
+
+def drawn_contest(rng):
+    """Small scores and little noise make ties, and few matches or notes make thin evidence."""
+    tasks = ["cargo", "auto", "climb"][:rng.randint(1, 3)]
+    robots = rng.sample(ROBOTS, rng.randint(4, 9))
+    ceiling, noise = rng.choice([(3, 0), (4, 0), (3, 1), (3, 2), (12, 3), (40, 9)])
+    skill = {robot: {task: rng.randrange(ceiling) for task in tasks} for robot in robots}
+    size, watched, sloppy = rng.randint(1, 3), rng.choice([0, 0.2, 0.9]), rng.choice([0, 0.1, 0.4])
+    noted_tasks = rng.choice([tasks, tasks, tasks[:1], tasks[:2]])
+    results, notes = [], []
+
+    def note(number, play, robot, did):
+        figures = {task: max(0, did[task] + rng.randint(-noise, noise) // 2) for task in noted_tasks}
+        right = {"scout": rng.choice(SCOUTS), "match": number, "robot": robot, "tasks": figures}
+        if play > 1 or rng.random() < 0.5:
+            right["play"] = play
+        slips = [
+            {"match": rng.choice(MATCHES)},
+            {"match": int(str(number)[::-1])},
+            {"robot": rng.choice(ROBOTS)},
+            {"play": rng.choice([None, 1, 2, 3])},
+            {"tasks": {task: rng.choice([None, 0, points, 2 * points]) for task, points in figures.items()}},
+            {"tasks": {rng.choice([*tasks, "defense"]): rng.randrange(ceiling)}},
+        ]
+        return {**right, **rng.choice(slips)} if rng.random() < sloppy else right
+
+    for number in rng.sample(MATCHES, rng.randint(1, rng.choice([5, len(MATCHES)]))):
+        for play in range(1, rng.choice([1, 1, 1, 1, 2, 3]) + 1):
+            playing = rng.sample(robots, min(2 * size, len(robots)))
+            sides = playing[::2], playing[1::2]
+            for revision in range(rng.choice([1, 1, 1, 2, 3])):
+                did = {r: {task: skill[r][task] + rng.randint(0, noise) for task in tasks} for r in playing}
+                groups = [{"robots": side} for side in sides]
+                if rng.random() < 0.9:
+                    for group in groups:
+                        totals = {task: sum(did[r][task] for r in group["robots"]) for task in tasks}
+                        group["score"] = {"tasks": totals, "penalty_points": rng.choice([0, 1, 50])}
+                results += [{"match": number, "play": play, "revision": revision, "groups": groups}] * rng.randint(1, 2)
+            for robot in playing:
+                if rng.random() < watched:
+                    notes += [note(number, play, robot, did[robot]) for _ in range(rng.randint(1, 4))]
+    rng.shuffle(results)
+    rng.shuffle(notes)
+    latest = max(results, key=lambda r: (r["match"], r["play"], r["revision"]))
+    return tasks, results, notes, latest["groups"][0]["robots"][0], rng.choice([1, 2, 3, 4, 8])
+
+
+def sections_of(report):
+    summary, *rest = (part.splitlines() for part in report.split("\n\n"))
+    return {"": summary, **{title: lines for title, *lines in rest}}
+
+
+def is_printed_as(expected, line):
+    """Spacing aside, the line has to be the model's, with each <number> rounded to a tenth or a percent."""
+    parts = re.split(r"<(.*?)>", " ".join(expected.split()))
+    words, numbers = parts[::2], parts[1::2]
+    shapes = [r"(\d+)" if after.startswith("%") else r"((?!-0\.0)-?\d+\.\d)" for after in words[1:]]
+    found = re.fullmatch("".join(re.escape(w) + shape for w, shape in zip(words, shapes + [""])), " ".join(line.split()))
+    return found and all(
+        abs(float(text) - float(number)) <= (0.05 if "." in text else 0.5) + 1e-9
+        for text, number in zip(found.groups(), numbers)
+    )
+
+
+def check(name, inputs):
+    contest, report = Contest(*inputs), printed_report(*inputs)
+    expected, printed = contest.report(), sections_of(report)
+    assert list(printed) == list(expected), f"{name}: expected the sections {list(expected)} in\n{report}"
+    for title in expected:
+        arrange = sorted if title in UNORDERED else list
+        for wanted, line in zip(arrange(expected[title]), arrange(printed[title]), strict=True):
+            assert is_printed_as(wanted, line), f"{name}: expected\n  {wanted}\nfor\n{line}\nin\n{report}"
+    return contest, report
+
+
+# Each of these has to turn up, or the drawn contests wouldn't be testing it.
+PHRASES = [
+    " fair ", " thin ", " close call  ", "at least", "±?", "ours is unknown", "No other robot's", "hasn't played",
+    "inseparable in", "played only", "watched in only", "no usable notes", "no notes on", "its notes conflict",
+    "next in match", "between them", "no such match", "no such play", "isn't in that match", "which play it saw",
+    "whole group scored", "no points for any", "isn't an official task", "Was it match", "Was it robot",
+    "range from", "add up to",
+]
+
+# Rounding in floats once decided a tie or a close call in these contests.
+ROUNDED_TIES = [433, 571, 2215, 3613]
+
+
+def drawn_contests_match_the_model(count):
+    met = Counter()
+    for seed in sorted({*range(count), *ROUNDED_TIES}):
+        contest, report = check(f"seed {seed}", drawn_contest(random.Random(seed)))
+        met.update(phrase for phrase in PHRASES if phrase in report)
+        fits = [contest.fits[robot][0] for robot in contest.ranked]
+        met["tie"] += len(set(fits)) < len(fits)
+        met["tie at the cut"] += bool(contest.passed_over) and contest.gap_to_cut(contest.chosen[-1])[0] == 0
+    rare = {case: met[case] for case in [*PHRASES, "tie", "tie at the cut"] if met[case] < 3}
+    assert not rare, rare
+
+
+drawn_contests_match_the_model(int(sys.argv[1]) if len(sys.argv) > 1 else 500)
