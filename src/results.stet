@@ -22,17 +22,40 @@ pub Match is Json { number as "match" }
 pub data Published is Json { tasks: List<Text>, results: List<Match> }
 
 pub type Event { pub readonly tasks: List<Text>, pub readonly matches: Map<MatchNumber, Match> }
+  claim every _, played in @matches { is_sound(played, @tasks) }
+
+// No robot is in two groups, and each score has points for every task.
+pub spec fn is_sound(played: Match, tasks: [Text]) -> Bool {
+  has_separate_groups(played.groups) and every group in played.groups {
+    if group.score is some(score) {
+      every task in tasks { score.tasks.has(task) }
+    }
+  }
+}
+
+pub spec fn has_separate_groups(groups: [Group]) -> Bool {
+  every j in 0..groups.size {
+    every i in 0..j {
+      every robot in groups[i].robots { not groups[j].robots.has(robot) }
+    }
+  }
+}
+
+// Each match that was published is here once, as the latest correction of its latest play.
+pub spec fn are_latest(matches: Map<MatchNumber, Match>, versions: [Match]) -> Bool {
+  (every number, kept in matches { kept.number == number and versions.has(kept) })
+    and every version in versions {
+      matches.get(version.number) is some(kept)
+        and version.play <= kept.play
+        and (version.play < kept.play or version.revision <= kept.revision)
+    }
+}
 
 pub type Inconsistent { pub readonly message: Text }
 
 // Keeps the latest correction of each match's latest play.
 fn latest_versions(versions: [Match]) -> Map<MatchNumber, Match> {
-  claim every number, kept in result { kept.number == number and versions.has(kept) }
-  claim every version in versions {
-    result.get(version.number) is some(kept)
-      and version.play <= kept.play
-      and (version.play < kept.play or version.revision <= kept.revision)
-  }
+  claim are_latest(result, versions)
 
   var latest = Map<MatchNumber, Match>()
   for version in versions {
@@ -49,12 +72,33 @@ pub fn Match.robots(self) -> List<Robot> { @groups.flat_map(group => group.robot
 
 pub fn Match.is_scored(self) -> Bool { @groups.any(group => group.score is not none) }
 
+proof fn distinct_robots_make_separate_groups(groups: [Group]) {
+  require groups.flat_map(group => group.robots).all_distinct(robot => robot)
+  claim has_separate_groups(groups)
+
+  if groups.last() is some(last) {
+    earlier = groups[..groups.size - 1].flat_map(group => group.robots)
+    all = groups.flat_map(group => group.robots)
+    prove all == earlier + last.robots
+    prove every i in 0..earlier.size { all[i] == earlier[i] }
+    prove every i in 0..last.robots.size { all[earlier.size + i] == last.robots[i] }
+    distinct_robots_make_separate_groups(groups[..groups.size - 1])
+    prove every robot in earlier { not last.robots.has(robot) }
+    prove every i in 0..groups.size - 1 {
+      every robot in groups[i].robots { earlier.has(robot) }
+    }
+  }
+}
+
 // Says what makes this result unusable, if anything does.
 fn Match.defect(self, tasks: [Text]) -> Str? {
+  claim if result is none { is_sound(self, tasks) }
+
   if @groups.is_empty() { return "has no groups" }
   if @groups.any(group => group.robots.is_empty()) { return "has a group with no robots" }
   robots = @robots()
   if Set.of(robots).size < robots.size { return "lists a robot twice" }
+  proof distinct_robots_make_separate_groups(@groups)
   if not @is_scored() { return none }
   for group in @groups {
     score = group.score else return "has a score for only some of its groups"
@@ -74,15 +118,8 @@ fn Match.sorted_groups(self) -> List<Group> {
 
 // Only the results that stand are checked, so that a correction can mend a faulty one.
 pub fn Event.of(published: Published) -> Event fails Inconsistent {
-  // Whatever stands was published, and no match is dropped or left at a play that was replayed.
   claim if succeeds {
-    every number, kept in result.matches { kept.number == number and published.results.has(kept) }
-  }
-
-  claim if succeeds {
-    every version in published.results {
-      result.matches.get(version.number) is some(kept) and version.play <= kept.play
-    }
+    result.tasks == published.tasks and are_latest(result.matches, published.results)
   }
 
   tasks = published.tasks
