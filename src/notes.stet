@@ -13,7 +13,15 @@ pub data Note {
 
 pub Note is Json { match_number as "match" }
 
-pub fn Note.points(self, task: Str) -> Points? { try @tasks.get(task) }
+pub spec fn Note.figure(self, task: Str) -> Points? {
+  if @tasks.get(task) is some(some(points)) { points } else { none }
+}
+
+pub fn Note.points(self, task: Str) -> Points? {
+  claim result == @figure(task)
+
+  try @tasks.get(task)
+}
 
 // Why a note can't be used.
 pub type Flaw =
@@ -32,7 +40,7 @@ pub data SetAside { note: Note, flaw: Flaw }
 pub data Review { usable: List<Note>, set_aside: List<SetAside> }
 
 // The note is about the play that stands, and its robot's group scored at least what it says.
-spec fn agrees_with_results(event: Event, note: Note) -> Bool {
+pub spec fn agrees_with_results(event: Event, note: Note) -> Bool {
   event.matches.get(note.match_number) is some(played)
     and (note.play else 1) == played.play
     and any group in played.groups {
@@ -44,13 +52,30 @@ spec fn agrees_with_results(event: Event, note: Note) -> Bool {
     }
 }
 
+pub spec fn is_usable(event: Event, note: Note) -> Bool {
+  agrees_with_results(event, note) and any task in event.tasks { note.figure(task) is not none }
+}
+
 fn is_within(note: Note, score: Score, task: Str) -> Bool {
   points = note.points(task) else return true
   score.tasks.get(task) is some(total) and points <= total
 }
 
 pub fn find_flaw(event: Event, note: Note) -> Flaw? {
-  claim if result is none { agrees_with_results(event, note) }
+  claim (result is none) == is_usable(event, note)
+
+  // The report only counts the notes with these two flaws, so neither may hide a scout's mistake.
+  claim if result is some(:replaced) {
+    event.matches.get(note.match_number) is some(played)
+      and note.play is some(play)
+      and play < played.play
+  }
+
+  claim if result is some(:not_scored) {
+    event.matches.get(note.match_number) is some(played)
+      and (note.play else 1) == played.play
+      and any group in played.groups { group.robots.has(note.robot) and group.score is none }
+  }
 
   played = event.matches.get(note.match_number) else return :no_such_match
   if note.play is some(play) {
@@ -72,6 +97,12 @@ pub fn find_flaw(event: Event, note: Note) -> Flaw? {
 
 pub fn review(event: Event, notes: [Note]) -> Review {
   claim every note in result.usable { agrees_with_results(event, note) }
+  claim identical(result.usable, notes.filter(note => is_usable(event, note)))
+  claim identical(
+    result.set_aside.map(one => one.note),
+    notes.filter(note => not is_usable(event, note)),
+  )
+  claim every one in result.set_aside { find_flaw(event, one.note) == one.flaw }
   claim result.usable.size + result.set_aside.size == notes.size
 
   var usable = List<Note>(), set_aside = List<SetAside>()
