@@ -5,39 +5,95 @@ import ./results { MatchNumber, Points, Robot }
 
 pub data Appearance { match_number: MatchNumber, robot: Robot, notes: List<Note> }
 
-pub fn gather(usable: [Note]) -> List<Appearance> {
-  // No performance appears twice, and none that was watched is missing.
-  claim every i in 0..result.size {
-    every j in 0..i {
-      result[i].match_number != result[j].match_number or result[i].robot != result[j].robot
+// No performance appears twice, none that was watched is missing, and each has just its own notes.
+pub spec fn are_gathered(seen: [Appearance], usable: [Note]) -> Bool {
+  seen.all_distinct(one => (one.match_number, one.robot))
+    and (every note in usable {
+      any one in seen {
+        one.match_number == note.match_number and one.robot == note.robot
+      }
+    })
+    and every one in seen {
+      one.notes.size > 0
+        and identical(
+          one.notes,
+          usable.filter(note => note.match_number == one.match_number and note.robot == one.robot),
+        )
     }
-  }
+}
 
-  claim every note in usable {
-    any seen in result {
-      seen.match_number == note.match_number and seen.robot == note.robot
-    }
-  }
+pub fn gather(usable: [Note]) -> List<Appearance> {
+  claim are_gathered(result, usable)
 
   usable
     .group_by(note => (note.match_number, note.robot))
     .map((key, same) => Appearance { match_number: key.0, robot: key.1, notes: same })
 }
 
+fn voter(note: Note) -> Text { unicode.name_key(note.scout) }
+
 // Each scout has one vote, which is the last figure that they sent.
-fn Appearance.votes(self, task: Str) -> List<Points> {
-  var by_scout = Map<Text, Points>()
-  for note in @notes {
-    if note.points(task) is some(points) { by_scout[unicode.name_key(note.scout)] = points }
+fn Appearance.votes(self, task: Str) -> Map<Text, Points> {
+  claim every note in @notes {
+    if note.figure(task) is not none { result.has(voter(note)) }
   }
 
-  by_scout.values()
+  claim every scout, points in result {
+    any at, note in @notes {
+      voter(note) == scout and note.figure(task) == points and every later in at + 1..@notes.size {
+        @notes[later].figure(task) is none or voter(@notes[later]) != scout
+      }
+    }
+  }
+
+  var by_scout = Map<Text, Points>()
+  for note in @notes {
+    if note.points(task) is some(points) { by_scout[voter(note)] = points }
+  }
+
+  by_scout
+}
+
+// No more than half of the votes are on either side.
+spec fn is_in_the_middle(half_points: Int, votes: [Points]) -> Bool {
+  2 * votes.count(vote => 2 * vote < half_points) <= votes.size
+    and 2 * votes.count(vote => 2 * vote > half_points) <= votes.size
+}
+
+fn doubled_median(votes: [Points]) -> Int? {
+  claim (result is none) == votes.is_empty()
+  claim if result is some(median) {
+    is_in_the_middle(median, votes) and any low in votes {
+      any high in votes { median == low + high }
+    }
+  }
+
+  if votes.is_empty() { return none }
+  sorted = votes.sorted()
+  (lower, upper) = ((votes.size - 1) / 2, votes.size / 2)
+  median = Int(sorted[lower]) + sorted[upper]
+  prove sorted[upper..].count(vote => 2 * vote < median) == 0
+  prove sorted[..lower + 1].count(vote => 2 * vote > median) == 0
+  prove is_in_the_middle(median, sorted)
+  median
 }
 
 // Returns the scouts' median, which one wild figure can't drag far, or none if nobody recorded the
 // task. It's in half points, so that it's whole.
 pub fn Appearance.half_points(self, task: Str) -> Int? {
-  votes = @votes(task).sorted()
-  if votes.is_empty() { return none }
-  Int(votes[(votes.size - 1) / 2]) + votes[votes.size / 2]
+  claim (result is none) == every note in @notes { note.figure(task) is none }
+  claim if result is some(median) { is_in_the_middle(median, @votes(task).values()) }
+
+  // It's a figure that a scout recorded, or midway between two, so a blank is never a zero.
+  claim if result is some(median) {
+    any first in @notes {
+      any second in @notes {
+        first.figure(task) is some(low)
+          and second.figure(task) is some(high)
+          and median == low + high
+      }
+    }
+  }
+
+  doubled_median(@votes(task).values())
 }
