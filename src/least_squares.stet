@@ -3,9 +3,8 @@
 // The arithmetic is exact. Whether the data separates two robots is a question of whether certain
 // numbers are zero, and floats could only answer it with a tolerance.
 import big { Integer }
+import ./best_fit { Equation }
 import ./fraction { Fraction }
-
-pub data Equation { unknowns: List<Size>, total: Int }
 
 // An unknown that has the same value in every best fit.
 pub data Determined {

@@ -1,7 +1,8 @@
 // Each robot's share of each task: the points that it adds to its group in an average match.
 import ./appearances { Appearance }
+import ./best_fit { Equation }
 import ./fraction { Fraction }
-import ./least_squares { Equation, Solution }
+import ./least_squares { Solution }
 import ./results { Event, Group, Robot }
 
 // `variance` is the square of the standard error, and is none if there's too little data to tell.
