@@ -2,9 +2,12 @@
 //
 // The arithmetic is exact. Whether the data separates two robots is a question of whether certain
 // numbers are zero, and floats could only answer it with a tolerance.
+part proofs/sweeps
+
 import big { Integer }
-import ./best_fit { Equation }
+import ./best_fit { Equation, Trial, error, is_best, is_fixed_at, is_unfixed, miss, square }
 import ./fraction { Fraction }
+import ./normal_equations { are_within, coefficient, factor, is_level, slope }
 
 // An unknown that has the same value in every best fit.
 pub data Determined {
@@ -28,40 +31,155 @@ pub data Solution {
 // place by the sweep operator (Goodnight, 1979). Each cell holds its true value times `scale`,
 // which keeps it whole, as in Bareiss's elimination. Only the lower triangle is stored.
 type Tableau { rows: List<List<Integer>>, scale: Integer }
+  claim is_triangle(@rows)
 
-fn Tableau.of(count: Size, equations: [Equation]) -> Tableau {
-  var rows = List.filled_by(count + 1, i => List.filled(i + 1, Integer.from_int(0)))
-  for equation in equations {
-    total = Integer.from_int(equation.total)
-    rows[count][count] = rows[count][count].add(total.mul(total))
-    for i in equation.unknowns {
-      rows[count][i] = rows[count][i].add(total)
-      for j in equation.unknowns {
-        if j <= i { rows[i][j] = rows[i][j].add_int(1) }
+spec fn is_triangle(rows: [List<Integer>]) -> Bool {
+  every i in 0..rows.size { rows[i].size == i + 1 }
+}
+
+spec fn value_at(rows: [List<Integer>], i: Int, j: Int) -> Int {
+  if rows.get(max(i, j)) is some(row) and row.get(min(i, j)) is some(cell) {
+    cell.value()
+  } else {
+    0
+  }
+}
+
+spec fn Tableau.at(self, i: Int, j: Int) -> Int { value_at(@rows, i, j) }
+
+fn add_equation(edit rows: List<List<Integer>>, count: Size, equation: Equation) {
+  proved require rows.size == count + 1 and is_triangle(rows)
+  proved require every unknown in equation.unknowns { unknown < count }
+  claim rows.size == count + 1 and is_triangle(rows)
+  claim every r in 0..count + 1 {
+    every c in 0..r + 1 {
+      rows[r][c].value()
+        == (old rows)[r][c].value()
+          + coefficient(equation, count, r) * coefficient(equation, count, c)
+    }
+  }
+
+  total = Integer.from_int(equation.total)
+  rows[count][count] = rows[count][count].add(total.mul(total))
+  for at, i in equation.unknowns {
+    invariant rows.size == count + 1 and is_triangle(rows)
+    invariant rows[count][count].value()
+      == (old rows)[count][count].value() + equation.total * equation.total
+    invariant every c in 0..count {
+      rows[count][c].value()
+        == (old rows)[count][c].value()
+          + equation.total * equation.unknowns[..at].count(u => u == c)
+    }
+
+    invariant every r in 0..count {
+      every c in 0..r + 1 {
+        rows[r][c].value()
+          == (old rows)[r][c].value()
+            + equation.unknowns[..at].count(u => u == r) * equation.unknowns.count(u => u == c)
       }
     }
+
+    rows[count][i] = rows[count][i].add(total)
+    add_ones(edit rows[i], equation.unknowns)
+  }
+}
+
+// A row stops at the diagonal, so it has no cell for a later column.
+fn add_ones(edit row: List<Integer>, columns: [Size]) {
+  claim row.size == old row.size
+  claim every c in 0..row.size {
+    row[c].value() == (old row)[c].value() + columns.count(u => u == c)
+  }
+
+  for at, j in columns {
+    invariant row.size == old row.size
+    invariant every c in 0..row.size {
+      row[c].value() == (old row)[c].value() + columns[..at].count(u => u == c)
+    }
+
+    if j < row.size { row[j] = row[j].add_int(1) }
+  }
+}
+
+fn Tableau.of(count: Size, equations: [Equation]) -> Tableau {
+  proved require are_within(equations, count)
+  claim is_fresh(result, count, equations)
+
+  var rows = List.filled_by(count + 1, i => List.filled(i + 1, Integer.from_int(0)))
+  for at, equation in equations {
+    invariant rows.size == count + 1 and is_triangle(rows)
+    invariant every r in 0..count + 1 {
+      every c in 0..r + 1 {
+        rows[r][c].value() == product_sum(equations[..at], count, r, c)
+      }
+    }
+
+    add_equation(edit rows, count, equation)
   }
 
   Tableau { rows, scale: Integer.from_int(1) }
 }
 
-fn Tableau.cell(self, i: Size, j: Size) -> read Integer { @rows[max(i, j)][min(i, j)] }
+fn Tableau.cell(self, i: Size, j: Size) -> read Integer {
+  claim result.value() == @at(i, j)
 
-// Solves for one more unknown, whose cell on the diagonal mustn't be zero.
-fn Tableau.sweep(edit self, unknown: Size) {
-  column = List.filled_by(@rows.size, i => copy @cell(i, unknown))
-  pivot = column[unknown]
-  for i in 0..@rows.size {
-    for j in 0..=i {
-      if i == unknown or j == unknown { continue }
-      product = @rows[i][j].mul(pivot).sub(column[i].mul(column[j]))
-      division = product.div_rem_truncated(@scale) else panic("the scale is never zero")
-      @rows[i][j] = division.quotient  // There's never a remainder.
+  @rows[max(i, j)][min(i, j)]
+}
+
+// The sweep only divides by a scale that leaves no remainder. That isn't proved, so it's checked.
+fn exact_quotient(dividend: Integer, scale: Integer) -> Integer {
+  claim result.value() * scale.value() == dividend.value()
+
+  division = dividend.div_rem_truncated(scale) else panic("the scale is never zero")
+  if not division.remainder.is_zero() { panic("a sweep never leaves a remainder") }
+  division.quotient
+}
+
+fn sweep_row(edit row: List<Integer>, column: [Integer], unknown: Size, scale: Integer) {
+  proved require 0 < row.size <= column.size and unknown < column.size
+  claim row.size == old row.size
+  claim every j in 0..row.size {
+    if j == unknown {
+      row[j].value() == (old row)[j].value()
+    } else {
+      row[j].value() * scale.value()
+        == (old row)[j].value() * column[unknown].value()
+          - column[row.size - 1].value() * column[j].value()
     }
   }
 
+  i = row.size - 1
+  for j in 0..row.size {
+    if j == unknown { continue }
+    row[j] = exact_quotient(row[j].mul(column[unknown]).sub(column[i].mul(column[j])), scale)
+  }
+}
+
+// Solves for one more unknown, whose cell on the diagonal mustn't be zero.
+fn Tableau.sweep(edit self, unknown: Size) {
+  proved require unknown < @rows.size
+  claim is_sweep(old self, self, unknown)
+
+  column = List.filled_by(@rows.size, i => copy @cell(i, unknown))
+  for i in 0..@rows.size {
+    invariant @rows.size == old @rows.size and is_triangle(@rows) and @scale == old @scale
+    invariant every r in 0..@rows.size {
+      every c in 0..r + 1 {
+        if r >= i or r == unknown or c == unknown {
+          @rows[r][c].value() == (old @rows)[r][c].value()
+        } else {
+          @rows[r][c].value() * @scale.value()
+            == (old @rows)[r][c].value() * column[unknown].value()
+              - column[r].value() * column[c].value()
+        }
+      }
+    }
+
+    if i != unknown { sweep_row(edit @rows[i], column, unknown, @scale) }
+  }
+
   @rows[unknown][unknown] = @scale.neg()
-  @scale = pivot
+  @scale = column[unknown]
 }
 
 fn Tableau.fraction(self, take numerator: Integer) -> Fraction { Fraction(numerator, @scale) }
