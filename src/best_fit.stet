@@ -39,6 +39,7 @@ pub spec fn is_best(equations: [Equation], trial: Trial) -> Bool {
 
 // There's a best fit, and every best fit gives the unknown this value.
 pub spec fn is_fixed_at(equations: [Equation], unknown: Int, value: Fraction) -> Bool {
+  opaque
   (any trial: Trial { is_best(equations, trial) }) and every trial: Trial {
     if is_best(equations, trial) { trial.gives(unknown, value) }
   }
@@ -46,6 +47,7 @@ pub spec fn is_fixed_at(equations: [Equation], unknown: Int, value: Fraction) ->
 
 // Two best fits give the unknown different values.
 pub spec fn is_unfixed(equations: [Equation], unknown: Int) -> Bool {
+  opaque
   any first: Trial {
     any second: Trial {
       is_best(equations, first) and is_best(equations, second) and first.differs(second, unknown)

@@ -7,7 +7,9 @@ part proofs/sweeps
 import big { Integer }
 import ./best_fit { Equation, Trial, error, is_best, is_fixed_at, is_unfixed, miss, square }
 import ./fraction { Fraction }
-import ./normal_equations { are_within, coefficient, factor, is_level, slope }
+import ./normal_equations {
+  are_within, coefficient, factor, is_level, slope, sum_combined, sum_of_one_term,
+}
 
 // An unknown that has the same value in every best fit.
 pub data Determined {
@@ -184,19 +186,46 @@ fn Tableau.sweep(edit self, unknown: Size) {
 
 fn Tableau.fraction(self, take numerator: Integer) -> Fraction { Fraction(numerator, @scale) }
 
+// Adds a set, joined with those that it overlaps.
+fn merge(edit sets: List<Set<Size>>, added: Set<Size>) {
+  claim every i: Size {
+    (any set in sets { set.has(i) }) == (added.has(i) or any set in old sets { set.has(i) })
+  }
+
+  var joined = copy added
+  for at, set in sets {
+    invariant every i: Size {
+      joined.has(i)
+        == (added.has(i) or any done in sets[..at] { done.has_any(added) and done.has(i) })
+    }
+
+    if set.has_any(added) { joined.add_all(set) }
+  }
+
+  sets.retain(set => not set.has_any(added))
+  sets.push(joined)
+}
+
 // A free unknown is one that couldn't be swept. Raising it by 1, and lowering each swept unknown by
 // their shared cell, fits just as well. So it's tangled with those whose cell isn't zero.
 fn Tableau.tangles(self, swept: [Size], free: [Size]) -> List<Tangle> {
+  claim every i: Size {
+    (any tangle in result { tangle.unknowns.has(i) }) == is_tangled(self, swept, free, i)
+  }
+
   var sets = List<Set<Size>>()
-  for unknown in free {
-    var joined = Set.of(swept.filter(other => not @cell(other, unknown).is_zero()))
-    joined.add(unknown)
-    for set in sets {
-      if set.has_any(joined) { joined.add_all(set) }
+  for at, unknown in free {
+    invariant every i: Size {
+      (any set in sets { set.has(i) }) == is_tangled(self, swept, free[..at], i)
     }
 
-    sets.retain(set => not set.has_any(joined))
-    sets.push(joined)
+    var traded = Set.of(swept.filter(other => not @cell(other, unknown).is_zero()))
+    traded.add(unknown)
+    prove every i: Size {
+      traded.has(i) == (i == unknown or (is_among(swept, i) and @at(i, unknown) != 0))
+    }
+
+    merge(edit sets, traded)
   }
 
   sets.map(set => Tangle {
@@ -220,6 +249,10 @@ fn Tableau.column_sum(self, rows: [Size], column: Size) -> Integer {
 // After the sweeps, the corner holds the sum of the squared residuals, and the rest of the diagonal
 // holds minus that of the inverse matrix.
 fn Tableau.determined(self, unknown: Size, spare_equations: Size) -> Determined {
+  proved require @rows.size > 0
+  claim result.value.numerator.value() == @at(@rows.size - 1, unknown)
+  claim result.value.denominator.value() == @scale.value()
+
   last = @rows.size - 1
   value = @fraction(@cell(last, unknown))
   if spare_equations == 0 { return Determined { value, variance: none } }
@@ -227,27 +260,70 @@ fn Tableau.determined(self, unknown: Size, spare_equations: Size) -> Determined 
   Determined { value, variance: scatter.mul(@fraction(@cell(unknown, unknown).neg())) }
 }
 
-// Finds the values of the unknowns 0..count that make the sum of the squared errors least.
-pub fn solve(count: Size, equations: [Equation]) -> Solution {
-  require equations.all(equation => equation.unknowns.all(unknown => unknown < count))
+// Sweeps each unknown that can be, and returns those, and then the free ones.
+fn Tableau.reduced(count: Size, equations: [Equation]) -> (Tableau, List<Size>, List<Size>) {
+  proved require are_within(equations, count)
+  claim is_reduced(result.0, result.1, result.2, count, equations, count)
 
   var tableau = Tableau.of(count, equations), swept = List<Size>(), free = List<Size>()
+  proof fresh_is_faithful(tableau, count, equations)
   for unknown in 0..count {
+    invariant is_reduced(tableau, swept, free, count, equations, unknown)
+
     if tableau.cell(unknown, unknown).is_zero() {
+      proof zero_pivot_is_free(tableau, swept, free, count, equations, unknown)
       free.push(unknown)
     } else {
+      spec before = tableau
       tableau.sweep(unknown)
+      proof sweep_makes_progress(before, tableau, swept, free, count, equations, unknown)
       swept.push(unknown)
     }
   }
 
+  (tableau, swept, free)
+}
+
+// Finds the values of the unknowns 0..count that make the sum of the squared errors least.
+pub fn solve(count: Size, equations: [Equation]) -> Solution {
+  require equations.all(equation => equation.unknowns.all(unknown => unknown < count))
+  claim result.values.size == count
+
+  // A value is given just when every best fit agrees on it.
+  claim every unknown, value in result.values {
+    if value is some(known) {
+      is_fixed_at(equations, unknown, known.value)
+    } else {
+      is_unfixed(equations, unknown)
+    }
+  }
+
+  claim every unknown, value in result.values {
+    (value is none) == any tangle in result.tangles { tangle.unknowns.has(unknown) }
+  }
+
+  (tableau, swept, free) = Tableau.reduced(count, equations)
   tangles = tableau.tangles(swept, free)
   var values = List<Determined?>()
   for unknown in 0..count {
-    is_tangled = tangles.any(tangle => tangle.unknowns.has(unknown))
-    values.push(
-      if is_tangled { none } else { tableau.determined(unknown, equations.size - swept.size) }
-    )
+    invariant values.size == unknown
+    invariant every i, value in values { (value is none) == is_tangled(tableau, swept, free, i) }
+    invariant every i, value in values {
+      if value is some(known) {
+        is_fixed_at(equations, i, known.value)
+      } else {
+        is_unfixed(equations, i)
+      }
+    }
+
+    if tangles.any(tangle => tangle.unknowns.has(unknown)) {
+      proof tangled_is_unfixed(tableau, swept, free, count, equations, unknown)
+      values.push(none)
+    } else {
+      known = tableau.determined(unknown, equations.size - swept.size)
+      proof untangled_is_fixed(tableau, swept, free, count, equations, unknown, known.value)
+      values.push(known)
+    }
   }
 
   Solution { values, tangles }
