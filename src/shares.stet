@@ -1,9 +1,10 @@
 // Each robot's share of each task: the points that it adds to its group in an average match.
 import ./appearances { Appearance }
-import ./best_fit { Equation }
+import ./best_fit { Equation, Trial, square }
+import ./evidence { appearance_error, group_error, misfit }
 import ./fraction { Fraction }
 import ./least_squares { Solution }
-import ./results { Event, Group, Robot }
+import ./results { Event, Group, Match, Robot }
 
 // `variance` is the square of the standard error, and is none if there's too little data to tell.
 pub data Estimate { points: Fraction, variance: Fraction? }
@@ -20,6 +21,12 @@ pub data Shares { by_robot: Map<Robot, List<Share>>, tangles: List<Tangle> }
 // scouted appearance are one measurement each, and weigh the same.
 data Measurement { robots: List<Robot>, half_points: Int }
 
+spec fn error_in(measurements: [Measurement], trial: Trial) -> Int {
+  measurements.sum(
+    one => square(one.robots.sum(robot => trial.at(robot)) - trial.denominator * one.half_points)
+  )
+}
+
 fn official_measurements(groups: [Group], task: Str) -> List<Measurement> {
   // There are as many as scores, and each is just the task's own points, so never a penalty's.
   claim result.size == groups.count(group => group.score is not none)
@@ -32,8 +39,17 @@ fn official_measurements(groups: [Group], task: Str) -> List<Measurement> {
     }
   }
 
+  // Each score is measured exactly once.
+  claim every trial: Trial {
+    error_in(result, trial) == groups.sum(group => group_error(group, task, trial))
+  }
+
   var measurements = List<Measurement>()
-  for group in groups {
+  for at, group in groups {
+    invariant every trial: Trial {
+      error_in(measurements, trial) == groups[..at].sum(group => group_error(group, task, trial))
+    }
+
     score = group.score else continue
     measurements.push(Measurement { robots: group.robots, half_points: 2 * Int(score.tasks[task]) })
   }
@@ -45,10 +61,47 @@ fn scouted_measurements(seen: [Appearance], task: Str) -> List<Measurement> {
   // An appearance is never measured more than once, however many notes it has.
   claim result.size <= seen.size
 
-  seen.filter_map(one => Measurement {
-    robots: [one.robot],
-    half_points: try one.half_points(task),
-  })
+  // It's measured just if the task was recorded, and then by the scouts' median.
+  claim every trial: Trial {
+    error_in(result, trial) == seen.sum(one => appearance_error(one, task, trial))
+  }
+
+  var measurements = List<Measurement>()
+  for at, one in seen {
+    invariant measurements.size <= at
+    invariant every trial: Trial {
+      error_in(measurements, trial) == seen[..at].sum(done => appearance_error(done, task, trial))
+    }
+
+    half_points = one.half_points(task) else continue
+    measurements.push(Measurement { robots: [one.robot], half_points })
+  }
+
+  measurements
+}
+
+proof fn sum_by_matches(matches: [Match], task: Str, trial: Trial) {
+  claim matches.flat_map(played => played.groups).sum(group => group_error(group, task, trial))
+    == matches.sum(played => played.groups.sum(group => group_error(group, task, trial)))
+
+  if matches.size > 0 { sum_by_matches(matches[..matches.size - 1], task, trial) }
+}
+
+fn measurements_of(event: Event, seen: [Appearance], task: Str) -> List<Measurement> {
+  claim every trial: Trial { error_in(result, trial) == misfit(event, seen, task, trial) }
+
+  groups = event.matches.values().flat_map(played => played.groups)
+  (official, scouted) = (official_measurements(groups, task), scouted_measurements(seen, task))
+  prove every trial: Trial {
+    error_in(official + scouted, trial) == misfit(event, seen, task, trial)
+  } by {
+    sum_by_matches(event.matches.values(), task, trial)
+    prove error_in(official + scouted, trial)
+      == error_in(official, trial) + error_in(scouted, trial)
+    unfold misfit(event, seen, task, trial)
+  }
+
+  official + scouted
 }
 
 // The solution's unknowns are positions in `robots`, and its values are half points.
@@ -71,14 +124,12 @@ fn share_of(value: least_squares.Determined?) -> Share {
 }
 
 pub fn estimate(event: Event, seen: [Appearance]) -> Shares {
-  groups = event.matches.values().flat_map(played => played.groups)
   players = event.robots().filter(robot => event.times_played(robot) > 0)
   var by_robot =
     Map.of(event.robots(), robot => (robot, List.filled(event.tasks.size, Share.not_played)))
   var tangles = List<Tangle>()
   for task_index, task in event.tasks {
-    measurements = official_measurements(groups, task) + scouted_measurements(seen, task)
-    solution = solve(players, measurements)
+    solution = solve(players, measurements_of(event, seen, task))
     for i, robot in players { by_robot[robot][task_index] = share_of(solution.values[i]) }
     for tangle in solution.tangles {
       robots = tangle.unknowns.map(i => players[i])
