@@ -24,13 +24,16 @@ pub data Published is Json { tasks: List<Text>, results: List<Match> }
 pub type Event { pub readonly tasks: List<Text>, pub readonly matches: Map<MatchNumber, Match> }
   claim every _, played in @matches { is_sound(played, @tasks) }
 
-// No robot is in two groups, and each score has points for every task.
+// No robot is in two groups, all the groups are scored or none is, and each score has every task.
 pub spec fn is_sound(played: Match, tasks: [Text]) -> Bool {
-  has_separate_groups(played.groups) and every group in played.groups {
-    if group.score is some(score) {
-      every task in tasks { score.tasks.has(task) }
+  has_separate_groups(played.groups)
+    and (played.groups.all(group => group.score is none)
+      or played.groups.all(group => group.score is not none))
+    and every group in played.groups {
+      if group.score is some(score) {
+        every task in tasks { score.tasks.has(task) }
+      }
     }
-  }
 }
 
 pub spec fn has_separate_groups(groups: [Group]) -> Bool {
@@ -68,7 +71,13 @@ fn latest_versions(versions: [Match]) -> Map<MatchNumber, Match> {
 
 fn Match.is_after(self, other: Match) -> Bool { (@play, @revision) > (other.play, other.revision) }
 
-pub fn Match.robots(self) -> List<Robot> { @groups.flat_map(group => group.robots) }
+pub fn Match.robots(self) -> List<Robot> {
+  claim every robot: Robot {
+    result.has(robot) == any group in @groups { group.robots.has(robot) }
+  }
+
+  @groups.flat_map(group => group.robots)
+}
 
 pub fn Match.is_scored(self) -> Bool { @groups.any(group => group.score is not none) }
 
@@ -144,12 +153,29 @@ pub fn Event.of(published: Published) -> Event fails Inconsistent {
   Event { tasks, matches }
 }
 
+pub spec fn Event.lists(self, robot: Robot) -> Bool {
+  any _, listed in @matches {
+    any group in listed.groups { group.robots.has(robot) }
+  }
+}
+
+pub spec fn Event.has_score_for(self, robot: Robot) -> Bool {
+  any _, played in @matches {
+    any group in played.groups { group.robots.has(robot) and group.score is not none }
+  }
+}
+
 // Returns the robots that have played or are due to, in order.
 pub fn Event.robots(self) -> List<Robot> {
+  claim every robot: Robot { result.has(robot) == @lists(robot) }
+  claim result.all_distinct(robot => robot)
+
   Set.of(@matches.values().flat_map(played => played.robots())).keys().sorted()
 }
 
 pub fn Event.times_played(self, robot: Robot) -> Int {
+  claim (result > 0) == @has_score_for(robot)
+
   @matches.count((_, played) => played.is_scored() and played.robots().has(robot))
 }
 

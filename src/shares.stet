@@ -1,9 +1,11 @@
 // Each robot's share of each task: the points that it adds to its group in an average match.
+part proofs/positions
+
 import ./appearances { Appearance }
-import ./best_fit { Equation, Trial, square }
-import ./evidence { appearance_error, group_error, misfit }
+import ./best_fit { Equation, Trial, error, is_best, is_fixed_at, is_unfixed, miss, square }
+import ./evidence { appearance_error, fits_best, group_error, is_inseparable, is_share, misfit }
 import ./fraction { Fraction }
-import ./least_squares { Solution }
+import ./least_squares
 import ./results { Event, Group, Match, Robot }
 
 // `variance` is the square of the standard error, and is none if there's too little data to tell.
@@ -104,18 +106,24 @@ fn measurements_of(event: Event, seen: [Appearance], task: Str) -> List<Measurem
   official + scouted
 }
 
-// The solution's unknowns are positions in `robots`, and its values are half points.
-fn solve(robots: [Robot], measurements: [Measurement]) -> Solution {
-  positions = Map.of_pairs(List.filled_by(robots.size, i => (robots[i], Size(i))))
-  equations = measurements.map(measurement => Equation {
+// The equations' unknowns are positions in `players`, and their totals are half points.
+fn equations_of(players: [Robot], measurements: [Measurement]) -> List<Equation> {
+  claim are_by_position(result, players, measurements)
+
+  positions = Map.of_pairs(List.filled_by(players.size, i => (players[i], Size(i))))
+  prove every robot, i in positions { i < players.size and players[i] == robot }
+  measurements.map(measurement => Equation {
     unknowns: measurement.robots.map(robot => positions[robot]),
     total: measurement.half_points,
   })
-
-  least_squares.solve(robots.size, equations)
 }
 
-fn halved(number: Fraction) -> Fraction { number.mul(Fraction.of(1, 2)) }
+fn halved(number: Fraction) -> Fraction {
+  claim result.numerator.value() == number.numerator.value()
+  claim result.denominator.value() == 2 * number.denominator.value()
+
+  number.mul(Fraction.of(1, 2))
+}
 
 fn share_of(value: least_squares.Determined?) -> Share {
   determined = value else return :inseparable
@@ -123,21 +131,105 @@ fn share_of(value: least_squares.Determined?) -> Share {
   :known(Estimate { points: halved(determined.value), variance })
 }
 
-pub fn estimate(event: Event, seen: [Appearance]) -> Shares {
-  players = event.robots().filter(robot => event.times_played(robot) > 0)
-  var by_robot =
-    Map.of(event.robots(), robot => (robot, List.filled(event.tasks.size, Share.not_played)))
-  var tangles = List<Tangle>()
-  for task_index, task in event.tasks {
-    solution = solve(players, measurements_of(event, seen, task))
-    for i, robot in players { by_robot[robot][task_index] = share_of(solution.values[i]) }
-    for tangle in solution.tangles {
-      robots = tangle.unknowns.map(i => players[i])
-      tangles.push(Tangle { task, robots, total: tangle.total.map(total => halved(total)) })
+pub spec fn is_right(
+  share: Share,
+  event: Event,
+  seen: [Appearance],
+  task: Str,
+  robot: Robot,
+) -> Bool {
+  match share {
+    :known(known) => event.has_score_for(robot) and is_share(event, seen, task, robot, known.points)
+    :inseparable => event.has_score_for(robot) and is_inseparable(event, seen, task, robot)
+    :not_played => not event.has_score_for(robot)
+  }
+}
+
+// One task's shares, in the order of the players.
+data TaskShares { shares: List<Share>, tangles: List<Tangle> }
+
+fn estimate_task(event: Event, seen: [Appearance], task: Str, players: [Robot]) -> TaskShares {
+  proved require players.all_distinct(robot => robot)
+  proved require every robot in players { event.has_score_for(robot) }
+  claim result.shares.size == players.size
+  claim every i, robot in players { is_right(result.shares[i], event, seen, task, robot) }
+
+  measurements = measurements_of(event, seen, task)
+  equations = equations_of(players, measurements)
+  solution = least_squares.solve(players.size, equations)
+  proof same_problem(event, seen, task, players, measurements, equations)
+
+  var shares = List<Share>()
+  for i, value in solution.values {
+    invariant shares.size == i
+    invariant every j in 0..i { is_right(shares[j], event, seen, task, players[j]) }
+
+    share = share_of(value)
+    proof {
+      if value is some(half_points) and share is :known(known) {
+        fixed_is_share(event, seen, task, players, equations, i, half_points.value, known.points)
+      } else {
+        unfixed_is_inseparable(event, seen, task, players, equations, i)
+      }
     }
+
+    shares.push(share)
   }
 
-  Shares { by_robot, tangles }
+  tangles = solution.tangles.map(tangle => Tangle {
+    task,
+    robots: tangle.unknowns.map(i => players[i]),
+    total: tangle.total.map(total => halved(total)),
+  })
+
+  TaskShares { shares, tangles }
+}
+
+pub spec fn is_right_row(own: [Share], event: Event, seen: [Appearance], robot: Robot) -> Bool {
+  own.size == event.tasks.size
+    and every i, task in event.tasks { is_right(own[i], event, seen, task, robot) }
+}
+
+// Just the event's robots have shares, and each has the right one for each task.
+pub spec fn are_right(shares: Shares, event: Event, seen: [Appearance]) -> Bool {
+  (every robot: Robot { shares.by_robot.has(robot) == event.lists(robot) })
+    and every robot, own in shares.by_robot { is_right_row(own, event, seen, robot) }
+}
+
+fn shares_at(by_task: [TaskShares], position: Size?) -> List<Share> {
+  i = position else return List.filled(by_task.size, Share.not_played)
+  by_task.map(of_task => of_task.shares[i])
+}
+
+pub fn estimate(event: Event, seen: [Appearance]) -> Shares {
+  claim are_right(result, event, seen)
+
+  robots = event.robots()
+  players = robots.filter(robot => event.times_played(robot) > 0)
+  prove every robot: Robot { players.has(robot) == event.has_score_for(robot) }
+  var by_task = List<TaskShares>()
+  for at, task in event.tasks {
+    invariant by_task.size == at
+    invariant every t in 0..at {
+      by_task[t].shares.size == players.size and every i, robot in players {
+        is_right(by_task[t].shares[i], event, seen, event.tasks[t], robot)
+      }
+    }
+
+    by_task.push(estimate_task(event, seen, task, players))
+  }
+
+  var by_robot = Map<Robot, List<Share>>()
+  for at, robot in robots {
+    invariant every done: Robot { by_robot.has(done) == robots[..at].has(done) }
+    invariant every done, own in by_robot { is_right_row(own, event, seen, done) }
+
+    row = shares_at(by_task, players.find(robot))
+    prove is_right_row(row, event, seen, robot)
+    by_robot[robot] = row
+  }
+
+  Shares { by_robot, tangles: by_task.flat_map(of_task => of_task.tangles) }
 }
 
 pub fn Share.points(self) -> Fraction? {
