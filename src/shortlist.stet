@@ -40,9 +40,14 @@ fn task_weights(estimates: Shares, ours: Robot) -> List<Fraction> {
   )
 }
 
+pub spec fn has_known_share(own: [Share]) -> Bool { own.any(share => share is :known(_)) }
+
 // Returns none for a robot with no known share. The variance takes the tasks' errors as
 // independent.
 fn candidate(robot: Robot, robot_shares: [Share], weights: [Fraction]) -> Candidate? {
+  claim (result is not none) == has_known_share(robot_shares)
+  claim if result is some(one) { one.robot == robot }
+
   var points = Fraction.of(0), variance: Fraction? = Fraction.of(0), known_tasks = 0
   for task, share in robot_shares {
     :known(estimate) = share else continue
@@ -121,12 +126,46 @@ fn choose(candidates: [Candidate], ours: Robot, size: Int) -> (List<Candidate>, 
     every other in result.1 { not is_less(chosen.fit.points, other.fit.points) }
   }
 
+  claim is_in_order(result.0 + result.1)
+  claim is_permutation(result.0 + result.1, candidates.filter(other => other.robot != ours))
   claim result.0.size == min(size, candidates.count(other => other.robot != ours))
   claim result.0.size + result.1.size == candidates.count(other => other.robot != ours)
 
   var ranked = best_first(candidates.filter(other => other.robot != ours))
   rest = ranked.split_off(min(size, ranked.size))
   (ranked, rest)
+}
+
+pub spec fn can_be_ranked(estimates: Shares, robot: Robot) -> Bool {
+  estimates.by_robot.get(robot) is some(own) and has_known_share(own)
+}
+
+fn candidates_of(estimates: Shares, weights: [Fraction]) -> List<Candidate> {
+  claim every robot: Robot {
+    result.count(one => one.robot == robot) == if can_be_ranked(estimates, robot) { 1 } else { 0 }
+  }
+
+  var candidates = List<Candidate>()
+  for robot, robot_shares in estimates.by_robot {
+    invariant every done: Robot {
+      candidates.count(one => one.robot == done)
+        == if not _rest.has(done) and can_be_ranked(estimates, done) { 1 } else { 0 }
+    }
+
+    if candidate(robot, robot_shares, weights) is some(one) { candidates.push(one) }
+  }
+
+  candidates
+}
+
+// Every robot but ours that has a known share is ranked exactly once, in order, and the shortlist
+// takes as many from the top as it has room for.
+pub spec fn is_ranking(list: Shortlist, estimates: Shares, ours: Robot, size: Int) -> Bool {
+  ranked = list.chosen + list.passed_over
+  is_in_order(ranked) and list.chosen.size == min(size, ranked.size) and every robot: Robot {
+    ranked.count(one => one.robot == robot)
+      == if robot != ours and can_be_ranked(estimates, robot) { 1 } else { 0 }
+  }
 }
 
 pub fn Shortlist.of(estimates: Shares, ours: Robot, size: Int) -> Shortlist {
@@ -136,11 +175,10 @@ pub fn Shortlist.of(estimates: Shares, ours: Robot, size: Int) -> Shortlist {
     every other in result.passed_over { not is_less(chosen.fit.points, other.fit.points) }
   }
 
+  claim is_ranking(result, estimates, ours, size)
   claim result.chosen.size == size or (result.chosen.size < size and result.passed_over.is_empty())
 
   weights = task_weights(estimates, ours)
-  candidates =
-    estimates.by_robot.filter_map((robot, robot_shares) => candidate(robot, robot_shares, weights))
-  (chosen, passed_over) = choose(candidates, ours, size)
+  (chosen, passed_over) = choose(candidates_of(estimates, weights), ours, size)
   Shortlist { weights, chosen, passed_over }
 }
