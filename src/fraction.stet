@@ -6,6 +6,21 @@ import big { Integer }
 pub type Fraction { pub readonly numerator: Integer, pub readonly denominator: Integer }
   claim @denominator.value() > 0
 
+// A fraction for claims to work with.
+pub spec data Ratio { top: Int, bottom: Int }
+
+pub spec fn Fraction.ratio(self) -> Ratio {
+  Ratio { top: @numerator.value(), bottom: @denominator.value() }
+}
+
+pub spec fn Ratio.plus(self, other: Ratio) -> Ratio {
+  Ratio { top: @top * other.bottom + other.top * @bottom, bottom: @bottom * other.bottom }
+}
+
+pub spec fn Ratio.times(self, other: Ratio) -> Ratio {
+  Ratio { top: @top * other.top, bottom: @bottom * other.bottom }
+}
+
 pub fn Fraction.new(take numerator: Integer, take denominator: Integer) -> Fraction {
   require denominator.sign() > 0
 
@@ -17,6 +32,8 @@ pub fn Fraction.of(numerator: Int, denominator: Int = 1) -> Fraction {
 }
 
 pub fn Fraction.add(self, other: Fraction) -> Fraction {
+  claim result.ratio() == @ratio().plus(other.ratio())
+
   Fraction(
     @numerator.mul(other.denominator).add(other.numerator.mul(@denominator)),
     @denominator.mul(other.denominator),
@@ -28,6 +45,8 @@ pub fn Fraction.sub(self, other: Fraction) -> Fraction {
 }
 
 pub fn Fraction.mul(self, other: Fraction) -> Fraction {
+  claim result.ratio() == @ratio().times(other.ratio())
+
   Fraction(@numerator.mul(other.numerator), @denominator.mul(other.denominator))
 }
 

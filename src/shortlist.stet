@@ -1,5 +1,5 @@
 // Ranks partners by how well they complement our own robot.
-import ./fraction { Fraction, is_less }
+import ./fraction { Fraction, Ratio, is_less }
 import ./results { Robot }
 import ./shares { Estimate, Share, Shares }
 
@@ -14,16 +14,48 @@ pub data Shortlist {
   passed_over: List<Candidate>,
 }
 
+pub spec fn is_from_half_to_one(counted: Fraction) -> Bool {
+  Ratio { top, bottom } = counted.ratio()
+  top <= bottom <= 2 * top
+}
+
+// A task's weight falls short of 1 by half of our share over the best one.
+pub spec fn follows_the_rule(counted: Fraction, ours: Fraction?, best: Fraction) -> Bool {
+  Ratio { top, bottom } = counted.ratio()
+  own = ours else return 4 * top == 3 * bottom
+  if own.ratio().top <= 0 { return top == bottom }
+  lost = Ratio { top: 2 * (bottom - top), bottom }.times(best.ratio())
+  lost.top * own.ratio().bottom == own.ratio().top * lost.bottom
+}
+
 // What a partner's point in a task is worth to us: all of it if we score nothing there, and down to
 // half if we're the best. If our own share is unknown, it's midway.
 fn weight(ours: Fraction?, best: Fraction) -> Fraction {
+  claim follows_the_rule(result, ours, best)
+  claim if ours is none or (ours is some(own) and not is_less(best, own)) {
+    is_from_half_to_one(result)
+  }
+
   points = ours else return Fraction.of(3, 4)
   if not points.is_positive() { return Fraction.of(1) }
   Fraction.of(1).sub(Fraction.of(1, 2).mul(points.div(best)))
 }
 
+pub spec fn points_in(own: [Share], task: Int) -> Fraction? {
+  if own.get(task) is some(:known(known)) { known.points } else { none }
+}
+
+pub spec fn is_best_share(best: Fraction, estimates: Shares, task: Int) -> Bool {
+  (best.ratio().top == 0 or any _, own in estimates.by_robot { points_in(own, task) == best })
+    and every _, own in estimates.by_robot {
+      if points_in(own, task) is some(points) { not is_less(best, points) }
+    }
+}
+
 // Returns the largest known share of a task, or 0 if none is positive.
 fn best_share(estimates: Shares, task: Size) -> Fraction {
+  claim is_best_share(result, estimates, task)
+
   var best = Fraction.of(0)
   for _, robot_shares in estimates.by_robot {
     if robot_shares[task].points() is some(points) and best.is_below(points) { best = points }
@@ -32,7 +64,20 @@ fn best_share(estimates: Shares, task: Size) -> Fraction {
   best
 }
 
+pub spec fn are_weights(weights: [Fraction], estimates: Shares, ours: Robot) -> Bool {
+  estimates.by_robot.get(ours) is some(own)
+    and weights.size == own.size
+    and every task, counted in weights {
+      is_from_half_to_one(counted) and any best: Fraction {
+        is_best_share(best, estimates, task)
+          and follows_the_rule(counted, points_in(own, task), best)
+      }
+    }
+}
+
 fn task_weights(estimates: Shares, ours: Robot) -> List<Fraction> {
+  claim are_weights(result, estimates, ours)
+
   own_shares = estimates.by_robot[ours]
   List.filled_by(
     own_shares.size,
@@ -42,14 +87,34 @@ fn task_weights(estimates: Shares, ours: Robot) -> List<Fraction> {
 
 pub spec fn has_known_share(own: [Share]) -> Bool { own.any(share => share is :known(_)) }
 
+// Adds up the known shares of the first `tasks` tasks, each times its weight.
+pub spec fn weighted_sum(own: [Share], weights: [Fraction], tasks: Int) -> Ratio {
+  if tasks <= 0 { return Ratio { top: 0, bottom: 1 } }
+  earlier = weighted_sum(own, weights, tasks - 1)
+  points = points_in(own, tasks - 1) else return earlier
+  counted = weights.get(tasks - 1) else return earlier
+  earlier.plus(counted.ratio().times(points.ratio()))
+}
+
+pub spec fn has_right_fit(one: Candidate, own: [Share], weights: [Fraction]) -> Bool {
+  one.fit.points.ratio() == weighted_sum(own, weights, own.size)
+    and one.is_partial == own.any(share => share is not :known(_))
+}
+
 // Returns none for a robot with no known share. The variance takes the tasks' errors as
 // independent.
 fn candidate(robot: Robot, robot_shares: [Share], weights: [Fraction]) -> Candidate? {
+  claim if result is some(one) { has_right_fit(one, robot_shares, weights) }
   claim (result is not none) == has_known_share(robot_shares)
   claim if result is some(one) { one.robot == robot }
 
   var points = Fraction.of(0), variance: Fraction? = Fraction.of(0), known_tasks = 0
   for task, share in robot_shares {
+    invariant points.ratio() == weighted_sum(robot_shares, weights, task)
+    invariant 0 <= known_tasks <= task
+    invariant (known_tasks == task) == every i in 0..task { robot_shares[i] is :known(_) }
+    invariant (known_tasks > 0) == any i in 0..task { robot_shares[i] is :known(_) }
+
     :known(estimate) = share else continue
     known_tasks += 1
     points = points.add(weights[task].mul(estimate.points))
@@ -140,13 +205,21 @@ pub spec fn can_be_ranked(estimates: Shares, robot: Robot) -> Bool {
   estimates.by_robot.get(robot) is some(own) and has_known_share(own)
 }
 
+pub spec fn have_right_fits(ranked: [Candidate], estimates: Shares, weights: [Fraction]) -> Bool {
+  every one in ranked {
+    estimates.by_robot.get(one.robot) is some(own) and has_right_fit(one, own, weights)
+  }
+}
+
 fn candidates_of(estimates: Shares, weights: [Fraction]) -> List<Candidate> {
+  claim have_right_fits(result, estimates, weights)
   claim every robot: Robot {
     result.count(one => one.robot == robot) == if can_be_ranked(estimates, robot) { 1 } else { 0 }
   }
 
   var candidates = List<Candidate>()
   for robot, robot_shares in estimates.by_robot {
+    invariant have_right_fits(candidates, estimates, weights)
     invariant every done: Robot {
       candidates.count(one => one.robot == done)
         == if not _rest.has(done) and can_be_ranked(estimates, done) { 1 } else { 0 }
@@ -176,6 +249,8 @@ pub fn Shortlist.of(estimates: Shares, ours: Robot, size: Int) -> Shortlist {
   }
 
   claim is_ranking(result, estimates, ours, size)
+  claim are_weights(result.weights, estimates, ours)
+  claim have_right_fits(result.chosen + result.passed_over, estimates, result.weights)
   claim result.chosen.size == size or (result.chosen.size < size and result.passed_over.is_empty())
 
   weights = task_weights(estimates, ours)
