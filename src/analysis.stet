@@ -17,7 +17,26 @@ pub data Analysis {
   shortlist: Shortlist,
 }
 
+// The shares rest on the event and on just the usable notes, with each appearance counted once, and
+// the shortlist rests on those shares.
+pub spec fn follows_from(findings: Analysis, scouted: [Note], size: Int) -> Bool {
+  Analysis { event, review, seen, shares: estimates, ours, shortlist: list, .. } = findings
+  identical(review.usable, scouted.filter(note => notes.is_usable(event, note)))
+    and identical(
+      review.set_aside.map(one => one.note),
+      scouted.filter(note => not notes.is_usable(event, note)),
+    )
+    and appearances.are_gathered(seen, review.usable)
+    and shares.are_right(estimates, event, seen)
+    and shortlist.are_weights(list.weights, estimates, ours)
+    and shortlist.have_right_fits(list.chosen + list.passed_over, estimates, list.weights)
+    and shortlist.is_ranking(list, estimates, ours, size)
+}
+
 pub fn Analysis.of(take event: Event, scouted: [Note], ours: Robot, size: Int) -> Analysis {
+  claim identical(result.event, old event) and result.ours == ours
+  claim follows_from(result, scouted, size)
+
   review = notes.review(event, scouted)
   seen = appearances.gather(review.usable)
   estimates = shares.estimate(event, seen)

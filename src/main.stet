@@ -57,6 +57,39 @@ fn fetch(options: Options) -> (Published, Scouting) {
 }
 
 fn run(options: Options) {
+  // A report is only made from the results that stand, and the notes that the scouts sent.
+  claim before report.render(findings, _) {
+    any ResultsServer.fetch(_, code) returned published {
+      code == options.event
+        and findings.event.tasks == published.tasks
+        and results.are_latest(findings.event.matches, published.results)
+    }
+  }
+
+  claim before report.render(findings, unreadable) {
+    findings.ours == options.team
+      and if options.no_notes {
+        analysis.follows_from(findings, [], options.top)
+      } else {
+        any ScoutingServer.fetch(_, code) returned scouting {
+          code == options.event
+            and analysis.follows_from(findings, scouting.notes, options.top)
+            and unreadable == scouting.unreadable
+        }
+      }
+  }
+
+  // That report is printed, and nothing else is.
+  claim before io.write_stdout(printed) {
+    any report.render returned text { printed == text.bytes }
+  }
+
+  claim if succeeds {
+    io.write_stdout returned _ and io.write_stdout.calls.size == 1
+  }
+
+  claim never uses Stdout except [io.write_stdout]
+
   (published, scouting) = fetch(options)
   event = Event.of(published) catch e {
     fail failure(:unusable_data, "the results can't be used: {e.message}")
