@@ -161,3 +161,38 @@ test "the shortlist is as long as was asked for" {
       == ["1 3", "2 2", "Fit counts"]
   })
 }
+
+test "a note that can't be read is reported, and the ones around it are still used" {
+  (damaged, reason) = each(
+    ("null", "is null"),
+    ("[]", "must be an object"),
+    (`{"match": 2, "robot": 3, "tasks": {}}`, "scout is needed"),
+    (`{"scout": "Bo", "match": 2, "robot": 3, "robot": 2, "tasks": {}}`, "robot appears twice"),
+    (
+      `{"scout": "Bo", "match": 2, "robot": 3, "tasks": {"climb": -1}}`,
+      "tasks.climb must be 0 to 4294967295",
+    ),
+    (
+      `{"scout": "Bo", "match": 2, "robot": 3, "tasks": {"climb": 2.5}}`,
+      "tasks.climb must be a whole number",
+    ),
+  )
+  with_servers(() => {
+    good = `{"scout": "Ana", "match": 2, "robot": 3, "tasks": {"climb": 2}}`
+    set_peer_behavior("scouting", Behavior { body: "\{\"notes\": [{good}, {damaged}, {good}]}" })
+    result = run_command(usual_command)
+    expect result.exit_code == 0
+    expect result.stdout.contains("\n2 notes used, of 1 appearance. Not used: 1 to check,")
+    expect result.stdout.contains("  Note 2 in the list can't be read: {reason}.\n")
+  })
+}
+
+test "the scouting server is tried three times too" {
+  with_servers(() => {
+    set_peer("scouting", :status(each(429, 500, 502, 503, 504)))
+    since = checkpoint()
+    result = run_command(usual_command)
+    expect result.exit_code == 3 and result.stdout == ""
+    expect since.outgoing_calls("GET /events/spring/notes").size == 3
+  })
+}

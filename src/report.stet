@@ -164,6 +164,8 @@ fn guess_text(guess: Guess) -> Text {
 }
 
 fn set_aside_line(event: Event, set_aside: SetAside) -> Text? {
+  claim (result is none) == (set_aside.flaw is :replaced | :not_scored)
+
   reason = try flaw_text(set_aside.flaw)
   guesses = slips.guesses(event, set_aside).map(guess => guess_text(guess))
   question = if guesses.is_empty() { "" } else { " Was it {listed(guesses, "or")}?" }

@@ -48,8 +48,17 @@ pub data Unreadable { position: Int, reason: Text }
 pub data Scouting { notes: List<Note> = [], unreadable: List<Unreadable> = [] }
 
 pub fn ScoutingServer.fetch(self, event: Str) -> Scouting {
+  // Each note that the server sent is either read or reported.
+  claim if succeeds {
+    any web.Client.get_json<NoteList> returned sent {
+      result.notes.size + result.unreadable.size == sent.notes.size
+    }
+  }
+
   var scouting = Scouting {}
   for index, raw in @api.get_json<NoteList>("/events/{event}/notes").notes {
+    invariant scouting.notes.size + scouting.unreadable.size == index
+
     note = raw.decode<Note>() catch e {
       scouting.unreadable.push(Unreadable {
         position: index + 1,

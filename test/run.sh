@@ -22,5 +22,9 @@ unset RESULTS_URL
 expect_exit 2 "$PROGRAM" spring --team 1
 expect_text err "RESULTS_URL isn't set"
 
+# A token isn't sent to another machine over plain http. This is refused before any call is made.
+expect_exit 2 env RESULTS_URL=http://results.invalid RESULTS_TOKEN=secret "$PROGRAM" spring --team 1 --no-notes
+expect_text err https
+
 expect_exit 0 "$PROGRAM" --help
 expect_text out usage
