@@ -74,7 +74,6 @@ fn doubled_median(votes: [Points]) -> Int? {
   median = Int(sorted[lower]) + sorted[upper]
   prove sorted[upper..].count(vote => 2 * vote < median) == 0
   prove sorted[..lower + 1].count(vote => 2 * vote > median) == 0
-  prove is_in_the_middle(median, sorted)
   median
 }
 

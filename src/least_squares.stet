@@ -64,7 +64,6 @@ fn add_equation(edit rows: List<List<Integer>>, count: Size, equation: Equation)
   total = Integer.from_int(equation.total)
   rows[count][count] = rows[count][count].add(total.mul(total))
   for at, i in equation.unknowns {
-    invariant rows.size == count + 1 and is_triangle(rows)
     invariant rows[count][count].value()
       == (old rows)[count][count].value() + equation.total * equation.total
     invariant every c in 0..count {
@@ -93,12 +92,7 @@ fn add_ones(edit row: List<Integer>, columns: [Size]) {
     row[c].value() == (old row)[c].value() + columns.count(u => u == c)
   }
 
-  for at, j in columns {
-    invariant row.size == old row.size
-    invariant every c in 0..row.size {
-      row[c].value() == (old row)[c].value() + columns[..at].count(u => u == c)
-    }
-
+  for j in columns {
     if j < row.size { row[j] = row[j].add_int(1) }
   }
 }
@@ -109,7 +103,6 @@ fn Tableau.of(count: Size, equations: [Equation]) -> Tableau {
 
   var rows = List.filled_by(count + 1, i => List.filled(i + 1, Integer.from_int(0)))
   for at, equation in equations {
-    invariant rows.size == count + 1 and is_triangle(rows)
     invariant every r in 0..count + 1 {
       every c in 0..r + 1 {
         rows[r][c].value() == product_sum(equations[..at], count, r, c)
@@ -268,6 +261,7 @@ fn Tableau.reduced(count: Size, equations: [Equation]) -> (Tableau, List<Size>, 
   var tableau = Tableau.of(count, equations), swept = List<Size>(), free = List<Size>()
   proof fresh_is_faithful(tableau, count, equations)
   for unknown in 0..count {
+    // The tableau still stands for the normal equations, now solved for the swept unknowns.
     invariant is_reduced(tableau, swept, free, count, equations, unknown)
 
     if tableau.cell(unknown, unknown).is_zero() {
@@ -307,14 +301,6 @@ pub fn solve(count: Size, equations: [Equation]) -> Solution {
   var values = List<Determined?>()
   for unknown in 0..count {
     invariant values.size == unknown
-    invariant every i, value in values { (value is none) == is_tangled(tableau, swept, free, i) }
-    invariant every i, value in values {
-      if value is some(known) {
-        is_fixed_at(equations, i, known.value)
-      } else {
-        is_unfixed(equations, i)
-      }
-    }
 
     if tangles.any(tangle => tangle.unknowns.has(unknown)) {
       proof tangled_is_unfixed(tableau, swept, free, count, equations, unknown)

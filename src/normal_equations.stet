@@ -37,8 +37,6 @@ pub spec fn is_level(equations: [Equation], count: Int, trial: Trial) -> Bool {
 pub proof fn sum_of_one_term(size: Int, at: Int, term: fn(Int) -> Int) {
   require 0 <= at < size, every i in 0..size { i == at or term(i) == 0 }
   claim range_list(0, size).sum(term) == term(at)
-
-  sum_differs_at(range_list(0, size), at, term, _ => 0)
 }
 
 pub proof fn sum_combined<T: Exact>(
@@ -87,11 +85,6 @@ proof fn miss_by_columns(equation: Equation, count: Int, trial: Trial) {
     .sum(column => coefficient(equation, count, column) * factor(trial, count, column))
 
   sum_by_counts(equation.unknowns, count, trial)
-  sum_same(
-    range_list(0, count),
-    column => equation.unknowns.count(unknown => unknown == column) * trial.at(column),
-    column => coefficient(equation, count, column) * factor(trial, count, column),
-  )
 }
 
 // A weighted sum of the misses can be added up by columns instead.
@@ -231,7 +224,6 @@ pub proof fn level_is_best(equations: [Equation], count: Int, level: Trial) {
       <= error(equations, other) * square(level.denominator)
   } by {
     excess_error(equations, count, level, other)
-    sum_of_squares(equations, equation => gap(equation, level, other))
   }
 }
 
@@ -242,7 +234,6 @@ pub proof fn best_is_level(equations: [Equation], count: Int, level: Trial, best
 
   excess_error(equations, count, level, best)
   sum_of_squares(equations, equation => gap(equation, level, best))
-  prove every equation in equations { gap(equation, level, best) == 0 }
   prove every column in 0..count { slope(equations, count, best, column) == 0 } by {
     sum_combined(
       equations,

@@ -85,17 +85,8 @@ proof fn distinct_robots_make_separate_groups(groups: [Group]) {
   require groups.flat_map(group => group.robots).all_distinct(robot => robot)
   claim has_separate_groups(groups)
 
-  if groups.last() is some(last) {
-    earlier = groups[..groups.size - 1].flat_map(group => group.robots)
-    all = groups.flat_map(group => group.robots)
-    prove all == earlier + last.robots
-    prove every i in 0..earlier.size { all[i] == earlier[i] }
-    prove every i in 0..last.robots.size { all[earlier.size + i] == last.robots[i] }
+  if groups.size > 0 {
     distinct_robots_make_separate_groups(groups[..groups.size - 1])
-    prove every robot in earlier { not last.robots.has(robot) }
-    prove every i in 0..groups.size - 1 {
-      every robot in groups[i].robots { earlier.has(robot) }
-    }
   }
 }
 

@@ -71,9 +71,6 @@ fn scouted_measurements(seen: [Appearance], task: Str) -> List<Measurement> {
   var measurements = List<Measurement>()
   for at, one in seen {
     invariant measurements.size <= at
-    invariant every trial: Trial {
-      error_in(measurements, trial) == seen[..at].sum(done => appearance_error(done, task, trial))
-    }
 
     half_points = one.half_points(task) else continue
     measurements.push(Measurement { robots: [one.robot], half_points })
@@ -98,9 +95,6 @@ fn measurements_of(event: Event, seen: [Appearance], task: Str) -> List<Measurem
     error_in(official + scouted, trial) == misfit(event, seen, task, trial)
   } by {
     sum_by_matches(event.matches.values(), task, trial)
-    prove error_in(official + scouted, trial)
-      == error_in(official, trial) + error_in(scouted, trial)
-    unfold misfit(event, seen, task, trial)
   }
 
   official + scouted
@@ -111,7 +105,6 @@ fn equations_of(players: [Robot], measurements: [Measurement]) -> List<Equation>
   claim are_by_position(result, players, measurements)
 
   positions = Map.of_pairs(List.filled_by(players.size, i => (players[i], Size(i))))
-  prove every robot, i in positions { i < players.size and players[i] == robot }
   measurements.map(measurement => Equation {
     unknowns: measurement.robots.map(robot => positions[robot]),
     total: measurement.half_points,
@@ -162,7 +155,6 @@ fn estimate_task(event: Event, seen: [Appearance], task: Str, players: [Robot]) 
   var shares = List<Share>()
   for i, value in solution.values {
     invariant shares.size == i
-    invariant every j in 0..i { is_right(shares[j], event, seen, task, players[j]) }
 
     share = share_of(value)
     proof {
@@ -222,7 +214,6 @@ pub fn estimate(event: Event, seen: [Appearance]) -> Shares {
   var by_robot = Map<Robot, List<Share>>()
   for at, robot in robots {
     invariant every done: Robot { by_robot.has(done) == robots[..at].has(done) }
-    invariant every done, own in by_robot { is_right_row(own, event, seen, done) }
 
     row = shares_at(by_task, players.find(robot))
     prove is_right_row(row, event, seen, robot)

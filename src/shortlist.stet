@@ -111,7 +111,6 @@ fn candidate(robot: Robot, robot_shares: [Share], weights: [Fraction]) -> Candid
   var points = Fraction.of(0), variance: Fraction? = Fraction.of(0), known_tasks = 0
   for task, share in robot_shares {
     invariant points.ratio() == weighted_sum(robot_shares, weights, task)
-    invariant 0 <= known_tasks <= task
     invariant (known_tasks == task) == every i in 0..task { robot_shares[i] is :known(_) }
     invariant (known_tasks > 0) == any i in 0..task { robot_shares[i] is :known(_) }
 
@@ -158,7 +157,6 @@ fn place_for(newcomer: Candidate, ranked: [Candidate]) -> Size {
 
   var low: Size = 0, high = ranked.size
   while low < high {
-    invariant low <= high <= ranked.size
     invariant every i in 0..low { not ranks_above(newcomer, ranked[i]) }
     invariant every i in high..ranked.size { ranks_above(newcomer, ranked[i]) }
 
@@ -175,11 +173,7 @@ fn best_first(candidates: [Candidate]) -> List<Candidate> {
   claim is_permutation(result, candidates) and is_in_order(result)
 
   var ranked = List<Candidate>()
-  for at, one in candidates {
-    invariant is_permutation(ranked, candidates[..at]) and is_in_order(ranked)
-
-    ranked.insert(place_for(one, ranked), one)
-  }
+  for one in candidates { ranked.insert(place_for(one, ranked), one) }
 
   ranked
 }
@@ -219,12 +213,6 @@ fn candidates_of(estimates: Shares, weights: [Fraction]) -> List<Candidate> {
 
   var candidates = List<Candidate>()
   for robot, robot_shares in estimates.by_robot {
-    invariant have_right_fits(candidates, estimates, weights)
-    invariant every done: Robot {
-      candidates.count(one => one.robot == done)
-        == if not _rest.has(done) and can_be_ranked(estimates, done) { 1 } else { 0 }
-    }
-
     if candidate(robot, robot_shares, weights) is some(one) { candidates.push(one) }
   }
 

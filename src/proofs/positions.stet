@@ -51,13 +51,6 @@ spec fn by_number(placed: Trial, players: [Robot]) -> Trial {
   Trial { numerators, denominator: placed.denominator }
 }
 
-proof fn sums_agree<A: Exact, B: Exact>(a: [A], f: fn(A) -> Int, b: [B], g: fn(B) -> Int) {
-  require a.size == b.size, every i in 0..a.size { f(a[i]) == g(b[i]) }
-  claim a.sum(f) == b.sum(g)
-
-  if a.size > 0 { sums_agree(a[..a.size - 1], f, b[..b.size - 1], g) }
-}
-
 proof fn errors_agree(
   equations: [Equation],
   players: [Robot],
@@ -71,23 +64,7 @@ proof fn errors_agree(
   prove every i in 0..equations.size {
     equations[i].unknowns.sum(unknown => placed.at(unknown))
       == measurements[i].robots.sum(robot => numbered.at(robot))
-  } by {
-    sums_agree(
-      equations[i].unknowns,
-      unknown => placed.at(unknown),
-      measurements[i].robots,
-      robot => numbered.at(robot),
-    )
   }
-
-  sums_agree(
-    equations,
-    equation => square(miss(equation, placed)),
-    measurements,
-    one => square(
-      one.robots.sum(robot => numbered.at(robot)) - numbered.denominator * one.half_points
-    ),
-  )
 }
 
 spec fn is_same_problem(
@@ -144,13 +121,11 @@ proof fn best_fits_agree(
   require is_same_problem(event, seen, task, players, equations), agree(numbered, placed, players)
   claim fits_best(event, seen, task, numbered) == is_best(equations, placed)
 
-  prove misfit(event, seen, task, numbered) == error(equations, placed)
   prove every other: Trial {
     misfit(event, seen, task, other) == error(equations, by_position(other, players))
       and by_position(other, players).denominator == other.denominator
   }
 
-  prove if is_best(equations, placed) { fits_best(event, seen, task, numbered) }
   prove every other: Trial {
     error(equations, other) == misfit(event, seen, task, by_number(other, players))
       and by_number(other, players).denominator == other.denominator
@@ -180,12 +155,10 @@ proof fn fixed_is_share(
     best_fits_agree(event, seen, task, players, equations, by_number(placed, players), placed)
   }
 
-  prove any trial: Trial { fits_best(event, seen, task, trial) }
   prove every trial: Trial {
     if fits_best(event, seen, task, trial) { trial.gives(players[i], half_points) }
   } by {
     best_fits_agree(event, seen, task, players, equations, trial, by_position(trial, players))
-    prove by_position(trial, players).gives(i, half_points)
   }
 }
 
@@ -201,7 +174,6 @@ proof fn unfixed_is_inseparable(
   require is_unfixed(equations, i)
   claim is_inseparable(event, seen, task, players[i])
 
-  unfold is_unfixed(equations, i)
   prove every first: Trial {
     every second: Trial {
       if is_best(equations, first) and is_best(equations, second) and first.differs(second, i) {

@@ -237,9 +237,6 @@ proof fn other_rows_are_combined(
       scale * (after.at(i, j) * input(point, swept + [k], count, j))
     },
   )
-  prove scale * other_terms(after, swept + [k], count, point, i, k)
-    == before.at(k, k) * other_terms(before, swept, count, point, i, k)
-      - before.at(i, k) * other_terms(before, swept, count, point, k, k)
   prove output(point, swept + [k], count, i) == output(point, swept, count, i)
   prove input(point, swept + [k], count, k) == output(point, swept, count, k)
   prove after.at(i, k) == before.at(i, k)
@@ -321,16 +318,10 @@ proof fn column_slopes(tableau: Tableau, swept: [Size], count: Int, equations: [
     point.slope(i) == if is_among(swept, i) { 0 } else { -tableau.at(i, j) }
   }
 
-  prove every i in 0..count + 1 {
-    input(point, swept, count, i) == if i == j { -tableau.scale.value() } else { 0 }
-  }
-
-  prove every i in 0..count + 1 { output(point, swept, count, i) == -tableau.at(i, j) }
   prove every i in 0..count + 1 { slack(tableau, swept, count, point, i) == 0 } by {
     sum_of_one_term(count + 1, j, c => tableau.at(i, c) * input(point, swept, count, c))
   }
 
-  prove admits(tableau, swept, count, point)
   prove has_true_slopes(point, count, equations)
 }
 
@@ -354,6 +345,8 @@ proof fn pivot_is_an_error(
   trial = column_trial(tableau, swept, count, j)
   column_slopes(tableau, swept, count, equations, j)
   normal_equations.one_column_decides(equations, count, trial, trial, j)
+
+  // So the cell is that trial's error, over the scale.
   prove error(equations, trial) == tableau.at(j, j) * tableau.scale.value()
   normal_equations.sum_of_squares(equations, equation => miss(equation, trial))
 }
@@ -369,14 +362,8 @@ proof fn zero_pivot_is_free(
   require is_reduced(tableau, swept, free, count, equations, k), k < count, tableau.at(k, k) == 0
   claim is_reduced(tableau, swept, free + [k], count, equations, k + 1)
 
-  trial = column_trial(tableau, swept, count, k)
   pivot_is_an_error(tableau, swept, count, equations, k)
   column_slopes(tableau, swept, count, equations, k)
-  prove every i in 0..count + 1 { slope(equations, count, trial, i) == 0 } by {
-    sum_same(equations, equation => coefficient(equation, count, i) * miss(equation, trial), _ => 0)
-  }
-
-  prove every i in 0..count + 1 { is_among(swept, i) or tableau.at(i, k) == 0 }
 }
 
 proof fn sweep_makes_progress(
@@ -399,7 +386,6 @@ proof fn sweep_makes_progress(
     sweep_admits_the_same(before, after, swept, count, k, point)
   }
 
-  prove is_faithful(after, swept + [k], count, equations)
   prove every f in free {
     every i in 0..count + 1 { is_among(swept + [k], i) or after.at(i, f) == 0 }
   } by {
@@ -423,9 +409,6 @@ proof fn last_column_is_best(
   claim is_best(equations, column_trial(tableau, swept, count, count))
 
   column_slopes(tableau, swept, count, equations, count)
-  prove every i in 0..count { is_among(swept, i) or tableau.at(i, count) == 0 } by {
-    prove tableau.at(i, count) == tableau.at(count, i)
-  }
 
   normal_equations.level_is_best(equations, count, column_trial(tableau, swept, count, count))
 }
@@ -461,9 +444,7 @@ proof fn untangled_is_fixed(
       slopes: range_list(0, count + 1).map(j => slope(equations, count, trial, j)),
     }
 
-    prove has_true_slopes(point, count, equations)
     prove admits(tableau, swept, count, point)
-    prove every j in 0..count { tableau.at(i, j) == 0 or input(point, swept, count, j) == 0 }
     sum_of_one_term(count + 1, count, j => tableau.at(i, j) * input(point, swept, count, j))
     prove row_sum(tableau, swept, count, point, i) == -tableau.at(i, count) * trial.denominator
   }
@@ -488,7 +469,6 @@ proof fn unnoticed_change_is_unfixed(
     denominator: best.denominator,
   }
 
-  prove every j in 0..count { moved.at(j) == best.at(j) + change.at(j) }
   prove every equation in equations { miss(equation, moved) == miss(equation, best) } by {
     sum_combined(equation.unknowns, 1, j => best.at(j), 1, j => change.at(j), j => moved.at(j))
   }
@@ -498,8 +478,6 @@ proof fn unnoticed_change_is_unfixed(
     equation => square(miss(equation, moved)),
     equation => square(miss(equation, best)),
   )
-  prove error(equations, moved) == error(equations, best)
-  prove is_best(equations, moved) and best.differs(moved, i)
 }
 
 proof fn tangled_is_unfixed(
