@@ -37,7 +37,8 @@
   So do teammates' notes whose sum is that far from their group's score, unless an unwatched teammate
   could make up the rest. Such notes are used, and reported.
 - A robot that's inseparable in some tasks is ranked by the others, and its fit says "at least". One
-  with no known share isn't ranked. A tie goes to the lower number.
+  with no known share isn't ranked. Fits are compared exactly, and not as they're printed. A tie
+  goes to the lower number.
 - If our own share of a task is unknown, that task counts for 75% in a fit.
 - Evidence is thin if a share is unknown, the robot has played under 3 matches or been watched in
   under 2, a task was never recorded for it, or its notes conflict.

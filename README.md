@@ -60,16 +60,43 @@ scout saw the robot score, and may leave any out. `play` is needed only if the m
     {"notes": [{"scout": "Ana", "match": 4, "play": 2, "robot": 254, "tasks": {"cargo": 15}}]}
 
 ## What's proved, and what's tested
-Each of these is proved of one step:
-- Each match is kept once, as the latest correction of its latest replay.
-- A group's score goes to the solver as the task's own points, without penalty points.
-- A note is accepted only if it's about the play that stands, its robot was in that match, and it
-  gives the robot no more than its group scored in any task.
-- The notes on one robot in one match make exactly one appearance.
-- Your own robot is never shortlisted, and no ranked robot is passed over for one with a lower fit.
+These are **proved** of every report. The claims on `run` in src/main.stet join the steps, from the
+servers' decoded answers to the findings that the report is made from.
+- Each match counts once, as the latest correction of its latest replay.
+- A note is used just when it's about the play that stands, its robot was in that match and has a
+  score, it records an official task, and it gives the robot no more than its group scored in any.
+  Every other note is set aside.
+- The used notes on one robot in one match make exactly one appearance, which has those and no others.
+- A scout's vote is their last figure. An appearance's figure for a task has at most half the votes
+  on either side, and is a recorded figure or midway between two. It's unknown just when nobody
+  recorded the task.
+- A share is the least-squares answer: every best fit gives the robot that number. What's fitted is
+  each standing group's score, once and without penalty points, and each appearance's figure, once.
+  src/evidence.stet has the definition.
+- A robot that has played is marked inseparable in a task just when two best fits differ on it.
+- A fit is the sum of the robot's known shares, each times its task's weight. The weights follow the
+  rule above, and are from a half to one.
+- Every robot but yours that has a known share is ranked exactly once, by exact fit, and a tie goes to
+  the lower number. The shortlist is the top of that ranking, as long as you asked for if there are
+  enough robots.
 
-All the rest is only tested: that the steps are joined up correctly, that good notes are accepted,
-the scouts' median, the least-squares answers and their margins, which robots can't be separated,
-the fits, the watch list, the guesses and doubts about notes, the calls to the servers and the
-printed report. test/contests.py compares the built program's shares with a separate exact model, on
-random contests with replays, corrections, penalties and faulty notes.
+**Where the proofs stop.** They cover runs that reach a report, and don't show that a run will. They
+begin after the JSON is decoded, and end before the findings are rounded and laid out as text. They
+rely on the claims of Stet's own libraries, such as its big integers.
+
+**Checked on every run:** that each of the solver's divisions leaves no remainder, and that no
+fraction gets a denominator below 1. The proofs rely on both, and if one failed, the program would
+stop with no report.
+
+**Only tested:**
+- the calls to the servers, reading their JSON, and which results are refused as inconsistent
+- which names are the same scout's, and that an even number of votes gives the midpoint of the middle two
+- the margins, and how inseparable robots are grouped and totaled under "Can't be separated"
+- the Played, Watched and Evidence columns, and the watch list
+- the reason given for setting a note aside, the guesses at what it meant, and the doubts about notes
+- the printed text, including that it shows the proved numbers and marks, and the notes to check
+
+test/reports.py compares every line of the built program's report with a separate exact model
+(test/model.py), on 500 drawn contests with replays, corrections, ties and faulty notes.
+test/contests.py compares the shares with the equations that its contests were made from, and runs
+an event of 100 robots.
