@@ -44,3 +44,23 @@ test "every note is used or set aside" {
   expect review(contest(), [bad, good])
     == Review { usable: [good], set_aside: [SetAside { note: bad, flaw: :robot_absent }] }
 }
+
+// Robot 971 gave its place to 33 for the replay.
+fn replayed_contest() -> Event {
+  event_of([
+    first_play(30, [scored([254, 971], 90, 90)]),
+    Match { number: 30, play: 2, groups: [scored([254, 33], 9, 9)] },
+    first_play(31, [scored([118, 1678], 20, 5)]),
+  ])
+}
+
+test "a note that names the wrong match or robot isn't excused by a replay" {
+  stray = Note { ..note("Ana", 30, each(118, 245), 7), play: 1 }
+  expect find_flaw(replayed_contest(), stray) == :robot_absent
+}
+
+test "a scout who watched the original isn't told that its robot wasn't in the match" {
+  seen = note("Ana", 30, 971, 7)
+  expect find_flaw(replayed_contest(), seen) == :unclear_play
+  expect find_flaw(replayed_contest(), Note { ..seen, play: 1 }) == :replaced
+}
