@@ -26,6 +26,7 @@ pub spec fn follows_from(findings: Analysis, scouted: [Note], size: Int) -> Bool
       review.set_aside.map(one => one.note),
       scouted.filter(note => not notes.is_usable(event, note)),
     )
+    and (every one in review.set_aside { notes.has_flaw(event, one.note, one.flaw) })
     and appearances.are_gathered(seen, review.usable)
     and shares.are_right(estimates, event, seen)
     and shortlist.are_weights(list.weights, estimates, ours)

@@ -63,6 +63,7 @@ fn run(options: Options) {
       code == options.event
         and findings.event.tasks == published.tasks
         and results.are_latest(findings.event.matches, published.results)
+        and results.are_replaced(findings.event.replaced, published.results)
     }
   }
 

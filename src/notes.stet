@@ -56,6 +56,50 @@ pub spec fn is_usable(event: Event, note: Note) -> Bool {
   agrees_with_results(event, note) and any task in event.tasks { note.figure(task) is not none }
 }
 
+spec fn was_in_any_play(event: Event, played: Match, robot: Robot) -> Bool {
+  played.lists(robot)
+    or any earlier in event.replaced { earlier.number == played.number and earlier.lists(robot) }
+}
+
+// A replaced play that the server doesn't list is taken to have had the same robots as the replay.
+spec fn was_in_play(event: Event, played: Match, play: Play, robot: Robot) -> Bool {
+  if play < played.play and any earlier in event.replaced {
+    earlier.number == played.number and earlier.play == play
+  } {
+    any earlier in event.replaced {
+      earlier.number == played.number and earlier.play == play and earlier.lists(robot)
+    }
+  } else {
+    played.lists(robot)
+  }
+}
+
+// What each flaw says of a note. The report only counts the notes that are replaced or not scored,
+// so those two have to name a robot that was there.
+pub spec fn has_flaw(event: Event, note: Note, flaw: Flaw) -> Bool {
+  played = event.matches.get(note.match_number) else return flaw is :no_such_match
+  play = note.play else 1
+  match flaw {
+    :no_such_match => false
+    :no_such_play => play > played.play
+    :robot_absent => not was_in_any_play(event, played, note.robot)
+    :unclear_play =>
+      note.play is none and played.play > 1 and was_in_any_play(event, played, note.robot)
+    :replaced =>
+      note.play is not none and play < played.play and was_in_play(event, played, play, note.robot)
+    :not_scored => play == played.play
+      and any group in played.groups { group.robots.has(note.robot) and group.score is none }
+    :above_score(task) => play == played.play and any group in played.groups {
+      group.robots.has(note.robot)
+        and group.score is some(score)
+        and score.tasks.get(task) is some(total)
+        and note.figure(task) is some(points)
+        and points > total
+    }
+    :no_points => every task in event.tasks { note.figure(task) is none }
+  }
+}
+
 fn is_within(note: Note, score: Score, task: Str) -> Bool {
   points = note.points(task) else return true
   score.tasks.get(task) is some(total) and points <= total
@@ -63,19 +107,7 @@ fn is_within(note: Note, score: Score, task: Str) -> Bool {
 
 pub fn find_flaw(event: Event, note: Note) -> Flaw? {
   claim (result is none) == is_usable(event, note)
-
-  // The report only counts the notes with these two flaws, so neither may hide a scout's mistake.
-  claim if result is some(:replaced) {
-    event.matches.get(note.match_number) is some(played)
-      and note.play is some(play)
-      and play < played.play
-  }
-
-  claim if result is some(:not_scored) {
-    event.matches.get(note.match_number) is some(played)
-      and (note.play else 1) == played.play
-      and any group in played.groups { group.robots.has(note.robot) and group.score is none }
-  }
+  claim if result is some(flaw) { has_flaw(event, note, flaw) }
 
   played = event.matches.get(note.match_number) else return :no_such_match
   if note.play is some(play) {
@@ -103,6 +135,7 @@ pub fn review(event: Event, notes: [Note]) -> Review {
     notes.filter(note => not is_usable(event, note)),
   )
   claim every one in result.set_aside { find_flaw(event, one.note) == one.flaw }
+  claim every one in result.set_aside { has_flaw(event, one.note, one.flaw) }
   claim result.usable.size + result.set_aside.size == notes.size
 
   var usable = List<Note>(), set_aside = List<SetAside>()

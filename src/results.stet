@@ -21,7 +21,13 @@ pub Match is Json { number as "match" }
 // All that the results server has published, in any order.
 pub data Published is Json { tasks: List<Text>, results: List<Match> }
 
-pub type Event { pub readonly tasks: List<Text>, pub readonly matches: Map<MatchNumber, Match> }
+// `matches` has the results that stand. `replaced` has the earlier plays, which only say who was
+// there to be watched.
+pub type Event {
+  pub readonly tasks: List<Text>,
+  pub readonly matches: Map<MatchNumber, Match>,
+  pub readonly replaced: List<Match>,
+}
   claim every _, played in @matches { is_sound(played, @tasks) }
 
 // No robot is in two groups, all the groups are scored or none is, and each score has every task.
@@ -54,6 +60,20 @@ pub spec fn are_latest(matches: Map<MatchNumber, Match>, versions: [Match]) -> B
     }
 }
 
+// Just the plays that were replayed are here, each as it was last corrected.
+pub spec fn are_replaced(replaced: [Match], versions: [Match]) -> Bool {
+  every version: Match {
+    replaced.has(version)
+      == (versions.has(version)
+        and (any other in versions { other.number == version.number and other.play > version.play })
+        and every other in versions {
+          if other.number == version.number and other.play == version.play {
+            other.revision <= version.revision
+          }
+        })
+  }
+}
+
 pub type Inconsistent { pub readonly message: Text }
 
 // Keeps the latest correction of each match's latest play.
@@ -69,12 +89,22 @@ fn latest_versions(versions: [Match]) -> Map<MatchNumber, Match> {
   latest
 }
 
+fn replaced_plays(versions: [Match], latest: Map<MatchNumber, Match>) -> List<Match> {
+  proved require are_latest(latest, versions)
+  claim are_replaced(result, versions)
+
+  earlier = versions.filter(version => version.play < latest[version.number].play)
+  earlier.filter(version => not earlier.any(other => other.corrects(version)))
+}
+
+fn Match.corrects(self, other: Match) -> Bool {
+  @number == other.number and @play == other.play and @revision > other.revision
+}
+
 fn Match.is_after(self, other: Match) -> Bool { (@play, @revision) > (other.play, other.revision) }
 
 pub fn Match.robots(self) -> List<Robot> {
-  claim every robot: Robot {
-    result.has(robot) == any group in @groups { group.robots.has(robot) }
-  }
+  claim every robot: Robot { result.has(robot) == @lists(robot) }
 
   @groups.flat_map(group => group.robots)
 }
@@ -119,7 +149,9 @@ fn Match.sorted_groups(self) -> List<Group> {
 // Only the results that stand are checked, so that a correction can mend a faulty one.
 pub fn Event.of(published: Published) -> Event fails Inconsistent {
   claim if succeeds {
-    result.tasks == published.tasks and are_latest(result.matches, published.results)
+    result.tasks == published.tasks
+      and are_latest(result.matches, published.results)
+      and are_replaced(result.replaced, published.results)
   }
 
   tasks = published.tasks
@@ -141,13 +173,15 @@ pub fn Event.of(published: Published) -> Event fails Inconsistent {
     }
   }
 
-  Event { tasks, matches }
+  Event { tasks, replaced: replaced_plays(published.results, matches), matches }
+}
+
+pub spec fn Match.lists(self, robot: Robot) -> Bool {
+  any group in @groups { group.robots.has(robot) }
 }
 
 pub spec fn Event.lists(self, robot: Robot) -> Bool {
-  any _, listed in @matches {
-    any group in listed.groups { group.robots.has(robot) }
-  }
+  any _, listed in @matches { listed.lists(robot) }
 }
 
 pub spec fn Event.has_score_for(self, robot: Robot) -> Bool {

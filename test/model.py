@@ -103,7 +103,7 @@ def conflict(a, b):
 
 class Contest:
     def __init__(self, tasks, results, notes, ours, top):
-        self.tasks, self.notes, self.ours = tasks, notes, ours
+        self.tasks, self.results, self.notes, self.ours = tasks, results, notes, ours
         self.matches = {
             number: max((r for r in results if r["match"] == number), key=lambda r: (r["play"], r["revision"]))
             for number in (r["match"] for r in results)
@@ -129,17 +129,28 @@ class Contest:
         self.chosen, self.passed_over = self.ranked[:top], self.ranked[top:]
         self.doubts = list(self.find_doubts())
 
+    def lineup(self, number, play):
+        versions = [r for r in self.results if (r["match"], r["play"]) == (number, play)]
+        last = max(versions, key=lambda r: r["revision"], default=self.matches[number])
+        return [robot for group in last["groups"] for robot in group["robots"]]
+
     def flaw(self, note):
         match = self.matches.get(note["match"])
         if not match:
             return "there's no such match"
-        if note.get("play") not in (None, match["play"]):
-            return "replaced" if note["play"] < match["play"] else "there's no such play of that match"
-        group = next((g for g in match["groups"] if note["robot"] in g["robots"]), None)
-        if not group:
+        play = note.get("play") or 1
+        if play > match["play"]:
+            return "there's no such play of that match"
+        its_plays = [p for p in range(1, match["play"] + 1) if note["robot"] in self.lineup(note["match"], p)]
+        if not its_plays:
             return "that robot isn't in that match"
         if match["play"] > 1 and not note.get("play"):
             return "the match was replayed, and the note doesn't say which play it saw"
+        if play not in its_plays:
+            return "that robot is only in another play of that match"
+        if play < match["play"]:
+            return "replaced"
+        group = next(g for g in match["groups"] if note["robot"] in g["robots"])
         if "score" not in group:
             return "waiting"
         recorded = [task for task in self.tasks if note["tasks"].get(task) is not None]

@@ -98,7 +98,7 @@ PHRASES = [
     "inseparable in", "played only", "watched in only", "no usable notes", "no notes on", "its notes conflict",
     "next in match", "between them", "no such match", "no such play", "isn't in that match", "which play it saw",
     "whole group scored", "no points for any", "isn't an official task", "Was it match", "Was it robot",
-    "range from", "add up to",
+    "range from", "add up to", "another play",
 ]
 
 # Rounding in floats once decided a tie or a close call in these contests.
