@@ -28,6 +28,9 @@
 - A note that can't be read is reported, and the others are still used. A note that's ruled out in
   one task is set aside whole, since it may be about another robot.
 - A note on a replayed match that doesn't say which play it saw is set aside.
+- A note on a replaced play is only counted, and not listed, if its robot was in that play as last
+  corrected. Its points aren't checked. A play that the server doesn't list is taken to have had the
+  same robots as the one that stands.
 - An appearance has the median of its scouts' figures. A scout has one vote, which is their last
   usable figure, and their name's case and outer spaces don't matter.
 - In the least squares, an appearance weighs the same as a group's score. A share may be negative.

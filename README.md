@@ -65,7 +65,8 @@ servers' decoded answers to the findings that the report is made from.
 - Each match counts once, as the latest correction of its latest replay.
 - A note is used just when it's about the play that stands, its robot was in that match and has a
   score, it records an official task, and it gives the robot no more than its group scored in any.
-  Every other note is set aside.
+  Every other note is set aside, for a reason that's true of it. One that's put down to a replaced
+  play or a missing score, and so is only counted, names a robot that was in that play.
 - The used notes on one robot in one match make exactly one appearance, which has those and no others.
 - A scout's vote is their last figure. An appearance's figure for a task has at most half the votes
   on either side, and is a recorded figure or midway between two. It's unknown just when nobody
@@ -93,7 +94,8 @@ stop with no report.
 - which names are the same scout's, and that an even number of votes gives the midpoint of the middle two
 - the margins, and how inseparable robots are grouped and totaled under "Can't be separated"
 - the Played, Watched and Evidence columns, and the watch list
-- the reason given for setting a note aside, the guesses at what it meant, and the doubts about notes
+- which reason is given for a note that has several, the guesses at what it meant, and the doubts
+  about notes
 - the printed text, including that it shows the proved numbers and marks, and the notes to check
 
 test/reports.py compares every line of the built program's report with a separate exact model

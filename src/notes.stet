@@ -30,6 +30,7 @@ pub type Flaw =
   | replaced
   | robot_absent
   | unclear_play  // The match was replayed, and the note doesn't say which play it saw.
+  | wrong_play    // The robot is in the match, but not in the play that the note names.
   | not_scored
   | above_score(task: Text)
   | no_points
@@ -85,6 +86,8 @@ pub spec fn has_flaw(event: Event, note: Note, flaw: Flaw) -> Bool {
     :robot_absent => not was_in_any_play(event, played, note.robot)
     :unclear_play =>
       note.play is none and played.play > 1 and was_in_any_play(event, played, note.robot)
+    :wrong_play => was_in_any_play(event, played, note.robot)
+      and not was_in_play(event, played, play, note.robot)
     :replaced =>
       note.play is not none and play < played.play and was_in_play(event, played, play, note.robot)
     :not_scored => play == played.play
@@ -110,14 +113,29 @@ pub fn find_flaw(event: Event, note: Note) -> Flaw? {
   claim if result is some(flaw) { has_flaw(event, note, flaw) }
 
   played = event.matches.get(note.match_number) else return :no_such_match
-  if note.play is some(play) {
-    if play < played.play { return :replaced }
-    if play > played.play { return :no_such_play }
+  play = note.play else 1
+  if play > played.play { return :no_such_play }
+
+  is_in_standing_play = played.robots().has(note.robot)
+  earlier = event.replaced.filter(version => version.number == played.number)
+  if not is_in_standing_play and not earlier.any(version => version.robots().has(note.robot)) {
+    return :robot_absent
+  }
+
+  if play < played.play {
+    if note.play is none { return :unclear_play }
+    named = earlier.filter(version => version.play == play)
+    was_there = if named.is_empty() {
+      is_in_standing_play
+    } else {
+      named.any(version => version.robots().has(note.robot))
+    }
+
+    return if was_there { :replaced } else { :wrong_play }
   }
 
   group = played.groups.first_where(each_group => each_group.robots.has(note.robot))
-    else return :robot_absent
-  if note.play is none and played.play > 1 { return :unclear_play }
+    else return :wrong_play
   score = group.score else return :not_scored
   if event.tasks.first_where(task => not is_within(note, score, task)) is some(task) {
     return :above_score(task)

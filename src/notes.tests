@@ -64,3 +64,23 @@ test "a scout who watched the original isn't told that its robot wasn't in the m
   expect find_flaw(replayed_contest(), seen) == :unclear_play
   expect find_flaw(replayed_contest(), Note { ..seen, play: 1 }) == :replaced
 }
+
+test "a note that names the wrong play for its robot has to be checked" {
+  (robot, play) = each((33, 1), (971, 2))
+  expect find_flaw(replayed_contest(), Note { ..note("Ana", 30, robot, 7), play }) == :wrong_play
+}
+
+test "a replaced play has the robots of its last correction, or the replay's if it isn't listed" {
+  event = event_of([
+    first_play(30, [scored([254, 917], 0, 0)]),
+    Match { number: 30, revision: 1, groups: [scored([254, 971], 0, 0)] },
+    Match { number: 30, play: 3, groups: [scored([254, 33], 9, 9)] },
+  ])
+  (robot, play, flaw) = each(
+    (971, 1, Flaw.replaced),
+    (917, 1, Flaw.robot_absent),
+    (33, 2, Flaw.replaced),
+    (971, 2, Flaw.wrong_play),
+  )
+  expect find_flaw(event, Note { ..note("Ana", 30, robot, 7), play }) == flaw
+}

@@ -150,6 +150,7 @@ fn flaw_text(flaw: Flaw) -> Text? {
     :no_such_match => "there's no such match"
     :no_such_play => "there's no such play of that match"
     :robot_absent => "that robot isn't in that match"
+    :wrong_play => "that robot is only in another play of that match"
     :unclear_play => "the match was replayed, and the note doesn't say which play it saw"
     :above_score(task) => "that's more {task} than its whole group scored"
     :no_points => "it has no points for any official task"

@@ -31,8 +31,8 @@ fn is_easily_confused(a: MatchNumber, b: MatchNumber) -> Bool {
 }
 
 table may_be_misnamed(flaw: Flaw) -> Bool {
-  :no_such_match or :no_such_play or :robot_absent or :above_score(_) => true
-  :replaced or :unclear_play or :not_scored or :no_points             => false
+  :no_such_match or :no_such_play or :robot_absent or :wrong_play or :above_score(_) => true
+  :replaced or :unclear_play or :not_scored or :no_points                            => false
 }
 
 // Returns each likely slip in one number, if mending it would make the note fit the results.
