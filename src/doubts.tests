@@ -25,3 +25,9 @@ test "an unwatched teammate may have scored the rest, and opponents aren't added
   expect conflicts([note("Ana", 1, 1, 2), note("Bo", 1, 2, climb: 0)]) == []
   expect conflicts([note("Ana", 1, 1, 28), note("Bo", 1, 3, 27)]) == []
 }
+
+test "doubts come in order, however the server lists a match's groups" {
+  event = event_of([first_play(1, [scored([3, 4], 9, 0), scored([1, 2], 9, 0)])])
+  seen = appearances.gather(List.filled_by(4, i => note("Ana", 1, i + 1, 9)))
+  expect find(event, seen).map(doubt => doubt.robots) == [[1, 2], [3, 4]]
+}

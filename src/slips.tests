@@ -30,3 +30,13 @@ test "nothing is suggested that the scores rule out" {
   expect guesses_for(note("Ana", 12, 1678, 7)) == [:other_match(13)]
   expect guesses_for(note("Ana", 12, 245, 21)) == []
 }
+
+test "guesses come in order, however the server lists its matches and robots" {
+  event = event_of([
+    first_play(3, [scored([1], 9, 0)]),
+    first_play(2, [scored([21, 11], 9, 0)]),
+    first_play(1, [scored([1], 9, 0)]),
+  ])
+  expect guesses(event, notes.review(event, [note("Ana", 2, 1, 5)]).set_aside[0])
+    == [:other_match(1), :other_match(3), :other_robot(11), :other_robot(21)]
+}
