@@ -64,6 +64,20 @@ def drawn_contest(rng):
     return tasks, results, notes, latest["groups"][0]["robots"][0], rng.choice([1, 2, 3, 4, 8])
 
 
+def reordered(rng, results):
+    """The same results, with the versions, groups, robots and each score's tasks in another order."""
+    def shuffled(items):
+        return rng.sample(list(items), len(items))
+
+    def regrouped(group):
+        changed = {**group, "robots": shuffled(group["robots"])}
+        if score := group.get("score"):
+            changed["score"] = {**score, "tasks": dict(shuffled(score["tasks"].items()))}
+        return changed
+
+    return [{**r, "groups": [regrouped(g) for g in shuffled(r["groups"])]} for r in shuffled(results)]
+
+
 def sections_of(report):
     summary, *rest = (part.splitlines() for part in report.split("\n\n"))
     return {"": summary, **{title: lines for title, *lines in rest}}
@@ -117,4 +131,14 @@ def drawn_contests_match_the_model(count):
     assert not rare, rare
 
 
-drawn_contests_match_the_model(int(sys.argv[1]) if len(sys.argv) > 1 else 500)
+def the_order_of_the_results_changes_nothing(count):
+    for seed in range(count):
+        rng = random.Random(seed)
+        tasks, results, *rest = drawn_contest(rng)
+        first, second = (printed_report(tasks, sent, *rest) for sent in (results, reordered(rng, results)))
+        assert first == second, f"seed {seed}: the same results gave\n{first}\nand\n{second}"
+
+
+count = int(sys.argv[1]) if len(sys.argv) > 1 else 500
+drawn_contests_match_the_model(count)
+the_order_of_the_results_changes_nothing(count)
