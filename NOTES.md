@@ -36,6 +36,7 @@
 - In the least squares, an appearance weighs the same as a group's score. A share may be negative.
 - A guess at what a note meant changes one number, and has to fit the scores: a match within two or
   with two digits swapped, or a robot with one digit changed, added or dropped, or two swapped.
+  Guesses are listed by number, and not by how likely they are.
 - Notes on one performance conflict if they differ by over 3 points and over a third of the larger.
   So do teammates' notes whose sum is that far from their group's score, unless an unwatched teammate
   could make up the rest. Such notes are used, and reported.

@@ -99,6 +99,7 @@ stop with no report.
 - the printed text, including that it shows the proved numbers and marks, and the notes to check
 
 test/reports.py compares every line of the built program's report with a separate exact model
-(test/model.py), on 500 drawn contests with replays, corrections, ties and faulty notes.
+(test/model.py), on 500 drawn contests with replays, corrections, ties and faulty notes. It also
+checks that the order of the results makes no difference.
 test/contests.py compares the shares with the equations that its contests were made from, and runs
 an event of 100 robots.

@@ -49,11 +49,10 @@ fn wrong_sum(match_number: MatchNumber, group: Group, seen: [Appearance], task: 
 pub fn find(event: Event, seen: [Appearance]) -> List<Doubt> {
   var found = List<Doubt>()
   for number, in_match in seen.group_by(one => one.match_number) {
+    groups = event.matches[number].sorted_groups()
     for task in event.tasks {
       found.append(in_match.filter_map(one => difference(one, task)))
-      found.append(
-        event.matches[number].groups.filter_map(group => wrong_sum(number, group, in_match, task))
-      )
+      found.append(groups.filter_map(group => wrong_sum(number, group, in_match, task)))
     }
   }
 

@@ -140,7 +140,7 @@ fn Match.defect(self, tasks: [Text]) -> Str? {
 }
 
 // The order in which a server lists groups or robots means nothing.
-fn Match.sorted_groups(self) -> List<Group> {
+pub fn Match.sorted_groups(self) -> List<Group> {
   @groups
     .map(group => Group { ..group, robots: group.robots.sorted() })
     .sorted_by(group => group.robots)

@@ -40,15 +40,16 @@ pub fn guesses(event: Event, set_aside: SetAside) -> List<Guess> {
   if not may_be_misnamed(set_aside.flaw) { return [] }
   note = set_aside.note
   var found = List<Guess>()
-  for number, played in event.matches {
-    if number != note.match_number and is_easily_confused(number, note.match_number) {
-      mended = Note { ..copy note, match_number: number, play: note.play else played.play }
-      if notes.find_flaw(event, mended) is none { found.push(:other_match(number)) }
-    }
+  alike = event.matches.keys()
+    .filter(other => other != note.match_number and is_easily_confused(other, note.match_number))
+  for number in alike.sorted() {
+    play = note.play else event.matches[number].play
+    mended = Note { ..copy note, match_number: number, play }
+    if notes.find_flaw(event, mended) is none { found.push(:other_match(number)) }
   }
 
   named = event.matches.get(note.match_number) else return found
-  for robot in named.robots().filter(other => is_one_slip(other, note.robot)) {
+  for robot in named.robots().filter(other => is_one_slip(other, note.robot)).sorted() {
     mended = Note { ..copy note, robot, play: note.play else named.play }
     if notes.find_flaw(event, mended) is none { found.push(:other_robot(robot)) }
   }

@@ -168,8 +168,8 @@ class Contest:
             return not self.flaw({**note, "match": number, "robot": robot, "play": play})
 
         number, robot = note["match"], note["robot"]
-        nearby = [n for n in self.matches if 0 < abs(n - number) <= 2 or str(n) in swaps(number)]
-        alike = [r for n, g in self.groups if n == number for r in g["robots"] if str(r) in slips(robot)]
+        nearby = [n for n in sorted(self.matches) if 0 < abs(n - number) <= 2 or str(n) in swaps(number)]
+        alike = sorted(r for n, g in self.groups if n == number for r in g["robots"] if str(r) in slips(robot))
         return [f"match {n}" for n in nearby if fits(n, robot)] + [f"robot {r}" for r in alike if fits(number, r)]
 
     def figures(self, key, task):
