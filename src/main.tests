@@ -1,8 +1,11 @@
 // These tests run the real main against fake servers, on a simulated network.
+import json
 import server/scenarios {
   Behavior, CommandResult, FakeResponse, PeerRequest, Peers, checkpoint, peer_address, run_command,
   set_peer, set_peer_behavior, start_command,
 }
+import ./results { Match }
+import ./samples { first_play, scored }
 
 with scenarios
 
@@ -151,6 +154,25 @@ test "a mistyped event is blamed on the results, even if the scouting server say
       exit_code: 3,
       stderr: "real-share: can't get the results: the peer refused it: 404\n",
     }
+  })
+}
+
+// Robots 7 and 8 have 10 climb and -10 cargo between them, so their whole fits add up to 0.
+test "a fit that leaves out a task isn't shown as a lower bound" {
+  with_servers(() => {
+    matches: List<Match> = [
+      first_play(1, [scored([1], 0, 0), scored([2], 20, 0)]),
+      first_play(2, [scored([2, 7, 8], 10, 10)]),
+    ]
+    published = Published { tasks: ["cargo", "climb"], results: matches }
+    set_peer_behavior("results", Behavior { body: json.encode(published) })
+    set_peer_behavior("scouting", Behavior {
+      body: `{"notes": [{"scout": "Ana", "match": 2, "robot": 7, "tasks": {"climb": 10}}]}`,
+    })
+
+    report = run_command(usual_command).stdout
+    expect report.contains("  cargo: 7 and 8 (-10.0 between them)\n")
+    expect not report.contains("at least")
   })
 }
 
