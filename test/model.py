@@ -259,13 +259,16 @@ class Contest:
             return
         yield f"Rank Robot Fit Evidence {' '.join(self.tasks)}"
         for place, robot in enumerate(self.chosen, 1):
-            fit = ("" if self.known(robot) == self.tasks else "at least ") + estimate_text(*self.fits[robot])
+            fit = ("" if self.known(robot) == self.tasks else "partial ") + estimate_text(*self.fits[robot])
             evidence = "thin" if any(self.thin_evidence(robot)) else "close call" if self.is_near_cut(robot, 1) else "fair"
             yield f"{place} {robot} {fit} {evidence} {self.share_cells(robot)}"
         yield "Fit counts " + listed(
             f"{task} at <{float(100 * weight)!r}>%" + ("" if task in self.known(self.ours) else " (ours is unknown)")
             for task, weight in self.weights.items()
         ) + "."
+        # Some best fit gives an inseparable share any value at all, so such a fit has no bound.
+        if any(self.known(robot) != self.tasks for robot in self.chosen):
+            yield "A partial fit leaves out the inseparable tasks, which could raise or lower it."
 
     def watch_list(self):
         for robot in self.ranked + [r for r in self.robots if r not in self.ranked]:

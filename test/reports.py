@@ -108,7 +108,7 @@ def check(name, inputs):
 
 # Each of these has to turn up, or the drawn contests wouldn't be testing it.
 PHRASES = [
-    " fair ", " thin ", " close call  ", "at least", "±?", "ours is unknown", "No other robot's", "hasn't played",
+    " fair ", " thin ", " close call  ", "partial fit", "±?", "ours is unknown", "No other robot's", "hasn't played",
     "inseparable in", "played only", "watched in only", "no usable notes", "no notes on", "its notes conflict",
     "next in match", "between them", "no such match", "no such play", "isn't in that match", "which play it saw",
     "whole group scored", "no points for any", "isn't an official task", "Was it match", "Was it robot",
