@@ -40,7 +40,7 @@
 - Notes on one performance conflict if they differ by over 3 points and over a third of the larger.
   So do teammates' notes whose sum is that far from their group's score, unless an unwatched teammate
   could make up the rest. Such notes are used, and reported.
-- A robot that's inseparable in some tasks is ranked by the others, and its fit says "at least". One
+- A robot that's inseparable in some tasks is ranked by the others, and its fit says "partial". One
   with no known share isn't ranked. Fits are compared exactly, and not as they're printed. A tie
   goes to the lower number.
 - If our own share of a task is unknown, that task counts for 75% in a fit.

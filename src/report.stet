@@ -70,7 +70,7 @@ fn weights_line(findings: Analysis) -> Text {
 }
 
 fn fit_text(candidate: Candidate) -> Text {
-  "{if candidate.is_partial { "at least " } else { "" }}{estimate_text(candidate.fit)}"
+  "{if candidate.is_partial { "partial " } else { "" }}{estimate_text(candidate.fit)}"
 }
 
 fn evidence_text(to_watch: [Entry], robot: Robot) -> Text {
@@ -92,7 +92,12 @@ fn shortlist_lines(findings: Analysis, to_watch: [Entry]) -> List<Text> {
     rows.push(cells + findings.shares.by_robot[candidate.robot].map(share => share_text(share)))
   }
 
-  table_lines(rows) + [weights_line(findings)]
+  var lines = table_lines(rows) + [weights_line(findings)]
+  if findings.shortlist.chosen.any(candidate => candidate.is_partial) {
+    lines.push("A partial fit leaves out the inseparable tasks, which could raise or lower it.")
+  }
+
+  lines
 }
 
 fn reason_text(reason: Reason) -> Text {

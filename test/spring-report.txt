@@ -2,12 +2,13 @@
 7 notes used, of 4 appearances. Not used: 7 to check, 1 on replaced plays, 1 awaiting a score.
 
 Partners for 1
-  Rank  Robot                 Fit  Evidence        cargo      climb
-     1      3           15.1 ±5.0      thin     2.5 ±2.2  13.8 ±4.9
-     2      2           12.1 ±5.0      thin     8.5 ±2.2   7.8 ±4.9
-     3      7   at least 6.0 ±7.6      thin  inseparable   6.0 ±7.6
-     4      8  at least 0.0 ±10.7      thin  inseparable  0.0 ±10.7
+  Rank  Robot                Fit  Evidence        cargo      climb
+     1      3          15.1 ±5.0      thin     2.5 ±2.2  13.8 ±4.9
+     2      2          12.1 ±5.0      thin     8.5 ±2.2   7.8 ±4.9
+     3      7   partial 6.0 ±7.6      thin  inseparable   6.0 ±7.6
+     4      8  partial 0.0 ±10.7      thin  inseparable  0.0 ±10.7
   Fit counts cargo at 50% and climb at 100%.
+  A partial fit leaves out the inseparable tasks, which could raise or lower it.
 
 Worth watching again
   3 (no match scheduled): played only 2 matches; watched in only 1 match; no notes on cargo; its notes conflict
