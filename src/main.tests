@@ -176,6 +176,15 @@ test "a fit that leaves out a task isn't shown as a lower bound" {
   })
 }
 
+test "an event code that can't go in an address is a wrong option" {
+  code = each(`""`, ".", "..", "a/../b")
+  with_servers(() => {
+    result = run_command("{code} --team 1")
+    expect result.exit_code == 2 and result.stdout == ""
+    expect result.stderr.contains("EVENT isn't a valid event code")
+  })
+}
+
 test "the shortlist is as long as was asked for" {
   with_servers(() => {
     report = run_command("{usual_command} --top 2").stdout
