@@ -14,15 +14,21 @@ import ./servers { ResultsServer, Scouting, ScoutingServer }
 // RESULTS_URL and SCOUTING_URL say where the servers are, and RESULTS_TOKEN and SCOUTING_TOKEN are
 // their tokens, if they need any.
 data Options {
-  event: Text,        // the event's code on the servers
+  event: EventCode,   // the event's code on the servers
   team: Robot,        // your own robot's number
   top: ListSize = 8,  // how many partners to list
   no_notes: Bool,     // use the official results alone
 }
 
+type EventCode = Text where fits_in_a_path(it), "isn't a valid event code"
 type ListSize = Int where it >= 1
 
 Options is cli.Cli { event as "EVENT", team as "--team NUMBER" }
+
+fn fits_in_a_path(name: Str) -> Bool {
+  path: Url = "/{name}/"
+  path.is_valid()
+}
 
 table FailureKind | exit_code: u8 {
   unusable_data   | 1

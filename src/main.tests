@@ -179,9 +179,10 @@ test "a fit that leaves out a task isn't shown as a lower bound" {
 test "an event code that can't go in an address is a wrong option" {
   code = each(`""`, ".", "..", "a/../b")
   with_servers(() => {
-    result = run_command("{code} --team 1")
-    expect result.exit_code == 2 and result.stdout == ""
-    expect result.stderr.contains("EVENT isn't a valid event code")
+    expect run_command("{code} --team 1") == CommandResult {
+      exit_code: 2,
+      stderr: "real-share: EVENT: isn't a valid event code (see --help)\n",
+    }
   })
 }
 
