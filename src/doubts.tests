@@ -31,3 +31,9 @@ test "doubts come in order, however the server lists a match's groups" {
   seen = appearances.gather(List.filled_by(4, i => note("Ana", 1, i + 1, 9)))
   expect find(event, seen).map(doubt => doubt.robots) == [[1, 2], [3, 4]]
 }
+
+test "a blank in an unofficial task isn't reported as points" {
+  event = event_of([first_play(1, [scored([1, 2], 30, 0)])])
+  tasks = Map<Text, Points?>.of_pairs([("cargo", 5), ("defense", none), ("carg", 0)])
+  expect unofficial_tasks(event, [Note { ..note("Ana", 1, 1), tasks }]) == ["carg"]
+}
