@@ -61,6 +61,11 @@ pub fn find(event: Event, seen: [Appearance]) -> List<Doubt> {
 
 // Returns the names of tasks that scouts recorded but that aren't scored, which may be misspelled.
 pub fn unofficial_tasks(event: Event, scouted: [Note]) -> List<Text> {
+  claim every task: Text {
+    result.has(task)
+      == (not event.tasks.has(task) and any note in scouted { note.figure(task) is not none })
+  }
+
   Set.of(scouted.flat_map(note => note.tasks.keys()))
     .difference(Set.of(event.tasks))
     .keys()
