@@ -66,8 +66,7 @@ pub fn unofficial_tasks(event: Event, scouted: [Note]) -> List<Text> {
       == (not event.tasks.has(task) and any note in scouted { note.figure(task) is not none })
   }
 
-  Set.of(scouted.flat_map(note => note.tasks.keys()))
-    .difference(Set.of(event.tasks))
-    .keys()
-    .sorted()
+  recorded =
+    scouted.flat_map(note => note.tasks.keys().filter(task => note.points(task) is not none))
+  Set.of(recorded).difference(Set.of(event.tasks)).keys().sorted()
 }

@@ -295,7 +295,8 @@ class Contest:
             if self.flaw(note) not in (None, "replaced", "waiting"):
                 question = f" Was it {listed(self.guesses(note), 'or')}?" if self.guesses(note) else ""
                 yield f"Match {note['match']}, robot {note['robot']}, by {note['scout']}: {self.flaw(note)}.{question}"
-        for task in sorted({task for note in self.notes for task in note["tasks"]} - set(self.tasks)):
+        recorded = {task for note in self.notes for task, points in note["tasks"].items() if points is not None}
+        for task in sorted(recorded - set(self.tasks)):
             yield f"Points for \"{task}\": that isn't an official task."
 
     def doubtful_notes(self):
