@@ -68,9 +68,8 @@ servers' decoded answers to the findings that the report is made from.
   Every other note is set aside, for a reason that's true of it. One that's put down to a replaced
   play or a missing score, and so is only counted, names a robot that was in that play.
 - The used notes on one robot in one match make exactly one appearance, which has those and no others.
-- A scout's vote is their last figure. An appearance's figure for a task has at most half the votes
-  on either side, and is a recorded figure or midway between two. It's unknown just when nobody
-  recorded the task.
+- A scout's vote is their last figure. An appearance's figure for a task is the middle vote, or midway
+  between the middle two. It's unknown just when nobody recorded the task.
 - A share is the least-squares answer: every best fit gives the robot that number. What's fitted is
   each standing group's score, once and without penalty points, and each appearance's figure, once.
   src/evidence.stet has the definition.
@@ -91,7 +90,7 @@ stop with no report.
 
 **Only tested:**
 - the calls to the servers, reading their JSON, and which results are refused as inconsistent
-- which names are the same scout's, and that an even number of votes gives the midpoint of the middle two
+- which names are the same scout's
 - the margins, and how inseparable robots are grouped and totaled under "Can't be separated"
 - the Played, Watched and Evidence columns, and the watch list
 - which reason is given for a note that has several, the guesses at what it meant, and the doubts

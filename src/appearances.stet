@@ -60,8 +60,31 @@ spec fn is_in_the_middle(half_points: Int, votes: [Points]) -> Bool {
     and 2 * votes.count(vote => 2 * vote > half_points) <= votes.size
 }
 
+// With the votes in order, this one is at `place`, counting from 0.
+spec fn is_at_place(points: Points, place: Int, votes: [Points]) -> Bool {
+  votes.count(vote => vote < points) <= place < votes.size - votes.count(vote => vote > points)
+}
+
+// It's the middle vote, or midway between the middle two.
+spec fn is_median(half_points: Int, votes: [Points]) -> Bool {
+  any low: Points {
+    is_at_place(low, (votes.size - 1) / 2, votes) and any high: Points {
+      is_at_place(high, votes.size / 2, votes) and half_points == low + high
+    }
+  }
+}
+
+proof fn sorted_is_in_place(votes: [Points], sorted: [Points], place: Int) {
+  require sorted.is_sorted(), is_permutation(sorted, votes), 0 <= place < sorted.size
+  claim is_at_place(sorted[place], place, votes)
+
+  prove sorted[place..].count(vote => vote < sorted[place]) == 0
+  prove sorted[..place + 1].count(vote => vote > sorted[place]) == 0
+}
+
 fn doubled_median(votes: [Points]) -> Int? {
   claim (result is none) == votes.is_empty()
+  claim if result is some(median) { is_median(median, votes) }
   claim if result is some(median) {
     is_in_the_middle(median, votes) and any low in votes {
       any high in votes { median == low + high }
@@ -74,14 +97,19 @@ fn doubled_median(votes: [Points]) -> Int? {
   median = Int(sorted[lower]) + sorted[upper]
   prove sorted[upper..].count(vote => 2 * vote < median) == 0
   prove sorted[..lower + 1].count(vote => 2 * vote > median) == 0
+  proof sorted_is_in_place(votes, sorted, lower)
+  proof sorted_is_in_place(votes, sorted, upper)
   median
 }
 
 // Returns the scouts' median, which one wild figure can't drag far, or none if nobody recorded the
 // task. It's in half points, so that it's whole.
 pub fn Appearance.half_points(self, task: Str) -> Int? {
+  claim never panics
+  claim terminates
   claim (result is none) == every note in @notes { note.figure(task) is none }
   claim if result is some(median) { is_in_the_middle(median, @votes(task).values()) }
+  claim if result is some(median) { is_median(median, @votes(task).values()) }
 
   // It's a figure that a scout recorded, or midway between two, so a blank is never a zero.
   claim if result is some(median) {
