@@ -70,7 +70,6 @@ fn scouted_measurements(seen: [Appearance], task: Str) -> List<Measurement> {
 
   var measurements = List<Measurement>()
   for at, one in seen {
-    invariant measurements.size <= at
     invariant every trial: Trial {
       error_in(measurements, trial) == seen[..at].sum(one => appearance_error(one, task, trial))
     }

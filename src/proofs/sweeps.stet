@@ -237,8 +237,6 @@ proof fn other_rows_are_combined(
       scale * (after.at(i, j) * input(point, swept + [k], count, j))
     },
   )
-  prove output(point, swept + [k], count, i) == output(point, swept, count, i)
-  prove input(point, swept + [k], count, k) == output(point, swept, count, k)
   prove after.at(i, k) == before.at(i, k)
 }
 
@@ -312,10 +310,6 @@ proof fn column_slopes(tableau: Tableau, swept: [Size], count: Int, equations: [
     trial: column_trial(tableau, swept, count, j),
     slopes: range_list(0, count + 1)
       .map(i => if is_among(swept, i) { 0 } else { -tableau.at(i, j) }),
-  }
-
-  prove every i in 0..count + 1 {
-    point.slope(i) == if is_among(swept, i) { 0 } else { -tableau.at(i, j) }
   }
 
   prove every i in 0..count + 1 { slack(tableau, swept, count, point, i) == 0 } by {
