@@ -9,6 +9,17 @@
   counts for nobody.
 - **Should a doubtful note be repaired?** Here, never. The program says what the scout may have
   meant, and a person mends the note on the scouting server.
+- **Where should an inseparable robot rank?** Here, by the tasks that are known, so the others add
+  nothing. Two robots with 200 points between them can miss the shortlist for one with 4, and are
+  only on the watch list. The alternative is to rank them by an even split, which is a made-up number.
+- **Should a note be checked against the robot's other matches?** Here, only against its own match.
+  So if a scout swaps two teammates, both notes are used and nothing is said. The alternative is to
+  report a note that's far from the robot's share, which would also report its real bad matches.
+- **May a match be listed both as scheduled and as scored, with one revision?** Here, no: they're
+  twins, and there's no report. A server has to drop the first, or raise the revision, which counts
+  as a correction. The alternative is to let the scored one stand.
+- **Are notes with a blank name from one scout?** Here, yes, so only the last figure counts. The
+  alternative is a vote for each, which lets a note that's sent twice vote twice.
 
 ## Rules that must always hold
 1. A match counts once, by the latest correction of its latest replay. Nothing from a play that was
@@ -25,8 +36,9 @@
 - Robots and matches go by positive whole numbers, and points are whole and never negative.
 - The results are refused if one that stands makes no sense, or has a different twin with the same
   play and revision. A replaced one only has to be well formed.
-- A note that can't be read is reported, and the others are still used. A note that's ruled out in
-  one task is set aside whole, since it may be about another robot.
+- A note that can't be read is reported, and the others are still used, as long as the whole list is
+  JSON in UTF-8. A note that's ruled out in one task is set aside whole, since it may be about
+  another robot.
 - A note on a replayed match that doesn't say which play it saw is set aside.
 - A note on a replaced play is only counted, and not listed, if its robot was in that play as last
   corrected. Its points aren't checked. A play that the server doesn't list is taken to have had the
@@ -50,4 +62,5 @@
   share, or is within two standard errors of the shortlist's last place. So is any robot within one
   standard error of the nearest on the other side of the cut, which is a "close call". An unknown
   margin counts as within both.
-- Each server is tried up to three times. If either can't be read, there's no report.
+- Each server is tried up to three times. If either can't be read, or sends over 16 MiB, there's no
+  report.
