@@ -66,7 +66,8 @@ servers' decoded answers to the findings that the report is made from.
 - A note is used just when it's about the play that stands, its robot was in that match and has a
   score, it records an official task, and it gives the robot no more than its group scored in any.
   Every other note is set aside, for a reason that's true of it. One that's put down to a replaced
-  play or a missing score, and so is only counted, names a robot that was in that play.
+  play or a missing score, and so is only counted, names a robot that was in that play (or in the
+  replay, if the server doesn't list that play).
 - The used notes on one robot in one match make exactly one appearance, which has those and no others.
 - A scout's vote is their last figure. An appearance's figure for a task is the middle vote, or midway
   between the middle two. It's unknown just when nobody recorded the task.

@@ -64,15 +64,9 @@ spec fn was_in_any_play(event: Event, played: Match, robot: Robot) -> Bool {
 
 // A replaced play that the server doesn't list is taken to have had the same robots as the replay.
 spec fn was_in_play(event: Event, played: Match, play: Play, robot: Robot) -> Bool {
-  if play < played.play and any earlier in event.replaced {
-    earlier.number == played.number and earlier.play == play
-  } {
-    any earlier in event.replaced {
-      earlier.number == played.number and earlier.play == play and earlier.lists(robot)
-    }
-  } else {
-    played.lists(robot)
-  }
+  named = event.replaced.filter(earlier => earlier.number == played.number and earlier.play == play)
+  if play >= played.play or named.is_empty() { return played.lists(robot) }
+  any earlier in named { earlier.lists(robot) }
 }
 
 // What each flaw says of a note. The report only counts the notes that are replaced or not scored,
