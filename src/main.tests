@@ -4,7 +4,7 @@ import server/scenarios {
   Behavior, CommandResult, FakeResponse, PeerRequest, Peers, checkpoint, peer_address, run_command,
   set_peer, set_peer_behavior, start_command,
 }
-import ./results { Match }
+import ./results { Group, Match, Points, Score }
 import ./samples { first_play, scored }
 
 with scenarios
@@ -226,5 +226,127 @@ test "the scouting server is tried three times too" {
     result = run_command(usual_command)
     expect result.exit_code == 3 and result.stdout == ""
     expect since.outgoing_calls("GET /events/spring/notes").size == 3
+  })
+}
+
+// In the tests below, the only task is cargo, and robot 1 plays one opponent in match 1.
+fn cargo(points: Points) -> Score { Score { tasks: Map.of_pairs([("cargo", points)]) } }
+
+fn schedule(opponent: Robot) -> Match {
+  first_play(1, [Group { robots: [1] }, Group { robots: [opponent] }])
+}
+
+fn outcome(ours: Score, theirs: Score?) -> Match {
+  first_play(1, [Group { robots: [1], score: ours }, Group { robots: [2], score: theirs }])
+}
+
+fn four_to_six() -> Match { outcome(cargo(4), cargo(6)) }
+
+// Has the test run once for each order of the listings.
+fn run_in_any_order(listings: [Match], scouted: Str = "", team: Robot = 1) -> CommandResult {
+  var sent = List<Match>()
+  for listing in listings { sent.insert(each(0..=sent.size), listing) }
+  published = Published { tasks: ["cargo"], results: sent }
+  set_peer_behavior("results", Behavior { body: json.encode(published) })
+  set_peer_behavior("scouting", Behavior { body: "\{\"notes\": [{scouted}]}" })
+  run_command("spring --team {team}")
+}
+
+const four_to_six_report = """
+  1 match scored (0 replayed, 0 corrected), with 0 penalty points credited to no robot.
+  0 notes used, of 0 appearances. Not used: 0 to check, 0 on replaced plays, 0 awaiting a score.
+
+  Partners for 1
+    Rank  Robot     Fit  Evidence   cargo
+       1      2  4.0 ±?      thin  6.0 ±?
+    Fit counts cargo at 67%.
+
+  Worth watching again
+    2 (no match scheduled): played only 1 match; no usable notes
+    1 (no match scheduled): played only 1 match; no usable notes
+
+  Each robot's points per match (± one standard error)
+    Robot  Played  Watched   cargo
+        1       1        0  4.0 ±?
+        2       1        0  6.0 ±?
+
+  """
+
+const twins_refusal = "real-share: the results can't be used: "
+  + "match 1 has two results with the same play and revision\n"
+
+test "a score takes over from the schedule, and isn't a correction" {
+  with_servers(() => {
+    expect run_in_any_order([schedule(each(2, 3)), four_to_six()])
+      == CommandResult { stdout: four_to_six_report }
+  })
+}
+
+test "a robot that was only on the schedule of a scored match isn't at the event" {
+  with_servers(() => {
+    expect run_in_any_order([schedule(3), four_to_six()], team: 3) == CommandResult {
+      exit_code: 1,
+      stderr: "real-share: robot 3 isn't in any match of this event\n",
+    }
+  })
+}
+
+test "a note is checked against the robots that scored, and not those on the schedule" {
+  with_servers(() => {
+    note = `{"scout": "Ana", "match": 1, "robot": 3, "tasks": {"cargo": 5}}`
+    expect run_in_any_order([schedule(3), four_to_six()], note).stdout.lines().last()
+      == "  Match 1, robot 3, by Ana: that robot isn't in that match. Was it robot 2?"
+  })
+}
+
+test "a higher play or revision takes over even if it has no score" {
+  later = each(Match { ..schedule(2), play: 2 }, Match { ..schedule(2), revision: 1 })
+  with_servers(() => {
+    result = run_in_any_order([schedule(2), four_to_six(), later])
+    expect result.exit_code == 0 and result.stdout.starts_with("0 matches scored")
+    expect result.stdout.contains("Partners for 1\n  No other robot's share is known yet.\n")
+    expect [1, 2].all(robot => result.stdout.contains("  {robot} (next in match 1)"))
+  })
+}
+
+test "two different scores are refused, even beside a schedule" {
+  with_servers(() => {
+    expect run_in_any_order([schedule(2), four_to_six(), outcome(cargo(4), cargo(7))])
+      == CommandResult { exit_code: 1, stderr: twins_refusal }
+  })
+}
+
+test "a listing with a score for only one group isn't ignored as a schedule" {
+  with_servers(() => {
+    result = run_in_any_order([schedule(2), four_to_six(), outcome(cargo(4), none)])
+    expect result.exit_code == 1 and result.stdout == ""
+  })
+}
+
+test "two different schedules are refused while there's no score" {
+  with_servers(() => {
+    expect run_in_any_order([schedule(2), schedule(3)])
+      == CommandResult { exit_code: 1, stderr: twins_refusal }
+  })
+}
+
+test "once there's a score, its schedules needn't agree or make sense" {
+  with_servers(() => {
+    expect run_in_any_order([schedule(2), schedule(3), four_to_six(), first_play(1, [])])
+      == CommandResult { stdout: four_to_six_report }
+  })
+}
+
+test "the score says who was in a play that was later replayed" {
+  replay = Match { ..outcome(cargo(5), cargo(7)), play: 2 }
+  scouted = `{"scout": "Ana", "match": 1, "play": 1, "robot": 2, "tasks": {"cargo": 3}},`
+    + `{"scout": "Ana", "match": 1, "play": 1, "robot": 3, "tasks": {"cargo": 3}}`
+  with_servers(() => {
+    report = run_in_any_order([schedule(3), four_to_six(), replay], scouted).stdout
+    expect report.lines()[1]
+      .ends_with("Not used: 1 to check, 1 on replaced plays, 0 awaiting a score.")
+    expect report.ends_with(
+      "which weren't used\n  Match 1, robot 3, by Ana: that robot isn't in that match.\n"
+    )
   })
 }
