@@ -50,27 +50,68 @@ pub spec fn has_separate_groups(groups: [Group]) -> Bool {
   }
 }
 
-// Each match that was published is here once, as the latest correction of its latest play.
-pub spec fn are_latest(matches: Map<MatchNumber, Match>, versions: [Match]) -> Bool {
-  (every number, kept in matches { kept.number == number and versions.has(kept) })
-    and every version in versions {
-      matches.get(version.number) is some(kept)
-        and version.play <= kept.play
-        and (version.play < kept.play or version.revision <= kept.revision)
-    }
+pub spec fn Match.has_score(self) -> Bool {
+  any group in @groups { group.score is not none }
 }
 
-// Just the plays that were replayed are here, each as it was last corrected.
+// `later` is a correction to this play, or the score for which this was only the schedule.
+pub spec fn Match.is_updated_by(self, later: Match) -> Bool {
+  later.number == @number
+    and later.play == @play
+    and (later.revision > @revision
+      or (later.revision == @revision and later.has_score() and not @has_score()))
+}
+
+pub spec fn Match.is_last_of_its_play(self, versions: [Match]) -> Bool {
+  versions.has(self) and every other in versions { not @is_updated_by(other) }
+}
+
+pub spec fn Match.was_replayed(self, versions: [Match]) -> Bool {
+  any other in versions { other.number == @number and other.play > @play }
+}
+
+pub spec fn Match.stands(self, versions: [Match]) -> Bool {
+  @is_last_of_its_play(versions) and not @was_replayed(versions)
+}
+
+// Each match that was published is here once, as the latest correction of its latest play. That has
+// a score if any listing of it does.
+pub spec fn are_latest(matches: Map<MatchNumber, Match>, versions: [Match]) -> Bool {
+  (every number, kept in matches { kept.number == number and kept.stands(versions) })
+    and every version in versions { matches.has(version.number) }
+}
+
+// Just the plays that were replayed are here, each as it was last corrected or scored.
 pub spec fn are_replaced(replaced: [Match], versions: [Match]) -> Bool {
   every version: Match {
     replaced.has(version)
-      == (versions.has(version)
-        and (any other in versions { other.number == version.number and other.play > version.play })
-        and every other in versions {
-          if other.number == version.number and other.play == version.play {
-            other.revision <= version.revision
-          }
-        })
+      == (version.is_last_of_its_play(versions) and version.was_replayed(versions))
+  }
+}
+
+// Once a listing has a score, it makes no difference which unscored ones are listed beside it.
+pub proof fn schedule_changes_nothing(some_sent: [Match], more_sent: [Match], scored: Match) {
+  require some_sent.has(scored) and scored.has_score()
+  require every version in some_sent { more_sent.has(version) }
+  require every added in more_sent {
+    some_sent.has(added)
+      or (not added.has_score()
+        and (added.number, added.play, added.revision)
+          == (scored.number, scored.play, scored.revision))
+  }
+
+  claim every version: Match { version.stands(some_sent) == version.stands(more_sent) }
+  claim every matches: Map<MatchNumber, Match> {
+    are_latest(matches, some_sent) == are_latest(matches, more_sent)
+  }
+
+  claim every replaced: List<Match> {
+    are_replaced(replaced, some_sent) == are_replaced(replaced, more_sent)
+  }
+
+  prove every version: Match {
+    version.is_last_of_its_play(some_sent) == version.is_last_of_its_play(more_sent)
+      and version.was_replayed(some_sent) == version.was_replayed(more_sent)
   }
 }
 
@@ -152,6 +193,20 @@ pub fn Event.of(published: Published) -> Event fails Inconsistent {
     result.tasks == published.tasks
       and are_latest(result.matches, published.results)
       and are_replaced(result.replaced, published.results)
+  }
+
+  // A listing that doesn't stand never costs us the report.
+  claim if fails {
+    published.tasks.is_empty()
+      or Set.of(published.tasks).size < published.tasks.size
+      or any one: Match {
+        one.stands(published.results)
+          and (one.defect(published.tasks) is not none or any twin in published.results {
+            twin.number == one.number
+              and twin.stands(published.results)
+              and twin.sorted_groups() != one.sorted_groups()
+          })
+      }
   }
 
   tasks = published.tasks

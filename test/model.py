@@ -101,8 +101,18 @@ def conflict(a, b):
     return abs(a - b) > max(3, Fraction(max(a, b)) / 3)
 
 
+def version_of(listing):
+    return listing["match"], listing["play"], listing["revision"]
+
+
+def has_score(listing):
+    return any("score" in group for group in listing["groups"])
+
+
 class Contest:
-    def __init__(self, tasks, results, notes, ours, top):
+    def __init__(self, tasks, listings, notes, ours, top):
+        scored_versions = {version_of(r) for r in listings if has_score(r)}
+        results = [r for r in listings if has_score(r) or version_of(r) not in scored_versions]
         self.tasks, self.results, self.notes, self.ours = tasks, results, notes, ours
         self.matches = {
             number: max((r for r in results if r["match"] == number), key=lambda r: (r["play"], r["revision"]))

@@ -6,7 +6,7 @@ import re
 import sys
 from collections import Counter
 
-from model import Contest
+from model import Contest, has_score
 from program import printed_report
 
 # Many of these numbers are one slip apart.
@@ -62,6 +62,18 @@ def drawn_contest(rng):
     rng.shuffle(notes)
     latest = max(results, key=lambda r: (r["match"], r["play"], r["revision"]))
     return tasks, results, notes, latest["groups"][0]["robots"][0], rng.choice([1, 2, 3, 4, 8])
+
+
+def with_schedules(rng, results):
+    """Adds unscored listings beside scored ones, anywhere in the list. They needn't agree or make sense."""
+    listings = list(results)
+    for result in filter(has_score, results):
+        for _ in range(rng.choice([0, 1, 1, 2])):
+            as_played = [group["robots"] for group in result["groups"]]
+            any_robots = [rng.choices(ROBOTS, k=rng.randint(0, 4)) for _ in range(rng.randint(0, 3))]
+            groups = [{"robots": side} for side in rng.choice([as_played, any_robots])]
+            listings.insert(rng.randint(0, len(listings)), {**result, "groups": groups})
+    return listings
 
 
 def reordered(rng, results):
@@ -122,7 +134,9 @@ ROUNDED_TIES = [433, 571, 2215, 3613]
 def drawn_contests_match_the_model(count):
     met = Counter()
     for seed in sorted({*range(count), *ROUNDED_TIES}):
-        contest, report = check(f"seed {seed}", drawn_contest(random.Random(seed)))
+        rng = random.Random(seed)
+        tasks, results, *rest = drawn_contest(rng)
+        contest, report = check(f"seed {seed}", (tasks, with_schedules(rng, results), *rest))
         met.update(phrase for phrase in PHRASES if phrase in report)
         fits = [contest.fits[robot][0] for robot in contest.ranked]
         met["tie"] += len(set(fits)) < len(fits)
@@ -131,14 +145,16 @@ def drawn_contests_match_the_model(count):
     assert not rare, rare
 
 
-def the_order_of_the_results_changes_nothing(count):
+def order_and_kept_schedules_change_nothing(count):
     for seed in range(count):
         rng = random.Random(seed)
         tasks, results, *rest = drawn_contest(rng)
-        first, second = (printed_report(tasks, sent, *rest) for sent in (results, reordered(rng, results)))
-        assert first == second, f"seed {seed}: the same results gave\n{first}\nand\n{second}"
+        first = printed_report(tasks, results, *rest)
+        for sent in reordered(rng, results), reordered(rng, with_schedules(rng, results)):
+            second = printed_report(tasks, sent, *rest)
+            assert first == second, f"seed {seed}: the same results gave\n{first}\nand\n{second}"
 
 
 count = int(sys.argv[1]) if len(sys.argv) > 1 else 500
 drawn_contests_match_the_model(count)
-the_order_of_the_results_changes_nothing(count)
+order_and_kept_schedules_change_nothing(count)
