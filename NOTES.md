@@ -15,9 +15,6 @@
 - **Should a note be checked against the robot's other matches?** Here, only against its own match.
   So if a scout swaps two teammates, both notes are used and nothing is said. The alternative is to
   report a note that's far from the robot's share, which would also report its real bad matches.
-- **May a match be listed both as scheduled and as scored, with one revision?** Here, no: they're
-  twins, and there's no report. A server has to drop the first, or raise the revision, which counts
-  as a correction. The alternative is to let the scored one stand.
 - **Are notes with a blank name from one scout?** Here, yes, so only the last figure counts. The
   alternative is a vote for each, which lets a note that's sent twice vote twice.
 
@@ -31,18 +28,23 @@
 5. A note that the official results rule out never changes an estimate, and we're told of it.
 6. A task that a scout didn't record is unknown, and is never taken for zero.
 7. Our own robot is never on our shortlist, and no robot is left off it for one that fits worse.
+8. Once a listing has a score, adding or removing unscored listings with its match, play and revision
+   never changes the report.
+9. The order of the listings never changes the report.
 
 ## Other rules
 - Robots and matches go by positive whole numbers, and points are whole and never negative.
 - The results are refused if one that stands makes no sense, or has a different twin with the same
-  play and revision. A replaced one only has to be well formed.
+  play and revision, both scored or both unscored. A replaced one only has to be well formed, and so
+  does a schedule that's ignored for its score. A listing with a score for any of its groups counts
+  as scored here.
 - A note that can't be read is reported, and the others are still used, as long as the whole list is
   JSON in UTF-8. A note that's ruled out in one task is set aside whole, since it may be about
   another robot.
 - A note on a replayed match that doesn't say which play it saw is set aside.
 - A note on a replaced play is only counted, and not listed, if its robot was in that play as last
-  corrected. Its points aren't checked. A play that the server doesn't list is taken to have had the
-  same robots as the one that stands.
+  corrected or scored. Its points aren't checked. A play that the server doesn't list is taken to
+  have had the same robots as the one that stands.
 - An appearance has the median of its scouts' figures. A scout has one vote, which is their last
   usable figure, and their name's case and outer spaces don't matter.
 - In the least squares, an appearance weighs the same as a group's score. A share may be negative.

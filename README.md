@@ -49,6 +49,10 @@ The arithmetic is exact, so its cost grows quickly. With five tasks, 100 robots 
 higher `play` (1 by default), and a correction to a play has a higher `revision` (0 by default). A
 match that's only scheduled has no `score`. `penalty_points` are never included in `tasks`.
 
+A server may keep the schedule when it adds the score. Once a listing has a score, those with the same
+match, play and revision and no score are ignored. So the scored one says who played, and it isn't
+counted as a correction. A higher play or revision takes over even if it has no score.
+
     {"tasks": ["cargo", "climb"], "results": [
       {"match": 4, "play": 2, "revision": 1, "groups": [
         {"robots": [254, 118], "score": {"tasks": {"cargo": 24, "climb": 2}, "penalty_points": 5}},
@@ -62,7 +66,8 @@ scout saw the robot score, and may leave any out. `play` is needed only if the m
 ## What's proved, and what's tested
 These are **proved** of every report. The claims on `run` in src/main.stet join the steps, from the
 servers' decoded answers to the findings that the report is made from.
-- Each match counts once, as the latest correction of its latest replay.
+- Each match counts once, as the latest correction of its latest replay. Where that's listed both
+  with and without a score, it's a scored listing that counts. So it is for who was in a replaced play.
 - A note is used just when it's about the play that stands, its robot was in that match and has a
   score, it records an official task, and it gives the robot no more than its group scored in any.
   Every other note is set aside, for a reason that's true of it. One that's put down to a replaced
@@ -81,6 +86,9 @@ servers' decoded answers to the findings that the report is made from.
   the lower number. The shortlist is the top of that ranking, as long as you asked for if there are
   enough robots.
 
+It's also proved that results are only refused as inconsistent over their list of tasks or over a
+listing that stands, and so never over an ignored schedule.
+
 **Where the proofs stop.** They cover runs that reach a report, and don't show that a run will. They
 begin after the JSON is decoded, and end before the findings are rounded and laid out as text. They
 rely on the claims of Stet's own libraries, such as its big integers.
@@ -90,7 +98,7 @@ fraction gets a denominator below 1. The proofs rely on both, and if one failed,
 stop with no report.
 
 **Only tested:**
-- the calls to the servers, reading their JSON, and which results are refused as inconsistent
+- the calls to the servers, reading their JSON, and which faults make the results inconsistent
 - which names are the same scout's
 - the margins, and how inseparable robots are grouped and totaled under "Can't be separated"
 - the Played, Watched and Evidence columns, and the watch list
@@ -99,7 +107,7 @@ stop with no report.
 - the printed text, including that it shows the proved numbers and marks, and the notes to check
 
 test/reports.py compares every line of the built program's report with a separate exact model
-(test/model.py), on 500 drawn contests with replays, corrections, ties and faulty notes. It also
-checks that the order of the results makes no difference.
+(test/model.py), on 500 drawn contests with replays, corrections, kept schedules, ties and faulty
+notes. It also checks that neither the order of the results nor a kept schedule changes the report.
 test/contests.py compares the shares with the equations that its contests were made from, and runs
 an event of 100 robots.

@@ -13,7 +13,7 @@ pub data Score is Json { tasks: Map<Text, Points>, penalty_points: Points = 0 }
 pub data Group is Json { robots: List<Robot>, score: Score? = none }
 
 // One version of a match's result. A replay has a higher `play`, and a correction to a play has a
-// higher `revision`.
+// higher `revision`. A first score needs neither, and its schedule may still be listed beside it.
 pub data Match { number: MatchNumber, play: Play = 1, revision: u32 = 0, groups: List<Group> }
 
 pub Match is Json { number as "match" }
@@ -134,15 +134,22 @@ fn replaced_plays(versions: [Match], latest: Map<MatchNumber, Match>) -> List<Ma
   proved require are_latest(latest, versions)
   claim are_replaced(result, versions)
 
+  prove every version in versions {
+    version.was_replayed(versions) == (version.play < latest[version.number].play)
+  }
+
   earlier = versions.filter(version => version.play < latest[version.number].play)
-  earlier.filter(version => not earlier.any(other => other.corrects(version)))
+  earlier.filter(version => not earlier.any(other => other.updates(version)))
 }
 
-fn Match.corrects(self, other: Match) -> Bool {
-  @number == other.number and @play == other.play and @revision > other.revision
+fn Match.updates(self, other: Match) -> Bool {
+  @number == other.number and @play == other.play and @is_after(other)
 }
 
-fn Match.is_after(self, other: Match) -> Bool { (@play, @revision) > (other.play, other.revision) }
+// Within one play and revision, the score comes after the schedule.
+fn Match.is_after(self, other: Match) -> Bool {
+  (@play, @revision, @is_scored()) > (other.play, other.revision, other.is_scored())
+}
 
 pub fn Match.robots(self) -> List<Robot> {
   claim every robot: Robot { result.has(robot) == @lists(robot) }
