@@ -177,12 +177,24 @@ test "a fit that leaves out a task isn't shown as a lower bound" {
 }
 
 test "an event code that can't go in an address is a wrong option" {
-  code = each(`""`, ".", "..", "a/../b")
+  code = each(`""`, ".", "..", "a/../b", "%2e%2e", "%2E", ".%2e", "a%00", "%c0%ae")
   with_servers(() => {
+    since = checkpoint()
     expect run_command("{code} --team 1") == CommandResult {
       exit_code: 2,
       stderr: "real-share: EVENT: isn't a valid event code (see --help)\n",
     }
+
+    expect since.outgoing_calls("").is_empty()
+  })
+}
+
+test "an odd event code that can be sent is sent as it is" {
+  (code, sent) = each(("a%2fb", "a%252fb"), ("/a//b/", "%2Fa%2F%2Fb%2F"), ("~~a", "~~a"))
+  with_servers(() => {
+    since = checkpoint()
+    _ = run_command("{code} --team 1")
+    expect since.outgoing_calls("GET /events/{sent}/results").size == 1
   })
 }
 
