@@ -4,6 +4,7 @@ import server/scenarios {
   Behavior, CommandResult, FakeResponse, PeerRequest, Peers, checkpoint, peer_address, run_command,
   set_peer, set_peer_behavior, start_command,
 }
+import web
 import ./results { Group, Match, Points, Score }
 import ./samples { first_play, scored }
 
@@ -196,6 +197,34 @@ test "an odd event code that can be sent is sent as it is" {
     _ = run_command("{code} --team 1")
     expect since.outgoing_calls("GET /events/{sent}/results").size == 1
   })
+}
+
+const code_pieces: [Str] = [
+  "",
+  "a",
+  "é",
+  " ",
+  "?",
+  "#",
+  ".",
+  "/",
+  `\`,
+  ";",
+  "%",
+  "%2e",
+  "%252E",
+  "%2f",
+  "%5c",
+  "%00",
+  "%c0",
+]
+
+test "an event code is accepted just when the HTTP client will send it" {
+  code = "{each(code_pieces)}{each(code_pieces)}{each(code_pieces)}"
+  api = web.Client { site: web.site("https://results.example") }
+  var http = web.FakeHttp { replies: [web.reply(200)] }
+  with Http = edit http { _ = api.send("/events/{code}/results", web.Request {}) }
+  expect (EventCode.of(code) is not none) == (http.sent.size == 1)
 }
 
 test "the shortlist is as long as was asked for" {
