@@ -64,5 +64,7 @@
   share, or is within two standard errors of the shortlist's last place. So is any robot within one
   standard error of the nearest on the other side of the cut, which is a "close call". An unknown
   margin counts as within both.
+- An EVENT that can't be sent in an address, such as `..` or `%2e%2e`, is a wrong option, and no
+  server is called. Any other is sent as it is, percent-encoded.
 - Each server is tried up to three times. If either can't be read, or sends over 16 MiB, there's no
   report.

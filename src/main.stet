@@ -4,6 +4,7 @@
 import cli
 import io
 import system
+import web
 import ./analysis { Analysis }
 import ./fraction
 import ./report
@@ -25,10 +26,8 @@ type ListSize = Int where it >= 1
 
 Options is cli.Cli { event as "EVENT", team as "--team NUMBER" }
 
-fn fits_in_a_path(name: Str) -> Bool {
-  path: Url = "/{name}/"
-  path.is_valid()
-}
+// object_path checks a path as the client does. Url.is_valid lets through more, such as %2e%2e.
+fn fits_in_a_path(code: Str) -> Bool { web.object_path("/events/{code}/", "results") is not none }
 
 table FailureKind | exit_code: u8 {
   unusable_data   | 1
