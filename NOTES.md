@@ -1,22 +1,7 @@
 # Notes
 
 ## Open questions
-- **Which servers?** SPEC.md names none, so the program defines a small JSON format for each.
-  A real service needs an adapter.
-- **What does "complement" mean?** Here, a partner's points count for more in the tasks where our
-  own robot is weak.
-- **When does a replay take over?** Here, as soon as it's listed. Until it's scored, the match
-  counts for nobody.
-- **Should a doubtful note be repaired?** Here, never. The program says what the scout may have
-  meant, and a person mends the note on the scouting server.
-- **Where should an inseparable robot rank?** Here, by the tasks that are known, so the others add
-  nothing. Two robots with 200 points between them can miss the shortlist for one with 4, and are
-  only on the watch list. The alternative is to rank them by an even split, which is a made-up number.
-- **Should a note be checked against the robot's other matches?** Here, only against its own match.
-  So if a scout swaps two teammates, both notes are used and nothing is said. The alternative is to
-  report a note that's far from the robot's share, which would also report its real bad matches.
-- **Are notes with a blank name from one scout?** Here, yes, so only the last figure counts. The
-  alternative is a vote for each, which lets a note that's sent twice vote twice.
+None.
 
 ## Rules that must always hold
 1. A match counts once, by the latest correction of its latest replay. Nothing from a play that was
@@ -41,16 +26,19 @@
 - A note that can't be read is reported, and the others are still used, as long as the whole list is
   JSON in UTF-8. A note that's ruled out in one task is set aside whole, since it may be about
   another robot.
+- A note is checked only against its own match, and not against the robot's others.
 - A note on a replayed match that doesn't say which play it saw is set aside.
 - A note on a replaced play is only counted, and not listed, if its robot was in that play as last
   corrected or scored. Its points aren't checked. A play that the server doesn't list is taken to
   have had the same robots as the one that stands.
 - An appearance has the median of its scouts' figures. A scout has one vote, which is their last
-  usable figure, and their name's case and outer spaces don't matter.
+  usable figure, and their name's case and outer spaces don't matter. Notes with a blank name are
+  one scout's.
 - In the least squares, an appearance weighs the same as a group's score. A share may be negative.
 - A guess at what a note meant changes one number, and has to fit the scores: a match within two or
   with two digits swapped, or a robot with one digit changed, added or dropped, or two swapped.
-  Guesses are listed by number, and not by how likely they are.
+  Guesses are listed by number, and not by how likely they are. The program never repairs a note on
+  its own guess. A person mends it on the scouting server.
 - Notes on one performance conflict if they differ by over 3 points and over a third of the larger.
   So do teammates' notes whose sum is that far from their group's score, unless an unwatched teammate
   could make up the rest. Such notes are used, and reported.

@@ -44,14 +44,25 @@ can't be fetched or read, and 4 if the output is lost.
 The arithmetic is exact, so its cost grows quickly. With five tasks, 100 robots take half a second,
 200 take 6 seconds and 300 take 40.
 
+## Limits to keep in mind
+- **A strong robot that's inseparable can miss the shortlist.** It ranks by its known tasks alone, so
+  read "Can't be separated" too.
+- **Notes that swap two teammates can go unnoticed.** They still fit their group's score, so both are
+  used.
+- **Scouts who leave their names blank share one vote.** Only the last of their figures for a
+  performance counts, so have everyone give a name.
+
 ## What the servers send
+The formats are this program's own, so a service that sends another needs an adapter.
+
 `GET $RESULTS_URL/events/EVENT/results` has the versions of every match, in any order. A replay has a
 higher `play` (1 by default), and a correction to a play has a higher `revision` (0 by default). A
 match that's only scheduled has no `score`. `penalty_points` are never included in `tasks`.
 
 A server may keep the schedule when it adds the score. Once a listing has a score, those with the same
 match, play and revision and no score are ignored. So the scored one says who played, and it isn't
-counted as a correction. A higher play or revision takes over even if it has no score.
+counted as a correction. A higher play or revision takes over even if it has no score, and the match
+then counts for nobody until that's scored.
 
     {"tasks": ["cargo", "climb"], "results": [
       {"match": 4, "play": 2, "revision": 1, "groups": [
