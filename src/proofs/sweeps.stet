@@ -315,8 +315,6 @@ proof fn column_slopes(tableau: Tableau, swept: [Size], count: Int, equations: [
   prove every i in 0..count + 1 { slack(tableau, swept, count, point, i) == 0 } by {
     sum_of_one_term(count + 1, j, c => tableau.at(i, c) * input(point, swept, count, c))
   }
-
-  prove has_true_slopes(point, count, equations)
 }
 
 // The cell on the diagonal is a sum of squares, so if it's zero, no equation notices that trial.
