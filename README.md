@@ -59,15 +59,15 @@ The formats are this program's own, so a service that sends another needs an ada
 higher `play` (1 by default), and a correction to a play has a higher `revision` (0 by default). A
 match that's only scheduled has no `score`. `penalty_points` are never included in `tasks`.
 
-A server may keep the schedule when it adds the score. Once a listing has a score, those with the same
-match, play and revision and no score are ignored. So the scored one says who played, and it isn't
-counted as a correction. A higher play or revision takes over even if it has no score, and the match
-then counts for nobody until that's scored.
-
     {"tasks": ["cargo", "climb"], "results": [
       {"match": 4, "play": 2, "revision": 1, "groups": [
         {"robots": [254, 118], "score": {"tasks": {"cargo": 24, "climb": 2}, "penalty_points": 5}},
         {"robots": [971, 33], "score": {"tasks": {"cargo": 9, "climb": 16}}}]}]}
+
+A server may keep the schedule when it adds the score. Once a listing has a score, those with the same
+match, play and revision and no score are ignored. So the scored one says who played, and it isn't
+counted as a correction. A higher play or revision takes over even if it has no score, and the match
+then counts for nobody until that's scored.
 
 `GET $SCOUTING_URL/events/EVENT/notes` has the notes, oldest first. `tasks` has the points that the
 scout saw the robot score, and may leave any out. `play` is needed only if the match was replayed.
@@ -78,7 +78,7 @@ scout saw the robot score, and may leave any out. `play` is needed only if the m
 These are **proved** of every report. The claims on `run` in src/main.stet join the steps, from the
 servers' decoded answers to the findings that the report is made from.
 - Each match counts once, as the latest correction of its latest replay. Where that's listed both
-  with and without a score, it's a scored listing that counts. So it is for who was in a replaced play.
+  with and without a score, a scored listing counts. The same goes for who was in a replaced play.
 - A note is used just when it's about the play that stands, its robot was in that match and has a
   score, it records an official task, and it gives the robot no more than its group scored in any.
   Every other note is set aside, for a reason that's true of it. One that's put down to a replaced
