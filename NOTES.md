@@ -12,10 +12,14 @@ None.
 4. However many scouts watch one performance, it counts as one appearance.
 5. A note that the official results rule out never changes an estimate, and we're told of it.
 6. A task that a scout didn't record is unknown, and is never taken for zero.
-7. Our own robot is never on our shortlist, and no robot is left off it for one that fits worse.
+7. Only free robots are on the shortlist, and none is left off it for one that fits worse. A robot is
+   free if it isn't ours, a partner, in a rival group or skipped.
 8. Once a listing has a score, adding or removing unscored listings with its match, play and revision
    never changes the report.
 9. The order of the listings never changes the report.
+10. `--with`, `--rival` and `--skip` never change a robot's share or its margin, and `--rival` and
+    `--skip` never change a fit.
+11. A group's share is shown just when the data settles it, and is then the least-squares answer.
 
 ## Other rules
 - Robots and matches go by positive whole numbers, and points are whole and never negative.
@@ -45,13 +49,19 @@ None.
 - A robot that's inseparable in some tasks is ranked by the others, and its fit says "partial". One
   with no known share isn't ranked. Fits are compared exactly, and not as they're printed. A tie
   goes to the lower number.
-- If our own share of a task is unknown, that task counts for 75% in a fit.
+- If our group's share of a task is unknown, that task counts for 75% in a fit.
+- A robot that's in groups twice, counting `--team`, is a wrong option, and no server is called. If
+  there are several, the lowest is named. Of the robots in the options that aren't at the event, ours
+  is named if it's one, and else the lowest.
+- A number in a LIST is read as `--team`'s is, and a LIST has no spaces.
+- If nobody can be ranked, the shortlist says "No free robot's share is known." whenever `--with`,
+  `--rival` or `--skip` is given, even if that only skips our own robot.
 - Evidence is thin if a share is unknown, the robot has played under 3 matches or been watched in
   under 2, a task was never recorded for it, or its notes conflict.
-- A robot with thin evidence is worth watching again if it's ours, is shortlisted, has an unknown
-  share, or is within two standard errors of the shortlist's last place. So is any robot within one
-  standard error of the nearest on the other side of the cut, which is a "close call". An unknown
-  margin counts as within both.
+- A robot with thin evidence is worth watching again if it's in our group, or if it's free and is
+  shortlisted, has an unknown share, or is within two standard errors of the shortlist's last place.
+  So is any free robot within one standard error of the nearest free one on the other side of the
+  cut, which is a "close call". An unknown margin counts as within both.
 - An EVENT that can't be sent in an address, such as `..` or `%2e%2e`, is a wrong option, and no
   server is called. Any other is sent as it is, percent-encoded.
 - Each server is tried up to three times. If either can't be read, or sends over 16 MiB, there's no
