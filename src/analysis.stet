@@ -2,6 +2,7 @@
 import ./appearances { Appearance }
 import ./doubts { Doubt }
 import ./notes { Note, Review }
+import ./picks { Picks }
 import ./results { Event, Robot }
 import ./shares { Shares }
 import ./shortlist { Shortlist }
@@ -13,14 +14,14 @@ pub data Analysis {
   doubts: List<Doubt>,
   unofficial_tasks: List<Text>,
   shares: Shares,
-  ours: Robot,
+  picks: Picks,
   shortlist: Shortlist,
 }
 
 // The shares rest on the event and on just the usable notes, with each appearance counted once, and
 // the shortlist rests on those shares.
 pub spec fn follows_from(findings: Analysis, scouted: [Note], size: Int) -> Bool {
-  Analysis { event, review, seen, shares: estimates, ours, shortlist: list, .. } = findings
+  Analysis { event, review, seen, shares: estimates, picks: picked, shortlist: list, .. } = findings
   identical(review.usable, scouted.filter(note => notes.is_usable(event, note)))
     and identical(
       review.set_aside.map(one => one.note),
@@ -29,24 +30,24 @@ pub spec fn follows_from(findings: Analysis, scouted: [Note], size: Int) -> Bool
     and (every one in review.set_aside { notes.has_flaw(event, one.note, one.flaw) })
     and appearances.are_gathered(seen, review.usable)
     and shares.are_right(estimates, event, seen)
-    and shortlist.are_weights(list.weights, estimates, ours)
+    and shortlist.are_weights(list.weights, estimates, picked.our_group[0])
     and shortlist.have_right_fits(list.chosen + list.passed_over, estimates, list.weights)
-    and shortlist.is_ranking(list, estimates, ours, size)
+    and shortlist.is_ranking(list, estimates, picked, size)
 }
 
-pub fn Analysis.of(take event: Event, scouted: [Note], ours: Robot, size: Int) -> Analysis {
-  claim identical(result.event, old event) and result.ours == ours
+pub fn Analysis.of(take event: Event, scouted: [Note], take picked: Picks, size: Int) -> Analysis {
+  claim identical(result.event, old event) and result.picks == old picked
   claim follows_from(result, scouted, size)
 
   review = notes.review(event, scouted)
   seen = appearances.gather(review.usable)
   estimates = shares.estimate(event, seen)
   Analysis {
-    shortlist: Shortlist.of(estimates, ours, size),
+    shortlist: Shortlist.of(estimates, picked, size),
     doubts: doubts.find(event, seen),
     unofficial_tasks: doubts.unofficial_tasks(event, scouted),
     shares: estimates,
-    ours,
+    picks: picked,
     event,
     review,
     seen,

@@ -7,24 +7,32 @@ import system
 import web
 import ./analysis { Analysis }
 import ./fraction
+import ./picks { Picks, RobotList }
 import ./report
 import ./results { Event, Published, Robot }
 import ./servers { ResultsServer, Scouting, ScoutingServer }
 
 // Estimates each robot's share of its groups' scores, and shortlists partners for yours.
 // RESULTS_URL and SCOUTING_URL say where the servers are, and RESULTS_TOKEN and SCOUTING_TOKEN are
-// their tokens, if they need any.
+// their tokens, if they need any. A LIST is robot numbers joined by commas, such as 254,118.
 data Options {
-  event: EventCode,   // the event's code on the servers
-  team: Robot,        // your own robot's number
-  top: ListSize = 8,  // how many partners to list
-  no_notes: Bool,     // use the official results alone
+  event: EventCode,       // the event's code on the servers
+  team: Robot,            // your own robot's number
+  top: ListSize = 8,      // how many partners to list
+  no_notes: Bool,         // use the official results alone
+  skip: List<RobotList>,  // robots that you can't or won't pick
 }
 
 type EventCode = Text where fits_in_a_path(it), "isn't a valid event code"
 type ListSize = Int where it >= 1
 
-Options is cli.Cli { event as "EVENT", team as "--team NUMBER" }
+Options is cli.Cli {
+  event as "EVENT", team as "--team NUMBER", skip as "--skip LIST"
+}
+
+fn Options.picks(self) -> Picks {
+  Picks { our_group: [@team], skipped: @skip.flat_map(list => list.robots) }
+}
 
 // object_path checks a path as the client does. Url.is_valid lets through more, such as %2e%2e.
 fn fits_in_a_path(code: Str) -> Bool { web.object_path("/events/{code}/", "results") is not none }
@@ -73,7 +81,8 @@ fn run(options: Options) {
   }
 
   claim before report.render(findings, unreadable) {
-    findings.ours == options.team
+    findings.picks.our_group == [options.team]
+      and findings.picks.skipped == options.skip.flat_map(list => list.robots)
       and if options.no_notes {
         analysis.follows_from(findings, [], options.top)
       } else {
@@ -96,16 +105,17 @@ fn run(options: Options) {
 
   claim never uses Stdout except [io.write_stdout]
 
+  picked = options.picks()
   (published, scouting) = fetch(options)
   event = Event.of(published) catch e {
     fail failure(:unusable_data, "the results can't be used: {e.message}")
   }
 
-  if not event.robots().has(options.team) {
-    fail failure(:unusable_data, "robot {options.team} isn't in any match of this event")
+  if picked.missing_from(event) is some(robot) {
+    fail failure(:unusable_data, "robot {robot} isn't in any match of this event")
   }
 
-  findings = Analysis.of(event, scouting.notes, options.team, options.top)
+  findings = Analysis.of(event, scouting.notes, picked, options.top)
   text = report.render(findings, scouting.unreadable) catch fraction.TooLargeForFloat(_) {
     fail failure(:unusable_data, "an estimate is too large to show")
   }

@@ -391,3 +391,86 @@ test "the score says who was in a play that was later replayed" {
     )
   })
 }
+
+// ## Picking day
+
+fn serve(take matches: List<Match>, scouted: Str = "") {
+  published = Published { tasks: ["cargo", "climb"], results: matches }
+  set_peer_behavior("results", Behavior { body: json.encode(published) })
+  set_peer_behavior("scouting", Behavior { body: "\{\"notes\": [{scouted}]}" })
+}
+
+// Each robot has played once, and alone.
+fn event_a() -> List<Match> {
+  [
+    first_play(1, [scored([1], 20, 0), scored([2], 4, 20)]),
+    first_play(2, [scored([3], 0, 10), scored([4], 16, 1)]),
+    first_play(3, [scored([5], 20, 4), scored([6], 8, 2)]),
+  ]
+}
+
+fn report_with(options: Str) -> Text {
+  result = run_command("{usual_command} {options}")
+  expect result.exit_code == 0 and result.stderr == ""
+  result.stdout
+}
+
+// Returns a section's lines with single spaces, or none if the report doesn't have it.
+fn lines_under(title: Str, printed: Str) -> List<Text>? {
+  section = try printed.cut_text("\n{title}\n").1
+  section.cut_text("\n\n").0.lines().map(line => line.words().list().join(" "))
+}
+
+fn robots_to_watch(printed: Str) -> List<Int> {
+  lines = lines_under("Worth watching again", printed) else return []
+  lines.map(line => line.cut(' ').0.to_int() else panic("each line begins with a robot"))
+}
+
+test "skipped robots make room on the shortlist for the next best" {
+  with_servers(() => {
+    serve(event_a())
+    printed = report_with("--top 2 --skip 2,5")
+    expect lines_under("Partners for 1", printed) == [
+      "Rank Robot Fit Evidence cargo climb",
+      "1 3 10.0 ±? thin 0.0 ±? 10.0 ±?",
+      "2 4 9.0 ±? thin 16.0 ±? 1.0 ±?",
+      "Fit counts cargo at 50% and climb at 100%.",
+    ]
+    expect robots_to_watch(printed) == [3, 4, 6, 1]
+    expect not printed.contains("Groups so far")
+    expect report_with("--top 2 --skip 5 --skip 2,5,1") == printed
+  })
+}
+
+test "if every other robot is skipped, the shortlist says that none is free" {
+  with_servers(() => {
+    serve(event_a())
+    expect lines_under("Partners for 1", report_with("--skip 2,3,4,5,6"))
+      == ["No free robot's share is known."]
+  })
+}
+
+test "a malformed or empty list is a wrong option" {
+  option = "--skip"
+  list = each("2,,3", "2,", ",2", "0", "2,-3", `""`, `"2, 3"`, "2;3", "two", "99999999999999999999")
+  with_servers(() => {
+    since = checkpoint()
+    expect run_command("{usual_command} {option} {list}") == CommandResult {
+      exit_code: 2,
+      stderr: "real-share: {option} must be robot numbers joined by commas (see --help)\n",
+    }
+
+    expect since.outgoing_calls("").is_empty()
+  })
+}
+
+test "of the robots that aren't at the event, ours is named, or else the lowest" {
+  (options, named) = each(("--team 1 --skip 90,3 --skip 9", 9), ("--team 55 --skip 9", 55))
+  with_servers(() => {
+    serve(event_a())
+    expect run_command("spring {options}") == CommandResult {
+      exit_code: 1,
+      stderr: "real-share: robot {named} isn't in any match of this event\n",
+    }
+  })
+}

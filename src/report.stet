@@ -61,7 +61,7 @@ fn results_summary(event: Event) -> Text {
 
 fn weights_line(findings: Analysis) -> Text {
   parts = List.filled_by(findings.event.tasks.size, task => {
-    is_known = findings.shares.by_robot[findings.ours][task] is :known(_)
+    is_known = findings.shares.by_robot[findings.picks.our_group[0]][task] is :known(_)
     percent = (100.0 * findings.shortlist.weights[task].to_float()).to_fixed(0)
     "{findings.event.tasks[task]} at {percent}%{if is_known { "" } else { " (ours is unknown)" }}"
   })
@@ -79,7 +79,11 @@ fn evidence_text(to_watch: [Entry], robot: Robot) -> Text {
 }
 
 fn shortlist_lines(findings: Analysis, to_watch: [Entry]) -> List<Text> {
-  if findings.shortlist.chosen.is_empty() { return ["No other robot's share is known yet."] }
+  if findings.shortlist.chosen.is_empty() {
+    if findings.picks.have_begun() { return ["No free robot's share is known."] }
+    return ["No other robot's share is known yet."]
+  }
+
   var rows: List<List<Text>> = [["Rank", "Robot", "Fit", "Evidence"]]
   rows[0].extend(findings.event.tasks)
   for index, candidate in findings.shortlist.chosen {
@@ -210,7 +214,10 @@ pub fn render(findings: Analysis, unreadable: [Unreadable]) -> Text {
   to_watch = watchlist.entries(findings)
   results_summary(findings.event)
     + notes_summary(findings, unreadable)
-    + section("Partners for {findings.ours}", shortlist_lines(findings, to_watch))
+    + section(
+      "Partners for {numbers(findings.picks.our_group)}",
+      shortlist_lines(findings, to_watch),
+    )
     + section("Worth watching again", to_watch.map(entry => watch_line(entry)))
     + section("Each robot's points per match (± one standard error)", share_lines(findings))
     + section("Can't be separated", findings.shares.tangles.map(tangle => tangle_line(tangle)))

@@ -1,5 +1,6 @@
 // Ranks partners by how well they complement our own robot.
 import ./fraction { Fraction, Ratio, is_less }
+import ./picks { Picks }
 import ./results { Robot }
 import ./shares { Estimate, Share, Shares }
 
@@ -178,19 +179,19 @@ fn best_first(candidates: [Candidate]) -> List<Candidate> {
   ranked
 }
 
-fn choose(candidates: [Candidate], ours: Robot, size: Int) -> (List<Candidate>, List<Candidate>) {
+fn choose(candidates: [Candidate], picked: Picks, size: Int) -> (List<Candidate>, List<Candidate>) {
   require size >= 0
-  claim every chosen in result.0 { chosen.robot != ours }
+  claim every chosen in result.0 { picked.is_free(chosen.robot) }
   claim every chosen in result.0 {
     every other in result.1 { not is_less(chosen.fit.points, other.fit.points) }
   }
 
   claim is_in_order(result.0 + result.1)
-  claim is_permutation(result.0 + result.1, candidates.filter(other => other.robot != ours))
-  claim result.0.size == min(size, candidates.count(other => other.robot != ours))
-  claim result.0.size + result.1.size == candidates.count(other => other.robot != ours)
+  claim is_permutation(result.0 + result.1, candidates.filter(other => picked.is_free(other.robot)))
+  claim result.0.size == min(size, candidates.count(other => picked.is_free(other.robot)))
+  claim result.0.size + result.1.size == candidates.count(other => picked.is_free(other.robot))
 
-  var ranked = best_first(candidates.filter(other => other.robot != ours))
+  var ranked = best_first(candidates.filter(other => picked.is_free(other.robot)))
   rest = ranked.split_off(min(size, ranked.size))
   (ranked, rest)
 }
@@ -219,29 +220,29 @@ fn candidates_of(estimates: Shares, weights: [Fraction]) -> List<Candidate> {
   candidates
 }
 
-// Every robot but ours that has a known share is ranked exactly once, in order, and the shortlist
+// Every free robot that has a known share is ranked exactly once, in order, and the shortlist
 // takes as many from the top as it has room for.
-pub spec fn is_ranking(list: Shortlist, estimates: Shares, ours: Robot, size: Int) -> Bool {
+pub spec fn is_ranking(list: Shortlist, estimates: Shares, picked: Picks, size: Int) -> Bool {
   ranked = list.chosen + list.passed_over
   is_in_order(ranked) and list.chosen.size == min(size, ranked.size) and every robot: Robot {
     ranked.count(one => one.robot == robot)
-      == if robot != ours and can_be_ranked(estimates, robot) { 1 } else { 0 }
+      == if picked.is_free(robot) and can_be_ranked(estimates, robot) { 1 } else { 0 }
   }
 }
 
-pub fn Shortlist.of(estimates: Shares, ours: Robot, size: Int) -> Shortlist {
-  require estimates.by_robot.has(ours) and size >= 0
-  claim every chosen in result.chosen { chosen.robot != ours }
+pub fn Shortlist.of(estimates: Shares, picked: Picks, size: Int) -> Shortlist {
+  require estimates.by_robot.has(picked.our_group[0]) and size >= 0
+  claim every chosen in result.chosen { picked.is_free(chosen.robot) }
   claim every chosen in result.chosen {
     every other in result.passed_over { not is_less(chosen.fit.points, other.fit.points) }
   }
 
-  claim is_ranking(result, estimates, ours, size)
-  claim are_weights(result.weights, estimates, ours)
+  claim is_ranking(result, estimates, picked, size)
+  claim are_weights(result.weights, estimates, picked.our_group[0])
   claim have_right_fits(result.chosen + result.passed_over, estimates, result.weights)
   claim result.chosen.size == size or (result.chosen.size < size and result.passed_over.is_empty())
 
-  weights = task_weights(estimates, ours)
-  (chosen, passed_over) = choose(candidates_of(estimates, weights), ours, size)
+  weights = task_weights(estimates, picked.our_group[0])
+  (chosen, passed_over) = choose(candidates_of(estimates, weights), picked, size)
   Shortlist { weights, chosen, passed_over }
 }

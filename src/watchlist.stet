@@ -57,11 +57,11 @@ fn is_near_cut(list: Shortlist, robot: Robot, errors: Int) -> Bool {
     or list.passed_over.any(one => one.robot == robot and are_within(errors, one, last_in))
 }
 
-// Our own shares matter because they set the weights. A robot with an unknown share could be
-// anywhere in the ranking.
+// Our group's shares matter because they set the weights. A free robot with an unknown share could
+// be anywhere in the ranking.
 fn could_change_choice(findings: Analysis, robot: Robot) -> Bool {
-  robot == findings.ours
-    or findings.shares.by_robot[robot].any(share => share is not :known(_))
+  if not findings.picks.is_free(robot) { return findings.picks.our_group.has(robot) }
+  findings.shares.by_robot[robot].any(share => share is not :known(_))
     or findings.shortlist.chosen.any(one => one.robot == robot)
     or is_near_cut(findings.shortlist, robot, errors: 2)
 }

@@ -1,4 +1,5 @@
 import ./notes { Note }
+import ./picks { Picks }
 import ./results { Group, Match, Points }
 import ./samples { event_of, first_play, note, scored }
 import ./shares { Estimate }
@@ -17,9 +18,16 @@ fn thorough_notes(usual: [Points; 4]) -> List<Note> {
     + List.filled_by(4, i => note("Ana", 3, i + 1, usual[i] + 2, 0))
 }
 
+fn alone() -> Picks { Picks { our_group: [1] } }
+
 // Robot 1 is ours, and the shortlist has one place.
-fn to_watch(take matches: List<Match>, scouted: [Note]) -> List<(Robot, List<Reason>)> {
-  entries(Analysis.of(event_of(matches), scouted, 1, 1)).map(entry => (entry.robot, entry.reasons))
+fn to_watch(
+  take matches: List<Match>,
+  scouted: [Note],
+  picked: Picks = alone(),
+) -> List<(Robot, List<Reason>)> {
+  entries(Analysis.of(event_of(matches), scouted, picked, 1))
+    .map(entry => (entry.robot, entry.reasons))
 }
 
 const clear_winner: [Points; 4] = [10, 50, 20, 5]
@@ -36,6 +44,13 @@ test "thin evidence matters for the shortlist and for us, but not for a robot th
 test "both sides of a close call are worth watching" {
   usual: [Points; 4] = [10, 49, 50, 5]
   expect to_watch(solo_matches(usual), thorough_notes(usual))
+    == [(3, [:close_call]), (2, [:close_call])]
+}
+
+test "a close call is judged at the cut among free robots" {
+  usual: [Points; 4] = [10, 49, 50, 90]
+  expect to_watch(solo_matches(usual), thorough_notes(usual)) == []
+  expect to_watch(solo_matches(usual), thorough_notes(usual), Picks { ..alone(), skipped: [4] })
     == [(3, [:close_call]), (2, [:close_call])]
 }
 
@@ -57,8 +72,12 @@ test "a robot with an unknown share is always listed, with its next match" {
     first_play(9, [Group { robots: [7, 9] }]),
     first_play(6, [Group { robots: [7] }]),
   ]
-  findings =
-    Analysis.of(event_of(solo_matches(clear_winner) + later), thorough_notes(clear_winner), 1, 1)
+  findings = Analysis.of(
+    event_of(solo_matches(clear_winner) + later),
+    thorough_notes(clear_winner),
+    alone(),
+    1,
+  )
   tangled: List<Reason> = [:inseparable(["cargo", "climb"]), :few_matches(1), :seldom_watched(0)]
   expect entries(findings) == [
     Entry { robot: 7, reasons: tangled, next_match: 6 },
