@@ -11,7 +11,7 @@ import ./normal_equations {
   are_within, coefficient, factor, is_level, slope, sum_combined, sum_of_one_term,
 }
 
-// An unknown that has the same value in every best fit.
+// An unknown, or a sum of some, that has the same value in every best fit.
 pub data Determined {
   value: Fraction,
   variance: Fraction?,  // none if there are no spare equations to measure the scatter by
@@ -26,6 +26,7 @@ pub data Tangle {
 
 pub data Solution {
   values: List<Determined?>,  // none for an unknown that's in a tangle
+  sums: List<Determined?>,    // none for a sum on which best fits differ
   tangles: List<Tangle>,
 }
 
@@ -223,14 +224,19 @@ fn Tableau.tangles(self, swept: [Size], free: [Size]) -> List<Tangle> {
 
   sets.map(set => Tangle {
     unknowns: set.keys().sorted(),
-    total: @total_of(swept.filter(i => set.has(i)), free.filter(i => set.has(i))),
+    total: @total_of(swept, free, set.keys()),
   })
 }
 
 // The sum of some unknowns is determined if every such trade takes away just what it adds.
-fn Tableau.total_of(self, swept: [Size], free: [Size]) -> Fraction? {
-  if not free.all(unknown => @column_sum(swept, unknown) == @scale) { return none }
-  @fraction(@column_sum(swept, @rows.size - 1))
+fn Tableau.total_of(self, swept: [Size], free: [Size], unknowns: [Size]) -> Fraction? {
+  rows = unknowns.filter(i => swept.has(i))
+  for raised in free {
+    added = @scale.mul_int(unknowns.count(i => i == raised))
+    if @column_sum(rows, raised).compare(added) != 0 { return none }
+  }
+
+  @fraction(@column_sum(rows, @rows.size - 1))
 }
 
 fn Tableau.column_sum(self, rows: [Size], column: Size) -> Integer {
@@ -239,18 +245,25 @@ fn Tableau.column_sum(self, rows: [Size], column: Size) -> Integer {
   sum
 }
 
-// After the sweeps, the corner holds the sum of the squared residuals, and the rest of the diagonal
-// holds minus that of the inverse matrix.
-fn Tableau.determined(self, unknown: Size, spare_equations: Size) -> Determined {
-  proved require @rows.size > 0
-  claim result.value.numerator.value() == @at(@rows.size - 1, unknown)
-  claim result.value.denominator.value() == @scale.value()
-
-  last = @rows.size - 1
-  value = @fraction(@cell(last, unknown))
+// After the sweeps, the corner holds the sum of the squared residuals, and the swept unknowns'
+// cells hold minus the inverse matrix. A sum's variance takes in the cell of every pair of its
+// unknowns.
+fn Tableau.determined(
+  self,
+  swept: [Size],
+  free: [Size],
+  unknowns: [Size],
+  spare_equations: Size,
+) -> Determined? {
+  value = try @total_of(swept, free, unknowns)
   if spare_equations == 0 { return Determined { value, variance: none } }
+
+  rows = unknowns.filter(i => swept.has(i))
+  var inverse = Integer.from_int(0)
+  for column in rows { inverse = inverse.sub(@column_sum(rows, column)) }
+  last = @rows.size - 1
   scatter = @fraction(@cell(last, last)).div(Fraction.of(spare_equations))
-  Determined { value, variance: scatter.mul(@fraction(@cell(unknown, unknown).neg())) }
+  Determined { value, variance: scatter.mul(@fraction(inverse)) }
 }
 
 // Sweeps each unknown that can be, and returns those, and then the free ones.
@@ -278,10 +291,12 @@ fn Tableau.reduced(count: Size, equations: [Equation]) -> (Tableau, List<Size>, 
   (tableau, swept, free)
 }
 
-// Finds the values of the unknowns 0..count that make the sum of the squared errors least.
-pub fn solve(count: Size, equations: [Equation]) -> Solution {
+// Finds the values of the unknowns 0..count that make the sum of the squared errors least, and the
+// sum of each set of unknowns in `summed`.
+pub fn solve(count: Size, equations: [Equation], summed: [List<Size>] = []) -> Solution {
   require equations.all(equation => equation.unknowns.all(unknown => unknown < count))
-  claim result.values.size == count
+  require summed.all(unknowns => unknowns.all(unknown => unknown < count))
+  claim result.values.size == count and result.sums.size == summed.size
 
   // A value is given just when every best fit agrees on it.
   claim every unknown, value in result.values {
@@ -297,20 +312,10 @@ pub fn solve(count: Size, equations: [Equation]) -> Solution {
   }
 
   (tableau, swept, free) = Tableau.reduced(count, equations)
-  tangles = tableau.tangles(swept, free)
-  var values = List<Determined?>()
-  for unknown in 0..count {
-    invariant values.size == unknown
-
-    if tangles.any(tangle => tangle.unknowns.has(unknown)) {
-      proof tangled_is_unfixed(tableau, swept, free, count, equations, unknown)
-      values.push(none)
-    } else {
-      known = tableau.determined(unknown, equations.size - swept.size)
-      proof untangled_is_fixed(tableau, swept, free, count, equations, unknown, known.value)
-      values.push(known)
-    }
+  spare = equations.size - swept.size
+  Solution {
+    values: List.filled_by(count, unknown => tableau.determined(swept, free, [unknown], spare)),
+    sums: summed.map(unknowns => tableau.determined(swept, free, unknowns, spare)),
+    tangles: tableau.tangles(swept, free),
   }
-
-  Solution { values, tangles }
 }

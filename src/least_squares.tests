@@ -25,6 +25,14 @@ test "unknowns that are always together have only a total" {
   expect (solution.tangles[0].total else panic("they have a total")).to_float() == 11.0
 }
 
+test "a sum can be known though its parts aren't, and a note on one part leaves it as it was" {
+  together: List<Equation> = [sum_is(10, [0, 1]), sum_is(14, [0, 1]), sum_is(3, [2, 3])]
+  sums = solve(4, together + each([], [sum_is(4, [0])]), [[1, 0], [0, 1, 2]]).sums
+  [some(pair), none] = sums else panic("only the pair's sum is settled")
+  expect pair.value.to_float() == 12.0
+  expect pair.variance.map(variance => variance.to_float()) == 4.0
+}
+
 test "a chain is tangled though its partners change, and an unused unknown is alone" {
   solution = solve(4, [sum_is(3, [0, 1]), sum_is(5, [1, 2])])
   expect solution.tangles.map(tangle => tangle.unknowns) == [[0, 1, 2], [3]]
@@ -43,11 +51,13 @@ test "a long chain that would defeat a tolerance is solved exactly" {
 type Members = Int where 0 <= it < 16
 type Drawn = List<(Members, u32)> where it.size <= 8
 
+fn unknowns_in(members: Members) -> List<Size> {
+  all: List<Size> = [0, 1, 2, 3]
+  all.filter(i => ((members >> i) & 1) == 1)
+}
+
 fn equations_of(drawn: Drawn) -> List<Equation> {
-  drawn.map(((members, total)) => {
-    all: List<Size> = [0, 1, 2, 3]
-    sum_is(total, all.filter(i => ((members >> i) & 1) == 1))
-  })
+  drawn.map(((members, total)) => sum_is(total, unknowns_in(members)))
 }
 
 // Returns changes to the unknowns that no equation would notice. With four unknowns, those from -2
@@ -71,6 +81,21 @@ test "a value or a total is given just when no other would fit as well" (drawn: 
   for tangle in solution.tangles {
     expect (tangle.total is not none)
       == changes.all(change => tangle.unknowns.sum(i => change[i]) == 0)
+  }
+}
+
+test "a sum is given just when no other would fit as well, and with no noise it's the true one" (
+  drawn: Drawn,
+  truth: [u16; 4],
+) {
+  equations = equations_of(drawn)
+    .map(equation => sum_is(equation.unknowns.sum(i => Int(truth[i])), equation.unknowns))
+  changes = unnoticed_changes(equations)
+  summed = List.filled_by(16, members => unknowns_in(members))
+  for at, sum in solve(4, equations, summed).sums {
+    is_fixed = changes.all(change => summed[at].sum(i => change[i]) == 0)
+    true_sum = F64(summed[at].sum(i => Int(truth[i])))
+    expect sum.map(known => known.value.to_float()) == if is_fixed { true_sum } else { none }
   }
 }
 
