@@ -16,8 +16,13 @@ pub type Share = known(Estimate) | inseparable | not_played
 // Robots whose shares of a task can't be separated, though their total may be known.
 pub data Tangle { task: Text, robots: List<Robot>, total: Fraction? }
 
-// Each robot has a share for each of the event's tasks, in the same order.
-pub data Shares { by_robot: Map<Robot, List<Share>>, tangles: List<Tangle> }
+// Each robot has a share for each of the event's tasks, in the same order. So does each group that
+// was asked about: it's the total of its robots, which may be known though they're inseparable.
+pub data Shares {
+  by_robot: Map<Robot, List<Share>>,
+  by_group: Map<List<Robot>, List<Share>>,
+  tangles: List<Tangle>,
+}
 
 // Evidence that these robots scored this much between them, in one match. A group's score and a
 // scouted appearance are one measurement each, and weigh the same.
@@ -113,6 +118,10 @@ fn equations_of(players: [Robot], measurements: [Measurement]) -> List<Equation>
   })
 }
 
+fn positions_of(players: [Robot], robots: [Robot]) -> List<Size> {
+  robots.map(robot => players.find(robot) else panic("only players have positions"))
+}
+
 fn halved(number: Fraction) -> Fraction {
   claim result.numerator.value() == number.numerator.value()
   claim result.denominator.value() == 2 * number.denominator.value()
@@ -140,36 +149,28 @@ pub spec fn is_right(
   }
 }
 
-// One task's shares, in the order of the players.
+// One task's shares: the players' in order, and then the groups'.
 data TaskShares { shares: List<Share>, tangles: List<Tangle> }
 
-fn estimate_task(event: Event, seen: [Appearance], task: Str, players: [Robot]) -> TaskShares {
+fn estimate_task(
+  event: Event,
+  seen: [Appearance],
+  task: Str,
+  players: [Robot],
+  groups: [List<Robot>],
+) -> TaskShares {
   proved require players.all_distinct(robot => robot)
   proved require every robot in players { event.has_score_for(robot) }
-  claim result.shares.size == players.size
+  claim result.shares.size == players.size + groups.size
   claim every i, robot in players { is_right(result.shares[i], event, seen, task, robot) }
 
   measurements = measurements_of(event, seen, task)
   equations = equations_of(players, measurements)
-  solution = least_squares.solve(players.size, equations)
+  summed = groups.map(group => positions_of(players, group))
+  solution = least_squares.solve(players.size, equations, summed)
   proof same_problem(event, seen, task, players, measurements, equations)
 
-  var shares = List<Share>()
-  for i, value in solution.values {
-    invariant shares.size == i
-
-    share = share_of(value)
-    proof {
-      if value is some(half_points) and share is :known(known) {
-        fixed_is_share(event, seen, task, players, equations, i, half_points.value, known.points)
-      } else {
-        unfixed_is_inseparable(event, seen, task, players, equations, i)
-      }
-    }
-
-    shares.push(share)
-  }
-
+  shares = (solution.values + solution.sums).map(value => share_of(value))
   tangles = solution.tangles.map(tangle => Tangle {
     task,
     robots: tangle.unknowns.map(i => players[i]),
@@ -195,12 +196,13 @@ fn shares_at(by_task: [TaskShares], position: Size?) -> List<Share> {
   by_task.map(of_task => of_task.shares[i])
 }
 
-pub fn estimate(event: Event, seen: [Appearance]) -> Shares {
+pub fn estimate(event: Event, seen: [Appearance], groups: [List<Robot>] = []) -> Shares {
   claim are_right(result, event, seen)
 
   robots = event.robots()
   players = robots.filter(robot => event.times_played(robot) > 0)
   prove every robot: Robot { players.has(robot) == event.has_score_for(robot) }
+  played_groups = groups.filter(group => group.all(robot => players.has(robot)))
   var by_task = List<TaskShares>()
   for at, task in event.tasks {
     invariant by_task.size == at
@@ -210,7 +212,7 @@ pub fn estimate(event: Event, seen: [Appearance]) -> Shares {
       }
     }
 
-    by_task.push(estimate_task(event, seen, task, players))
+    by_task.push(estimate_task(event, seen, task, players, played_groups))
   }
 
   var by_robot = Map<Robot, List<Share>>()
@@ -222,7 +224,12 @@ pub fn estimate(event: Event, seen: [Appearance]) -> Shares {
     by_robot[robot] = row
   }
 
-  Shares { by_robot, tangles: by_task.flat_map(of_task => of_task.tangles) }
+  var by_group = Map<List<Robot>, List<Share>>()
+  for group in groups {
+    by_group[group] = shares_at(by_task, played_groups.find(group).map(i => players.size + i))
+  }
+
+  Shares { by_robot, by_group, tangles: by_task.flat_map(of_task => of_task.tangles) }
 }
 
 pub fn Share.points(self) -> Fraction? {

@@ -50,6 +50,21 @@ test "robots that always play together are marked, and one that's only scheduled
   expect tangles(shares) == [("cargo", [7, 8], 25.0), ("climb", [7, 8], 4.0)]
 }
 
+test "a group's share is known if its total is, and needs every member to have played" {
+  event = event_of([
+    first_play(1, [scored([7, 8], 20, 4), scored([5, 6], 1, 1)]),
+    first_play(2, [scored([7, 8], 30, 4)]),
+    first_play(3, [Group { robots: [9] }]),
+  ])
+  shares = estimate(event, [], [[7, 8, 9], [8, 7], [7, 5]])
+  [:known(cargo), :known(climb)] = shares.by_group[[8, 7]] else panic("they played together")
+  expect (cargo.points.to_float(), margin(cargo)) == (25.0, 5.0)
+  expect (climb.points.to_float(), margin(climb)) == (4.0, 0.0)
+  expect shares.by_group[[7, 5]] == [:inseparable, :inseparable]
+  expect shares.by_group[[7, 8, 9]] == [:not_played, :not_played]
+  expect shares.by_robot == estimate(event, []).by_robot
+}
+
 test "the margin is the standard error" {
   shares = from_results([first_play(1, [scored([1], 4, 3)]), first_play(2, [scored([1], 10, 3)])])
   [:known(cargo), :known(climb)] = shares.by_robot[1] else panic("it played alone")

@@ -7,7 +7,7 @@ fn known(points: Int, margin: Int? = 0) -> Share {
 // The robots are numbered from 1, and robot 1 is ours.
 fn shortlist_of(robots: [List<Share>], size: Size = 9) -> Shortlist {
   by_robot = Map.of_pairs(List.filled_by(robots.size, i => (Robot(i + 1), copy robots[i])))
-  Shortlist.of(Shares { by_robot, tangles: [] }, Picks { our_group: [1] }, size)
+  Shortlist.of(Shares { by_robot, by_group: Map(), tangles: [] }, Picks { our_group: [1] }, size)
 }
 
 fn fits(candidates: [Candidate]) -> List<(Robot, F64)> {
