@@ -41,7 +41,7 @@ pub fn Analysis.of(take event: Event, scouted: [Note], take picked: Picks, size:
 
   review = notes.review(event, scouted)
   seen = appearances.gather(review.usable)
-  estimates = shares.estimate(event, seen)
+  estimates = shares.estimate(event, seen, picked.groups())
   Analysis {
     shortlist: Shortlist.of(estimates, picked, size),
     doubts: doubts.find(event, seen),

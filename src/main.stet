@@ -16,22 +16,27 @@ import ./servers { ResultsServer, Scouting, ScoutingServer }
 // RESULTS_URL and SCOUTING_URL say where the servers are, and RESULTS_TOKEN and SCOUTING_TOKEN are
 // their tokens, if they need any. A LIST is robot numbers joined by commas, such as 254,118.
 data Options {
-  event: EventCode,       // the event's code on the servers
-  team: Robot,            // your own robot's number
-  top: ListSize = 8,      // how many partners to list
-  no_notes: Bool,         // use the official results alone
-  skip: List<RobotList>,  // robots that you can't or won't pick
+  event: EventCode,        // the event's code on the servers
+  team: Robot,             // your own robot's number
+  top: ListSize = 8,       // how many partners to list
+  no_notes: Bool,          // use the official results alone
+  rival: List<RobotList>,  // one group that other teams have formed
+  skip: List<RobotList>,   // robots that you can't or won't pick
 }
 
 type EventCode = Text where fits_in_a_path(it), "isn't a valid event code"
 type ListSize = Int where it >= 1
 
 Options is cli.Cli {
-  event as "EVENT", team as "--team NUMBER", skip as "--skip LIST"
+  event as "EVENT", team as "--team NUMBER", rival as "--rival LIST", skip as "--skip LIST"
 }
 
 fn Options.picks(self) -> Picks {
-  Picks { our_group: [@team], skipped: @skip.flat_map(list => list.robots) }
+  Picks {
+    our_group: [@team],
+    rivals: @rival.map(list => list.robots),
+    skipped: @skip.flat_map(list => list.robots),
+  }
 }
 
 // object_path checks a path as the client does. Url.is_valid lets through more, such as %2e%2e.
@@ -82,6 +87,7 @@ fn run(options: Options) {
 
   claim before report.render(findings, unreadable) {
     findings.picks.our_group == [options.team]
+      and findings.picks.rivals == options.rival.map(list => list.robots)
       and findings.picks.skipped == options.skip.flat_map(list => list.robots)
       and if options.no_notes {
         analysis.follows_from(findings, [], options.top)
@@ -106,6 +112,10 @@ fn run(options: Options) {
   claim never uses Stdout except [io.write_stdout]
 
   picked = options.picks()
+  if picked.repeated() is some(robot) {
+    fail failure(:bad_setting, "robot {robot} is in a group twice")
+  }
+
   (published, scouting) = fetch(options)
   event = Event.of(published) catch e {
     fail failure(:unusable_data, "the results can't be used: {e.message}")

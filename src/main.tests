@@ -450,8 +450,40 @@ test "if every other robot is skipped, the shortlist says that none is free" {
   })
 }
 
+test "rival groups are added up, and their robots aren't free" {
+  with_servers(() => {
+    serve(event_a())
+    printed = report_with("--rival 2,3 --rival 4,5 --skip 6")
+    expect printed.contains("""
+
+      Partners for 1
+        No free robot's share is known.
+
+      Groups so far
+        Group    Total    cargo    climb
+            1  20.0 ±?  20.0 ±?   0.0 ±?
+          2,3  34.0 ±?   4.0 ±?  30.0 ±?
+          4,5  41.0 ±?  36.0 ±?   5.0 ±?
+
+      Worth watching again
+      """)
+    expect robots_to_watch(printed) == [1]
+  })
+}
+
+test "a robot that's in groups twice is a wrong option, and the lowest is named" {
+  (options, named) =
+    each(("--rival 1", 1), ("--rival 3,3", 3), ("--rival 5,4,90 --rival 90,5,4", 4))
+  with_servers(() => {
+    since = checkpoint()
+    expect run_command("{usual_command} {options}")
+      == CommandResult { exit_code: 2, stderr: "real-share: robot {named} is in a group twice\n" }
+    expect since.outgoing_calls("").is_empty()
+  })
+}
+
 test "a malformed or empty list is a wrong option" {
-  option = "--skip"
+  option = each("--rival", "--skip")
   list = each("2,,3", "2,", ",2", "0", "2,-3", `""`, `"2, 3"`, "2;3", "two", "99999999999999999999")
   with_servers(() => {
     since = checkpoint()
@@ -465,7 +497,11 @@ test "a malformed or empty list is a wrong option" {
 }
 
 test "of the robots that aren't at the event, ours is named, or else the lowest" {
-  (options, named) = each(("--team 1 --skip 90,3 --skip 9", 9), ("--team 55 --skip 9", 55))
+  (options, named) = each(
+    ("--team 1 --skip 90,3 --skip 9", 9),
+    ("--team 55 --skip 9", 55),
+    ("--team 1 --skip 90 --rival 9,3", 9),
+  )
   with_servers(() => {
     serve(event_a())
     expect run_command("spring {options}") == CommandResult {

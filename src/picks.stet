@@ -1,21 +1,40 @@
 // How picking stands: who is in a group so far, and who is still free to be picked.
 import ./results { Event, Robot }
 
-// `our_group` has our own robot first.
-pub data Picks { our_group: List<Robot>, skipped: List<Robot> = [] }
+// `our_group` has our own robot first, and `rivals` has the groups that other teams have formed.
+pub data Picks { our_group: List<Robot>, rivals: List<List<Robot>> = [], skipped: List<Robot> = [] }
+
+pub fn Picks.groups(self) -> List<List<Robot>> { [copy @our_group] + @rivals }
+
+fn Picks.in_groups(self) -> List<Robot> { @groups().flat_map(group => group) }
 
 pub fn Picks.is_free(self, robot: Robot) -> Bool {
-  not @our_group.has(robot) and not @skipped.has(robot)
+  not @our_group.has(robot)
+    and not @rivals.any(group => group.has(robot))
+    and not @skipped.has(robot)
 }
 
+// Whether any robot but ours is in a group.
+pub fn Picks.have_groups(self) -> Bool { @our_group.size > 1 or not @rivals.is_empty() }
+
 // Whether we were told anything but which robot is ours.
-pub fn Picks.have_begun(self) -> Bool { not @skipped.is_empty() }
+pub fn Picks.have_begun(self) -> Bool { @have_groups() or not @skipped.is_empty() }
+
+// Returns the lowest robot that was put in groups more than once.
+pub fn Picks.repeated(self) -> Robot? {
+  var met = Set<Robot>(), repeats = List<Robot>()
+  for robot in @in_groups() {
+    if not met.add(robot) { repeats.push(robot) }
+  }
+
+  repeats.min()
+}
 
 // Returns a robot that's in no match of the event: ours if it's one, and else the lowest.
 pub fn Picks.missing_from(self, event: Event) -> Robot? {
   present = Set.of(event.robots())
   if not present.has(@our_group[0]) { return @our_group[0] }
-  @skipped.filter(robot => not present.has(robot)).min()
+  (@in_groups() + @skipped).filter(robot => not present.has(robot)).min()
 }
 
 // Robots' numbers joined by commas, as an option takes them.

@@ -3,11 +3,13 @@ import printf
 import unicode
 import ./analysis { Analysis }
 import ./doubts { Doubt }
+import ./fraction { Fraction }
 import ./notes { Flaw, SetAside }
+import ./picks { RobotList }
 import ./results { Event, Robot }
 import ./servers { Unreadable }
 import ./shares { Estimate, Share, Tangle }
-import ./shortlist { Candidate }
+import ./shortlist
 import ./slips { Guess }
 import ./watchlist { Entry, Reason }
 
@@ -69,8 +71,8 @@ fn weights_line(findings: Analysis) -> Text {
   "Fit counts {listed(parts)}."
 }
 
-fn fit_text(candidate: Candidate) -> Text {
-  "{if candidate.is_partial { "partial " } else { "" }}{estimate_text(candidate.fit)}"
+fn total_text(total: Estimate, is_partial: Bool) -> Text {
+  "{if is_partial { "partial " } else { "" }}{estimate_text(total)}"
 }
 
 fn evidence_text(to_watch: [Entry], robot: Robot) -> Text {
@@ -90,7 +92,7 @@ fn shortlist_lines(findings: Analysis, to_watch: [Entry]) -> List<Text> {
     cells: List<Text> = [
       "{index + 1}",
       "{candidate.robot}",
-      fit_text(candidate),
+      total_text(candidate.fit, candidate.is_partial),
       evidence_text(to_watch, candidate.robot),
     ]
     rows.push(cells + findings.shares.by_robot[candidate.robot].map(share => share_text(share)))
@@ -102,6 +104,24 @@ fn shortlist_lines(findings: Analysis, to_watch: [Entry]) -> List<Text> {
   }
 
   lines
+}
+
+fn group_total_text(group_shares: [Share]) -> Text {
+  in_full = List.filled(group_shares.size, Fraction.of(1))
+  total = shortlist.weighted_total(group_shares, in_full) else return "-"
+  total_text(total, group_shares.any(share => share is not :known(_)))
+}
+
+fn group_lines(findings: Analysis) -> List<Text> {
+  if not findings.picks.have_groups() { return [] }
+  var rows: List<List<Text>> = [["Group", "Total"]]
+  rows[0].extend(findings.event.tasks)
+  for robots, group_shares in findings.shares.by_group {
+    cells: List<Text> = ["{RobotList { robots }}", group_total_text(group_shares)]
+    rows.push(cells + group_shares.map(share => share_text(share)))
+  }
+
+  table_lines(rows)
 }
 
 fn reason_text(reason: Reason) -> Text {
@@ -218,6 +238,7 @@ pub fn render(findings: Analysis, unreadable: [Unreadable]) -> Text {
       "Partners for {numbers(findings.picks.our_group)}",
       shortlist_lines(findings, to_watch),
     )
+    + section("Groups so far", group_lines(findings))
     + section("Worth watching again", to_watch.map(entry => watch_line(entry)))
     + section("Each robot's points per match (± one standard error)", share_lines(findings))
     + section("Can't be separated", findings.shares.tangles.map(tangle => tangle_line(tangle)))

@@ -102,34 +102,35 @@ pub spec fn has_right_fit(one: Candidate, own: [Share], weights: [Fraction]) -> 
     and one.is_partial == own.any(share => share is not :known(_))
 }
 
-// Returns none for a robot with no known share. The variance takes the tasks' errors as
-// independent.
+// Adds up the known shares, each times its weight, or returns none if there are none. The variance
+// takes the tasks' errors as independent.
+pub fn weighted_total(own: [Share], weights: [Fraction]) -> Estimate? {
+  claim if result is some(total) { total.points.ratio() == weighted_sum(own, weights, own.size) }
+  claim (result is not none) == has_known_share(own)
+
+  var points = Fraction.of(0), variance: Fraction? = Fraction.of(0)
+  for task, share in own {
+    invariant points.ratio() == weighted_sum(own, weights, task)
+
+    :known(estimate) = share else continue
+    points = points.add(weights[task].mul(estimate.points))
+    variance = match (variance, estimate.variance) {
+      (some(sum), some(added)) => sum.add(weights[task].squared().mul(added))
+      else => none
+    }
+  }
+
+  if own.any(share => share is :known(_)) { Estimate { points, variance } } else { none }
+}
+
+// Returns none for a robot with no known share.
 fn candidate(robot: Robot, robot_shares: [Share], weights: [Fraction]) -> Candidate? {
   claim if result is some(one) { has_right_fit(one, robot_shares, weights) }
   claim (result is not none) == has_known_share(robot_shares)
   claim if result is some(one) { one.robot == robot }
 
-  var points = Fraction.of(0), variance: Fraction? = Fraction.of(0), known_tasks = 0
-  for task, share in robot_shares {
-    invariant points.ratio() == weighted_sum(robot_shares, weights, task)
-    invariant (known_tasks == task) == every i in 0..task { robot_shares[i] is :known(_) }
-    invariant (known_tasks > 0) == any i in 0..task { robot_shares[i] is :known(_) }
-
-    :known(estimate) = share else continue
-    known_tasks += 1
-    points = points.add(weights[task].mul(estimate.points))
-    variance = match (variance, estimate.variance) {
-      (some(sum), some(own)) => sum.add(weights[task].squared().mul(own))
-      else => none
-    }
-  }
-
-  if known_tasks == 0 { return none }
-  Candidate {
-    robot,
-    fit: Estimate { points, variance },
-    is_partial: known_tasks < robot_shares.size,
-  }
+  fit = try weighted_total(robot_shares, weights)
+  Candidate { robot, fit, is_partial: robot_shares.any(share => share is not :known(_)) }
 }
 
 // `a` fits better than `b`, or just as well and has the lower number.
