@@ -16,24 +16,29 @@ import ./servers { ResultsServer, Scouting, ScoutingServer }
 // RESULTS_URL and SCOUTING_URL say where the servers are, and RESULTS_TOKEN and SCOUTING_TOKEN are
 // their tokens, if they need any. A LIST is robot numbers joined by commas, such as 254,118.
 data Options {
-  event: EventCode,        // the event's code on the servers
-  team: Robot,             // your own robot's number
-  top: ListSize = 8,       // how many partners to list
-  no_notes: Bool,          // use the official results alone
-  rival: List<RobotList>,  // one group that other teams have formed
-  skip: List<RobotList>,   // robots that you can't or won't pick
+  event: EventCode,           // the event's code on the servers
+  team: Robot,                // your own robot's number
+  top: ListSize = 8,          // how many partners to list
+  no_notes: Bool,             // use the official results alone
+  partners: List<RobotList>,  // partners that you already have
+  rival: List<RobotList>,     // one group that other teams have formed
+  skip: List<RobotList>,      // robots that you can't or won't pick
 }
 
 type EventCode = Text where fits_in_a_path(it), "isn't a valid event code"
 type ListSize = Int where it >= 1
 
 Options is cli.Cli {
-  event as "EVENT", team as "--team NUMBER", rival as "--rival LIST", skip as "--skip LIST"
+  event as "EVENT",
+  team as "--team NUMBER",
+  partners as "--with LIST",
+  rival as "--rival LIST",
+  skip as "--skip LIST"
 }
 
 fn Options.picks(self) -> Picks {
   Picks {
-    our_group: [@team],
+    our_group: [@team] + @partners.flat_map(list => list.robots),
     rivals: @rival.map(list => list.robots),
     skipped: @skip.flat_map(list => list.robots),
   }
@@ -86,7 +91,7 @@ fn run(options: Options) {
   }
 
   claim before report.render(findings, unreadable) {
-    findings.picks.our_group == [options.team]
+    findings.picks.our_group == [options.team] + options.partners.flat_map(list => list.robots)
       and findings.picks.rivals == options.rival.map(list => list.robots)
       and findings.picks.skipped == options.skip.flat_map(list => list.robots)
       and if options.no_notes {

@@ -421,6 +421,10 @@ fn lines_under(title: Str, printed: Str) -> List<Text>? {
   section.cut_text("\n\n").0.lines().map(line => line.words().list().join(" "))
 }
 
+fn from_the_shares_on(printed: Str) -> Text {
+  printed.cut_text("\nEach robot's points").1 else panic("every report has the shares")
+}
+
 fn robots_to_watch(printed: Str) -> List<Int> {
   lines = lines_under("Worth watching again", printed) else return []
   lines.map(line => line.cut(' ').0.to_int() else panic("each line begins with a robot"))
@@ -471,9 +475,127 @@ test "rival groups are added up, and their robots aren't free" {
   })
 }
 
+test "the weights complement our whole group" {
+  with_servers(() => {
+    serve(event_a())
+    printed = report_with("--with 2")
+    expect lines_under("Partners for 1 and 2", printed) == [
+      "Rank Robot Fit Evidence cargo climb",
+      "1 5 16.7 ±? thin 20.0 ±? 4.0 ±?",
+      "2 4 11.9 ±? thin 16.0 ±? 1.0 ±?",
+      "3 6 6.9 ±? thin 8.0 ±? 2.0 ±?",
+      "4 3 6.7 ±? thin 0.0 ±? 10.0 ±?",
+      "Fit counts cargo at 70% and climb at 67%.",
+    ]
+    expect lines_under("Groups so far", printed)
+      == ["Group Total cargo climb", "1,2 44.0 ±? 24.0 ±? 20.0 ±?"]
+  })
+}
+
+test "rivals and skipped robots change no fit, and a skipped partner is still watched" {
+  with_servers(() => {
+    serve(event_a())
+    printed = report_with("--with 2 --rival 6,5 --skip 3,5,2")
+    expect lines_under("Partners for 1 and 2", printed) == [
+      "Rank Robot Fit Evidence cargo climb",
+      "1 4 11.9 ±? thin 16.0 ±? 1.0 ±?",
+      "Fit counts cargo at 70% and climb at 67%.",
+    ]
+    expect lines_under("Groups so far", printed)
+      == ["Group Total cargo climb", "1,2 44.0 ±? 24.0 ±? 20.0 ±?", "6,5 34.0 ±? 28.0 ±? 6.0 ±?"]
+    expect robots_to_watch(printed) == [4, 1, 2]
+    expect from_the_shares_on(printed) == from_the_shares_on(report_with(""))
+  })
+}
+
+test "our group is named with our robot first, and then as given" {
+  with_servers(() => {
+    serve(event_a())
+    printed = run_command("spring --with 6,2 --team 4 --with 3").stdout
+    expect printed.contains("\nPartners for 4, 6, 2 and 3\n")
+    expect lines_under("Groups so far", printed)
+      == ["Group Total cargo climb", "4,6,2,3 61.0 ±? 28.0 ±? 33.0 ±?"]
+  })
+}
+
+// Robots 1 and 2 have only played together, and so have 3 and 4. Robots 7 and 8 haven't played.
+fn event_b() -> List<Match> {
+  [
+    first_play(1, [scored([1, 2], 10, 6), scored([3, 4], 20, 2)]),
+    first_play(2, [scored([1, 2], 14, 6), scored([3, 4], 22, 4)]),
+    first_play(3, [scored([5], 9, 3), scored([6], 6, 1)]),
+    first_play(4, [Group { robots: [7] }, Group { robots: [8] }]),
+  ]
+}
+
+const note_on_ours = `{"scout": "Ana", "match": 1, "robot": 1, "tasks": {"cargo": 4}}`
+
+test "a group's share is known though its robots are inseparable" {
+  with_servers(() => {
+    serve(event_b())
+    printed = report_with("--with 2 --rival 3,4 --rival 7,8")
+    expect lines_under("Partners for 1 and 2", printed) == [
+      "Rank Robot Fit Evidence cargo climb",
+      "1 5 6.9 ±1.4 thin 9.0 ±2.2 3.0 ±1.0",
+      "2 6 4.1 ±1.4 thin 6.0 ±2.2 1.0 ±1.0",
+      "Fit counts cargo at 60% and climb at 50%.",
+    ]
+    expect lines_under("Groups so far", printed) == [
+      "Group Total cargo climb",
+      "1,2 18.0 ±1.7 12.0 ±1.6 6.0 ±0.7",
+      "3,4 24.0 ±1.7 21.0 ±1.6 3.0 ±0.7",
+      "7,8 - - -",
+    ]
+    expect robots_to_watch(printed) == [5, 6, 1, 2]
+    expect from_the_shares_on(printed).count("  inseparable  inseparable\n") == 4
+    expect from_the_shares_on(printed) == from_the_shares_on(report_with(""))
+  })
+}
+
+test "a group's margin allows for its robots having played together" {
+  with_servers(() => {
+    serve(event_b(), note_on_ours)
+    printed = report_with("--with 2 --rival 3,5")
+    expect lines_under("Partners for 1 and 2", printed) == [
+      "Rank Robot Fit Evidence cargo climb",
+      "1 6 4.4 ±1.5 thin 6.0 ±2.2 1.0 ±1.0",
+      "Fit counts cargo at 65% and climb at 50%.",
+    ]
+    expect lines_under("Groups so far", printed) == [
+      "Group Total cargo climb",
+      "1,2 18.0 ±1.7 12.0 ±1.6 6.0 ±0.7",
+      "3,5 - inseparable inseparable",
+    ]
+    expect from_the_shares_on(printed).lines()[2..4].map(line => line.words().list().join(" "))
+      == ["1 2 1 4.0 ±2.2 inseparable", "2 2 0 8.0 ±2.7 inseparable"]
+  })
+}
+
+test "a task in which our group's share is unknown counts for 75%, and isn't in its total" {
+  with_servers(() => {
+    serve(event_b(), note_on_ours)
+    printed = report_with("--with 5")
+    expect lines_under("Partners for 1 and 5", printed) == [
+      "Rank Robot Fit Evidence cargo climb",
+      "1 2 partial 4.9 ±1.7 thin 8.0 ±2.7 inseparable",
+      "2 6 4.5 ±1.6 thin 6.0 ±2.2 1.0 ±1.0",
+      "Fit counts cargo at 62% and climb at 75% (ours is unknown).",
+      "A partial fit leaves out the inseparable tasks, which could raise or lower it.",
+    ]
+    expect lines_under("Groups so far", printed)
+      == ["Group Total cargo climb", "1,5 partial 13.0 ±3.2 13.0 ±3.2 inseparable"]
+  })
+}
+
 test "a robot that's in groups twice is a wrong option, and the lowest is named" {
-  (options, named) =
-    each(("--rival 1", 1), ("--rival 3,3", 3), ("--rival 5,4,90 --rival 90,5,4", 4))
+  (options, named) = each(
+    ("--with 2 --rival 3,2", 2),
+    ("--with 1", 1),
+    ("--with 2 --with 2", 2),
+    ("--rival 1", 1),
+    ("--rival 3,3", 3),
+    ("--rival 5,4,90 --rival 90,5,4", 4),
+  )
   with_servers(() => {
     since = checkpoint()
     expect run_command("{usual_command} {options}")
@@ -483,7 +605,7 @@ test "a robot that's in groups twice is a wrong option, and the lowest is named"
 }
 
 test "a malformed or empty list is a wrong option" {
-  option = each("--rival", "--skip")
+  option = each("--with", "--rival", "--skip")
   list = each("2,,3", "2,", ",2", "0", "2,-3", `""`, `"2, 3"`, "2;3", "two", "99999999999999999999")
   with_servers(() => {
     since = checkpoint()
@@ -499,6 +621,8 @@ test "a malformed or empty list is a wrong option" {
 test "of the robots that aren't at the event, ours is named, or else the lowest" {
   (options, named) = each(
     ("--team 1 --skip 90,3 --skip 9", 9),
+    ("--team 55 --with 9", 55),
+    ("--team 1 --with 9,8", 8),
     ("--team 55 --skip 9", 55),
     ("--team 1 --skip 90 --rival 9,3", 9),
   )

@@ -63,7 +63,7 @@ fn results_summary(event: Event) -> Text {
 
 fn weights_line(findings: Analysis) -> Text {
   parts = List.filled_by(findings.event.tasks.size, task => {
-    is_known = findings.shares.by_robot[findings.picks.our_group[0]][task] is :known(_)
+    is_known = findings.shares.by_group[findings.picks.our_group][task] is :known(_)
     percent = (100.0 * findings.shortlist.weights[task].to_float()).to_fixed(0)
     "{findings.event.tasks[task]} at {percent}%{if is_known { "" } else { " (ours is unknown)" }}"
   })

@@ -1,4 +1,4 @@
-// Ranks partners by how well they complement our own robot.
+// Ranks partners by how well they complement our group.
 import ./fraction { Fraction, Ratio, is_less }
 import ./picks { Picks }
 import ./results { Robot }
@@ -20,25 +20,26 @@ pub spec fn is_from_half_to_one(counted: Fraction) -> Bool {
   top <= bottom <= 2 * top
 }
 
-// A task's weight falls short of 1 by half of our share over the best one.
+// A task's weight falls short of 1 by half of our share over the best one, but never by more than
+// half.
 pub spec fn follows_the_rule(counted: Fraction, ours: Fraction?, best: Fraction) -> Bool {
   Ratio { top, bottom } = counted.ratio()
   own = ours else return 4 * top == 3 * bottom
   if own.ratio().top <= 0 { return top == bottom }
+  if not is_less(own, best) { return 2 * top == bottom }
   lost = Ratio { top: 2 * (bottom - top), bottom }.times(best.ratio())
   lost.top * own.ratio().bottom == own.ratio().top * lost.bottom
 }
 
 // What a partner's point in a task is worth to us: all of it if we score nothing there, and down to
-// half if we're the best. If our own share is unknown, it's midway.
+// half if we're the best. If our group's share is unknown, it's midway.
 fn weight(ours: Fraction?, best: Fraction) -> Fraction {
   claim follows_the_rule(result, ours, best)
-  claim if ours is none or (ours is some(own) and not is_less(best, own)) {
-    is_from_half_to_one(result)
-  }
+  claim is_from_half_to_one(result)
 
   points = ours else return Fraction.of(3, 4)
   if not points.is_positive() { return Fraction.of(1) }
+  if not points.is_below(best) { return Fraction.of(1, 2) }
   Fraction.of(1).sub(Fraction.of(1, 2).mul(points.div(best)))
 }
 
@@ -46,43 +47,84 @@ pub spec fn points_in(own: [Share], task: Int) -> Fraction? {
   if own.get(task) is some(:known(known)) { known.points } else { none }
 }
 
-pub spec fn is_best_share(best: Fraction, estimates: Shares, task: Int) -> Bool {
-  (best.ratio().top == 0 or any _, own in estimates.by_robot { points_in(own, task) == best })
-    and every _, own in estimates.by_robot {
-      if points_in(own, task) is some(points) { not is_less(best, points) }
+pub spec fn scores_in(estimates: Shares, robot: Robot, task: Int) -> Bool {
+  estimates.by_robot.get(robot) is some(own)
+    and points_in(own, task) is some(points)
+    and points.ratio().top > 0
+}
+
+// Each robot that's known to score in the task is here once, free or not, and its fit is that
+// share.
+pub spec fn are_scorers(scorers: [Candidate], estimates: Shares, task: Int) -> Bool {
+  (every one in scorers {
+    estimates.by_robot.get(one.robot) is some(own) and points_in(own, task) == one.fit.points
+  })
+    and every robot: Robot {
+      scorers.count(one => one.robot == robot)
+        == if scores_in(estimates, robot, task) { 1 } else { 0 }
     }
 }
 
-// Returns the largest known share of a task, or 0 if none is positive.
-fn best_share(estimates: Shares, task: Size) -> Fraction {
-  claim is_best_share(result, estimates, task)
+fn scorers_in(estimates: Shares, task: Size) -> List<Candidate> {
+  claim are_scorers(result, estimates, task)
 
+  var scorers = List<Candidate>()
+  for robot, robot_shares in estimates.by_robot {
+    if robot_shares[task] is :known(fit) and fit.points.is_positive() {
+      scorers.push(Candidate { robot, fit, is_partial: false })
+    }
+  }
+
+  scorers
+}
+
+// Adds up the first `count` fits, or all of them if there are fewer.
+pub spec fn sum_of_first(ranked: [Candidate], count: Int) -> Ratio {
+  if count <= 0 { return Ratio { top: 0, bottom: 1 } }
+  earlier = sum_of_first(ranked, count - 1)
+  one = ranked.get(count - 1) else return earlier
+  earlier.plus(one.fit.points.ratio())
+}
+
+pub spec fn is_best_share(best: Fraction, estimates: Shares, task: Int, count: Int) -> Bool {
+  any ranked: List<Candidate> {
+    are_scorers(ranked, estimates, task)
+      and is_in_order(ranked)
+      and best.ratio() == sum_of_first(ranked, count)
+  }
+}
+
+// Adds up the `count` largest known shares of a task. A negative or missing one counts as zero.
+fn best_share(estimates: Shares, task: Size, count: Size) -> Fraction {
+  claim is_best_share(result, estimates, task, count)
+
+  ranked = best_first(scorers_in(estimates, task))
   var best = Fraction.of(0)
-  for _, robot_shares in estimates.by_robot {
-    if robot_shares[task].points() is some(points) and best.is_below(points) { best = points }
+  for place in 0..count {
+    if ranked.get(place) is some(one) { best = best.add(one.fit.points) }
   }
 
   best
 }
 
-pub spec fn are_weights(weights: [Fraction], estimates: Shares, ours: Robot) -> Bool {
-  estimates.by_robot.get(ours) is some(own)
+pub spec fn are_weights(weights: [Fraction], estimates: Shares, our_group: List<Robot>) -> Bool {
+  estimates.by_group.get(our_group) is some(own)
     and weights.size == own.size
     and every task, counted in weights {
       is_from_half_to_one(counted) and any best: Fraction {
-        is_best_share(best, estimates, task)
+        is_best_share(best, estimates, task, our_group.size)
           and follows_the_rule(counted, points_in(own, task), best)
       }
     }
 }
 
-fn task_weights(estimates: Shares, ours: Robot) -> List<Fraction> {
-  claim are_weights(result, estimates, ours)
+fn task_weights(estimates: Shares, our_group: List<Robot>) -> List<Fraction> {
+  claim are_weights(result, estimates, our_group)
 
-  own_shares = estimates.by_robot[ours]
+  own_shares = estimates.by_group[our_group]
   List.filled_by(
     own_shares.size,
-    task => weight(own_shares[task].points(), best_share(estimates, task)),
+    task => weight(own_shares[task].points(), best_share(estimates, task, our_group.size)),
   )
 }
 
@@ -232,18 +274,18 @@ pub spec fn is_ranking(list: Shortlist, estimates: Shares, picked: Picks, size: 
 }
 
 pub fn Shortlist.of(estimates: Shares, picked: Picks, size: Int) -> Shortlist {
-  require estimates.by_robot.has(picked.our_group[0]) and size >= 0
+  require estimates.by_group.has(picked.our_group) and size >= 0
   claim every chosen in result.chosen { picked.is_free(chosen.robot) }
   claim every chosen in result.chosen {
     every other in result.passed_over { not is_less(chosen.fit.points, other.fit.points) }
   }
 
   claim is_ranking(result, estimates, picked, size)
-  claim are_weights(result.weights, estimates, picked.our_group[0])
+  claim are_weights(result.weights, estimates, picked.our_group)
   claim have_right_fits(result.chosen + result.passed_over, estimates, result.weights)
   claim result.chosen.size == size or (result.chosen.size < size and result.passed_over.is_empty())
 
-  weights = task_weights(estimates, picked.our_group[0])
+  weights = task_weights(estimates, picked.our_group)
   (chosen, passed_over) = choose(candidates_of(estimates, weights), picked, size)
   Shortlist { weights, chosen, passed_over }
 }
