@@ -111,8 +111,28 @@ def a_large_contest_gives_back_the_true_skills(count):
     assert shares == {r: counts[r] + [f"{skill[r][task]}.0 ±0.0" for task in TASKS] for r in counts}
 
 
+def large_groups_get_their_true_totals(count):
+    """Half of the robots are in our group, and the others but ten are in rival groups of four."""
+    rng = random.Random(0)
+    skill = made_up_skill(rng, count)
+    results, notes, _, _ = contest(rng, skill, 2 * count, 3, 0, 0.7)
+    robots = list(skill)[10:]
+    ours, others = robots[:count // 2], robots[count // 2:]
+    rivals = [others[i:i + 4] for i in range(0, len(others), 4)]
+    start = time.monotonic()
+    report = printed_report(TASKS, results, notes, ours[0], partners=ours[1:], rivals=rivals)
+    print(f"{count} robots, with {len(ours)} in our group: {time.monotonic() - start:.1f} s")
+    table = report.split("Groups so far")[1].split("\n\n")[0].splitlines()[2:]
+    for group, line in zip([ours, *rivals], table, strict=True):
+        shares = [sum(skill[robot][task] for robot in group) for task in TASKS]
+        cells = [f"{points}.0 ±0.0" for points in (sum(shares), *shares)]
+        assert re.split(r"\s{2,}", line.strip()) == [",".join(map(str, group)), *cells], line
+
+
 if len(sys.argv) > 1:
     a_large_contest_gives_back_the_true_skills(int(sys.argv[1]))
+    large_groups_get_their_true_totals(int(sys.argv[1]))
 else:
     small_contests_match_the_model()
     a_large_contest_gives_back_the_true_skills(100)
+    large_groups_get_their_true_totals(100)

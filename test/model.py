@@ -6,12 +6,12 @@ from collections import Counter
 from fractions import Fraction
 
 
-def least_squares(robots, equations):
+def least_squares(robots, equations, factor=lambda robot, members: robot in members):
     """Gauss-Jordan on the normal equations. Returns (share, variance) for separable robots."""
     n = len(robots)
     rows = [
-        [Fraction(sum(a in members and b in members for members, _ in equations)) for b in robots]
-        + [Fraction(sum(total for members, total in equations if a in members))]
+        [Fraction(sum(factor(a, members) * factor(b, members) for members, _ in equations)) for b in robots]
+        + [Fraction(sum(factor(a, members) * total for members, total in equations))]
         + [Fraction(a == b) for b in robots]
         for a in robots
     ]
@@ -26,13 +26,23 @@ def least_squares(robots, equations):
         rows = [pivot if i == top else [x - row[column] * p for x, p in zip(row, pivot)] for i, row in enumerate(rows)]
         pivots.append(column)
     fit = {robots[column]: row[n] for column, row in zip(pivots, rows)}
-    squares = sum((total - sum(fit.get(r, 0) for r in members)) ** 2 for members, total in equations)
+    squares = sum((total - sum(factor(r, members) * fit[r] for r in fit)) ** 2 for members, total in equations)
     spare = len(equations) - len(pivots)
     return {
         robots[column]: (row[n], squares / spare * row[n + 1 + column] if spare else None)
         for column, row in zip(pivots, rows)
         if sum(x != 0 for x in row[:n]) == 1
     }
+
+
+def group_share(robots, equations, group):
+    """Makes the group's total an unknown, in place of its first robot, which is then that less the others."""
+    first, *others = group
+
+    def factor(robot, members):
+        return (robot in members) - (robot in others and first in members)
+
+    return least_squares(robots, equations, factor).get(first) if set(group) <= set(robots) else None
 
 
 def rank(rows):
@@ -77,6 +87,12 @@ def estimate_text(points, variance):
     return f"{tenths(points)} ±{'?' if variance is None else tenths(math.sqrt(variance))}"
 
 
+def total_of(terms):
+    """Adds up (weight, share, variance) terms."""
+    has_margin = all(variance is not None for _, _, variance in terms)
+    return sum(w * share for w, share, _ in terms), sum(w * w * v for w, _, v in terms) if has_margin else None
+
+
 def listed(words, conjunction="and"):
     *rest, last = map(str, words)
     return f"{', '.join(rest)} {conjunction} {last}" if rest else last
@@ -110,10 +126,11 @@ def has_score(listing):
 
 
 class Contest:
-    def __init__(self, tasks, listings, notes, ours, top):
+    def __init__(self, tasks, listings, notes, ours, top, partners=(), rivals=(), skipped=()):
         scored_versions = {version_of(r) for r in listings if has_score(r)}
         results = [r for r in listings if has_score(r) or version_of(r) not in scored_versions]
-        self.tasks, self.results, self.notes, self.ours = tasks, results, notes, ours
+        self.tasks, self.results, self.notes = tasks, results, notes
+        self.our_group, self.rivals, self.skipped = [ours, *partners], rivals, skipped
         self.matches = {
             number: max((r for r in results if r["match"] == number), key=lambda r: (r["play"], r["revision"]))
             for number in (r["match"] for r in results)
@@ -133,8 +150,10 @@ class Contest:
             for task in tasks
         }
         self.shares = {task: least_squares(sorted(self.played), self.equations[task]) for task in tasks}
+        self.free = set(self.robots).difference(self.our_group, *rivals, skipped)
+        self.our_shares = self.shares_of(self.our_group)
         self.weights = {task: self.weight(task) for task in tasks}
-        self.fits = {r: self.fit(r) for r in self.robots if r != ours and self.known(r)}
+        self.fits = {r: self.fit(r) for r in self.robots if r in self.free and self.known(r)}
         self.ranked = sorted(self.fits, key=lambda r: (-self.fits[r][0], r))
         self.chosen, self.passed_over = self.ranked[:top], self.ranked[top:]
         self.doubts = list(self.find_doubts())
@@ -204,16 +223,22 @@ class Contest:
     def known(self, robot):
         return [task for task in self.tasks if robot in self.shares[task]]
 
+    def shares_of(self, group):
+        """Returns the group's known shares, by task."""
+        shares = {task: group_share(sorted(self.played), self.equations[task], group) for task in self.tasks}
+        return {task: share for task, share in shares.items() if share}
+
+    def best(self, task):
+        return sum(sorted((max(share, 0) for share, _ in self.shares[task].values()), reverse=True)[:len(self.our_group)])
+
     def weight(self, task):
-        if self.ours not in self.shares[task]:
+        if task not in self.our_shares:
             return Fraction(3, 4)
-        own, best = self.shares[task][self.ours][0], max(share for share, _ in self.shares[task].values())
-        return 1 - own / best / 2 if own > 0 else Fraction(1)
+        own, best = self.our_shares[task][0], self.best(task)
+        return Fraction(1) if own <= 0 else Fraction(1, 2) if own >= best else 1 - own / (2 * best)
 
     def fit(self, robot):
-        terms = [(self.weights[task], *self.shares[task][robot]) for task in self.known(robot)]
-        has_margin = all(variance is not None for _, _, variance in terms)
-        return sum(w * share for w, share, _ in terms), sum(w * w * v for w, _, v in terms) if has_margin else None
+        return total_of([(self.weights[task], *self.shares[task][robot]) for task in self.known(robot)])
 
     def gap_to_cut(self, robot):
         """Returns the squared gap to the nearest robot across the cut, and its variance."""
@@ -265,7 +290,8 @@ class Contest:
 
     def partners(self):
         if not self.chosen:
-            yield "No other robot's share is known yet."
+            has_options = self.our_group[1:] or self.rivals or self.skipped
+            yield "No free robot's share is known." if has_options else "No other robot's share is known yet."
             return
         yield f"Rank Robot Fit Evidence {' '.join(self.tasks)}"
         for place, robot in enumerate(self.chosen, 1):
@@ -273,16 +299,30 @@ class Contest:
             evidence = "thin" if any(self.thin_evidence(robot)) else "close call" if self.is_near_cut(robot, 1) else "fair"
             yield f"{place} {robot} {fit} {evidence} {self.share_cells(robot)}"
         yield "Fit counts " + listed(
-            f"{task} at <{float(100 * weight)!r}>%" + ("" if task in self.known(self.ours) else " (ours is unknown)")
+            f"{task} at <{float(100 * weight)!r}>%" + ("" if task in self.our_shares else " (ours is unknown)")
             for task, weight in self.weights.items()
         ) + "."
         # Some best fit gives an inseparable share any value at all, so such a fit has no bound.
         if any(self.known(robot) != self.tasks for robot in self.chosen):
             yield "A partial fit leaves out the inseparable tasks, which could raise or lower it."
 
+    def group_table(self):
+        if not self.our_group[1:] and not self.rivals:
+            return
+        yield f"Group Total {' '.join(self.tasks)}"
+        for group in self.our_group, *self.rivals:
+            known = self.shares_of(group)
+            total = estimate_text(*total_of([(1, *share) for share in known.values()]))
+            total = total if len(known) == len(self.tasks) else f"partial {total}" if known else "-"
+            unknown = "inseparable" if all(self.played[robot] for robot in group) else "-"
+            cells = [estimate_text(*known[task]) if task in known else unknown for task in self.tasks]
+            yield f"{','.join(map(str, group))} {total} {' '.join(cells)}"
+
     def watch_list(self):
         for robot in self.ranked + [r for r in self.robots if r not in self.ranked]:
-            matters = robot in (self.ours, *self.chosen) or self.known(robot) != self.tasks or self.is_near_cut(robot, 2)
+            if robot not in self.free and robot not in self.our_group:
+                continue
+            matters = robot in (*self.our_group, *self.chosen) or self.known(robot) != self.tasks or self.is_near_cut(robot, 2)
             reasons = list(self.thin_evidence(robot)) if matters else []
             if self.is_near_cut(robot, 1):
                 reasons.append("a close call for the shortlist")
@@ -317,7 +357,8 @@ class Contest:
         """Returns the lines under each title. The summary has no title."""
         sections = {
             "": self.summary(),
-            f"Partners for {self.ours}": self.partners(),
+            f"Partners for {listed(self.our_group)}": self.partners(),
+            "Groups so far": self.group_table(),
             "Worth watching again": self.watch_list(),
             "Each robot's points per match (± one standard error)": self.share_table(),
             "Can't be separated": self.inseparable(),

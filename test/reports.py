@@ -64,6 +64,19 @@ def drawn_contest(rng):
     return tasks, results, notes, latest["groups"][0]["robots"][0], rng.choice([1, 2, 3, 4, 8])
 
 
+def drawn_picks(rng, contest):
+    """Returns partners, rivals and skipped robots. Groups that have played together are the likeliest to be settled."""
+    ours = contest.our_group[0]
+    left, groups = set(contest.robots) - {ours}, []
+    for first in [ours, *rng.sample(sorted(left), min(len(left), rng.randint(0, 2)))]:
+        if first == ours or first in left:
+            teammates = rng.choice([g["robots"] for _, g in contest.groups if first in g["robots"]])
+            wanted = rng.choice([teammates, rng.sample(contest.robots, min(len(contest.robots), rng.randint(0, 3)))])
+            groups.append([first, *(r for r in wanted if r in left and r != first)])
+            left -= set(groups[-1])
+    return groups[0][1:], groups[1:], rng.choices(contest.robots, k=rng.choice([0, 0, 1, 3]))
+
+
 def with_schedules(rng, results):
     """Adds unscored listings beside scored ones, anywhere in the list. They needn't agree or make sense."""
     listings = list(results)
@@ -145,6 +158,37 @@ def drawn_contests_match_the_model(count):
     assert not rare, rare
 
 
+def fits_in(report):
+    """Returns the fit that's printed for each robot on the shortlist."""
+    return dict(re.findall(r"(?m)^ +\d+ +(\d+) +((?:partial )?\S+ ±\S+) +(?:thin|fair|close call)", report))
+
+
+def picking_days_match_the_model(count):
+    met = Counter()
+    for seed in range(count):
+        rng = random.Random(seed)
+        *event, top = drawn_contest(rng)
+        partners, rivals, skipped = drawn_picks(rng, Contest(*event, top))
+        contest, report = check(f"seed {seed}, picking", (*event, top, partners, rivals, skipped))
+
+        # These compare the program with itself, and owe nothing to the model.
+        plain, all_ranked = printed_report(*event, top), printed_report(*event, len(ROBOTS), partners)
+        assert report.split("Each robot's")[1] == plain.split("Each robot's")[1], f"seed {seed}: a share changed"
+        taken = {str(robot) for robots in (*rivals, skipped) for robot in robots}
+        best_free = [(robot, fit) for robot, fit in fits_in(all_ranked).items() if robot not in taken][:top]
+        assert list(fits_in(report).items()) == best_free, f"seed {seed}: expected {best_free} in\n{report}"
+
+        table = " ".join(sections_of(report).get("Groups so far", []))
+        met.update(phrase for phrase in ["partial", "inseparable", " - ", "±?"] if phrase in table)
+        met.update(phrase for phrase in ["No free robot's", "ours is unknown", " close call  "] if phrase in report)
+        met["full shortlist"] += bool(taken) and len(best_free) == top
+        for task, (share, _) in contest.our_shares.items() if partners else ():
+            met["settled though inseparable"] += any(r not in contest.shares[task] for r in contest.our_group)
+            met["above the best"] += share > contest.best(task)
+            met["zero or less"] += share <= 0
+    assert len(met) == 11 and min(met.values()) >= 3, met
+
+
 def order_and_kept_schedules_change_nothing(count):
     for seed in range(count):
         rng = random.Random(seed)
@@ -157,4 +201,5 @@ def order_and_kept_schedules_change_nothing(count):
 
 count = int(sys.argv[1]) if len(sys.argv) > 1 else 500
 drawn_contests_match_the_model(count)
+picking_days_match_the_model(count // 2)
 order_and_kept_schedules_change_nothing(count)
