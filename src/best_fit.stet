@@ -8,12 +8,14 @@ pub spec data Trial { numerators: List<Int>, denominator: Int }
 
 pub spec fn Trial.at(self, unknown: Int) -> Int { @numerators.get(unknown) else 0 }
 
-pub spec fn Trial.gives(self, unknown: Int, value: Fraction) -> Bool {
-  @at(unknown) * value.denominator.value() == value.numerator.value() * @denominator
+pub spec fn Trial.total(self, unknowns: [Int]) -> Int { unknowns.sum(unknown => @at(unknown)) }
+
+pub spec fn Trial.gives(self, unknowns: [Int], value: Fraction) -> Bool {
+  @total(unknowns) * value.denominator.value() == value.numerator.value() * @denominator
 }
 
-pub spec fn Trial.differs(self, other: Trial, unknown: Int) -> Bool {
-  @at(unknown) * other.denominator != other.at(unknown) * @denominator
+pub spec fn Trial.differs(self, other: Trial, unknowns: [Int]) -> Bool {
+  @total(unknowns) * other.denominator != other.total(unknowns) * @denominator
 }
 
 pub spec fn square(n: Int) -> Int { n * n }
@@ -37,20 +39,20 @@ pub spec fn is_best(equations: [Equation], trial: Trial) -> Bool {
   }
 }
 
-// There's a best fit, and every best fit gives the unknown this value.
-pub spec fn is_fixed_at(equations: [Equation], unknown: Int, value: Fraction) -> Bool {
+// There's a best fit, and every best fit gives the unknowns this total.
+pub spec fn is_fixed_at(equations: [Equation], unknowns: [Size], value: Fraction) -> Bool {
   opaque
   (any trial: Trial { is_best(equations, trial) }) and every trial: Trial {
-    if is_best(equations, trial) { trial.gives(unknown, value) }
+    if is_best(equations, trial) { trial.gives(unknowns, value) }
   }
 }
 
-// Two best fits give the unknown different values.
-pub spec fn is_unfixed(equations: [Equation], unknown: Int) -> Bool {
+// Two best fits give the unknowns different totals.
+pub spec fn is_unfixed(equations: [Equation], unknowns: [Size]) -> Bool {
   opaque
   any first: Trial {
     any second: Trial {
-      is_best(equations, first) and is_best(equations, second) and first.differs(second, unknown)
+      is_best(equations, first) and is_best(equations, second) and first.differs(second, unknowns)
     }
   }
 }

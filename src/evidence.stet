@@ -1,4 +1,4 @@
-// What a robot's share has to be, for claims to use. It's said in terms of the standing results and
+// What a share has to be, for claims to use. It's said in terms of the standing results and
 // the appearances alone, so penalty points and the number of scouts have no way in.
 //
 // A trial here gives each robot a value, by its number and in half points.
@@ -35,31 +35,31 @@ pub spec fn fits_best(event: Event, seen: [Appearance], task: Str, trial: Trial)
   }
 }
 
-// There's a best fit, and every best fit gives the robot these points.
+// There's a best fit, and every best fit gives the robots these points between them.
 pub spec fn is_share(
   event: Event,
   seen: [Appearance],
   task: Str,
-  robot: Robot,
+  robots: [Robot],
   points: Fraction,
 ) -> Bool {
   opaque
   (any trial: Trial { fits_best(event, seen, task, trial) }) and every trial: Trial {
     if fits_best(event, seen, task, trial) {
-      trial.at(robot) * points.denominator.value()
+      trial.total(robots) * points.denominator.value()
         == 2 * points.numerator.value() * trial.denominator
     }
   }
 }
 
-// Two best fits give the robot different points.
-pub spec fn is_inseparable(event: Event, seen: [Appearance], task: Str, robot: Robot) -> Bool {
+// Two best fits give the robots different totals.
+pub spec fn is_inseparable(event: Event, seen: [Appearance], task: Str, robots: [Robot]) -> Bool {
   opaque
   any first: Trial {
     any second: Trial {
       fits_best(event, seen, task, first)
         and fits_best(event, seen, task, second)
-        and first.differs(second, robot)
+        and first.differs(second, robots)
     }
   }
 }

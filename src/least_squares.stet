@@ -230,6 +230,9 @@ fn Tableau.tangles(self, swept: [Size], free: [Size]) -> List<Tangle> {
 
 // The sum of some unknowns is determined if every such trade takes away just what it adds.
 fn Tableau.total_of(self, swept: [Size], free: [Size], unknowns: [Size]) -> Fraction? {
+  claim (result is not none) == is_balanced(self, swept, free, unknowns)
+  claim if result is some(total) { is_read_off(total, self, swept, unknowns) }
+
   rows = unknowns.filter(i => swept.has(i))
   for raised in free {
     added = @scale.mul_int(unknowns.count(i => i == raised))
@@ -240,6 +243,8 @@ fn Tableau.total_of(self, swept: [Size], free: [Size], unknowns: [Size]) -> Frac
 }
 
 fn Tableau.column_sum(self, rows: [Size], column: Size) -> Integer {
+  claim result.value() == rows.sum(row => @at(row, column))
+
   var sum = Integer.from_int(0)
   for row in rows { sum = sum.add(@cell(row, column)) }
   sum
@@ -255,6 +260,9 @@ fn Tableau.determined(
   unknowns: [Size],
   spare_equations: Size,
 ) -> Determined? {
+  claim (result is not none) == is_balanced(self, swept, free, unknowns)
+  claim if result is some(known) { is_read_off(known.value, self, swept, unknowns) }
+
   value = try @total_of(swept, free, unknowns)
   if spare_equations == 0 { return Determined { value, variance: none } }
 
@@ -291,6 +299,15 @@ fn Tableau.reduced(count: Size, equations: [Equation]) -> (Tableau, List<Size>, 
   (tableau, swept, free)
 }
 
+// A value is given just when every best fit agrees on it.
+pub spec fn is_answer(value: Determined?, equations: [Equation], unknowns: [Size]) -> Bool {
+  if value is some(known) {
+    is_fixed_at(equations, unknowns, known.value)
+  } else {
+    is_unfixed(equations, unknowns)
+  }
+}
+
 // Finds the values of the unknowns 0..count that make the sum of the squared errors least, and the
 // sum of each set of unknowns in `summed`.
 pub fn solve(count: Size, equations: [Equation], summed: [List<Size>] = []) -> Solution {
@@ -298,21 +315,21 @@ pub fn solve(count: Size, equations: [Equation], summed: [List<Size>] = []) -> S
   require summed.all(unknowns => unknowns.all(unknown => unknown < count))
   claim result.values.size == count and result.sums.size == summed.size
 
-  // A value is given just when every best fit agrees on it.
-  claim every unknown, value in result.values {
-    if value is some(known) {
-      is_fixed_at(equations, unknown, known.value)
-    } else {
-      is_unfixed(equations, unknown)
-    }
-  }
-
+  claim every unknown in 0..count { is_answer(result.values[unknown], equations, [unknown]) }
+  claim every i, unknowns in summed { is_answer(result.sums[i], equations, unknowns) }
   claim every unknown, value in result.values {
     (value is none) == any tangle in result.tangles { tangle.unknowns.has(unknown) }
   }
 
   (tableau, swept, free) = Tableau.reduced(count, equations)
   spare = equations.size - swept.size
+  proof totals_are_answers(tableau, swept, free, count, equations)
+  prove every i in 0..count {
+    is_tangled(tableau, swept, free, i) == not is_balanced(tableau, swept, free, [i])
+  } by {
+    tangled_is_unbalanced(tableau, swept, free, count, equations, i)
+  }
+
   Solution {
     values: List.filled_by(count, unknown => tableau.determined(swept, free, [unknown], spare)),
     sums: summed.map(unknowns => tableau.determined(swept, free, unknowns, spare)),

@@ -119,6 +119,8 @@ fn equations_of(players: [Robot], measurements: [Measurement]) -> List<Equation>
 }
 
 fn positions_of(players: [Robot], robots: [Robot]) -> List<Size> {
+  claim are_positions(result, players, robots)
+
   robots.map(robot => players.find(robot) else panic("only players have positions"))
 }
 
@@ -130,6 +132,8 @@ fn halved(number: Fraction) -> Fraction {
 }
 
 fn share_of(value: least_squares.Determined?) -> Share {
+  claim is_in_points(result, value)
+
   determined = value else return :inseparable
   variance = determined.variance.map(of_half_points => halved(halved(of_half_points)))
   :known(Estimate { points: halved(determined.value), variance })
@@ -140,17 +144,31 @@ pub spec fn is_right(
   event: Event,
   seen: [Appearance],
   task: Str,
-  robot: Robot,
+  robots: [Robot],
 ) -> Bool {
+  have_played = every robot in robots { event.has_score_for(robot) }
   match share {
-    :known(known) => event.has_score_for(robot) and is_share(event, seen, task, robot, known.points)
-    :inseparable => event.has_score_for(robot) and is_inseparable(event, seen, task, robot)
-    :not_played => not event.has_score_for(robot)
+    :known(known) => have_played and is_share(event, seen, task, robots, known.points)
+    :inseparable => have_played and is_inseparable(event, seen, task, robots)
+    :not_played => not have_played
   }
 }
 
 // One task's shares: the players' in order, and then the groups'.
 data TaskShares { shares: List<Share>, tangles: List<Tangle> }
+
+spec fn are_right_for(
+  shares: [Share],
+  event: Event,
+  seen: [Appearance],
+  task: Str,
+  players: [Robot],
+  groups: [List<Robot>],
+) -> Bool {
+  shares.size == players.size + groups.size
+    and (every i, robot in players { is_right(shares[i], event, seen, task, [robot]) })
+    and every i, group in groups { is_right(shares[players.size + i], event, seen, task, group) }
+}
 
 fn estimate_task(
   event: Event,
@@ -161,8 +179,7 @@ fn estimate_task(
 ) -> TaskShares {
   proved require players.all_distinct(robot => robot)
   proved require every robot in players { event.has_score_for(robot) }
-  claim result.shares.size == players.size + groups.size
-  claim every i, robot in players { is_right(result.shares[i], event, seen, task, robot) }
+  claim are_right_for(result.shares, event, seen, task, players, groups)
 
   measurements = measurements_of(event, seen, task)
   equations = equations_of(players, measurements)
@@ -170,7 +187,37 @@ fn estimate_task(
   solution = least_squares.solve(players.size, equations, summed)
   proof same_problem(event, seen, task, players, measurements, equations)
 
-  shares = (solution.values + solution.sums).map(value => share_of(value))
+  shares = solution.values.map(value => share_of(value)) + solution.sums.map(sum => share_of(sum))
+  prove every i, robot in players { is_right(shares[i], event, seen, task, [robot]) } by {
+    answer_is_right(
+      event,
+      seen,
+      task,
+      players,
+      equations,
+      [i],
+      [robot],
+      solution.values[i],
+      shares[i],
+    )
+  }
+
+  prove every i, group in groups {
+    is_right(shares[players.size + i], event, seen, task, group)
+  } by {
+    answer_is_right(
+      event,
+      seen,
+      task,
+      players,
+      equations,
+      summed[i],
+      group,
+      solution.sums[i],
+      shares[players.size + i],
+    )
+  }
+
   tangles = solution.tangles.map(tangle => Tangle {
     task,
     robots: tangle.unknowns.map(i => players[i]),
@@ -180,15 +227,22 @@ fn estimate_task(
   TaskShares { shares, tangles }
 }
 
-pub spec fn is_right_row(own: [Share], event: Event, seen: [Appearance], robot: Robot) -> Bool {
+pub spec fn is_right_row(own: [Share], event: Event, seen: [Appearance], robots: [Robot]) -> Bool {
   own.size == event.tasks.size
-    and every i, task in event.tasks { is_right(own[i], event, seen, task, robot) }
+    and every i, task in event.tasks { is_right(own[i], event, seen, task, robots) }
 }
 
-// Just the event's robots have shares, and each has the right one for each task.
-pub spec fn are_right(shares: Shares, event: Event, seen: [Appearance]) -> Bool {
+// Just the event's robots and these groups have shares, and each has the right one for each task.
+pub spec fn are_right(
+  shares: Shares,
+  event: Event,
+  seen: [Appearance],
+  groups: [List<Robot>],
+) -> Bool {
   (every robot: Robot { shares.by_robot.has(robot) == event.lists(robot) })
-    and every robot, own in shares.by_robot { is_right_row(own, event, seen, robot) }
+    and (every robot, own in shares.by_robot { is_right_row(own, event, seen, [robot]) })
+    and (every group: List<Robot> { shares.by_group.has(group) == groups.has(group) })
+    and every group, own in shares.by_group { is_right_row(own, event, seen, group) }
 }
 
 fn shares_at(by_task: [TaskShares], position: Size?) -> List<Share> {
@@ -197,7 +251,7 @@ fn shares_at(by_task: [TaskShares], position: Size?) -> List<Share> {
 }
 
 pub fn estimate(event: Event, seen: [Appearance], groups: [List<Robot>] = []) -> Shares {
-  claim are_right(result, event, seen)
+  claim are_right(result, event, seen, groups)
 
   robots = event.robots()
   players = robots.filter(robot => event.times_played(robot) > 0)
@@ -207,9 +261,7 @@ pub fn estimate(event: Event, seen: [Appearance], groups: [List<Robot>] = []) ->
   for at, task in event.tasks {
     invariant by_task.size == at
     invariant every t in 0..at {
-      by_task[t].shares.size == players.size and every i, robot in players {
-        is_right(by_task[t].shares[i], event, seen, event.tasks[t], robot)
-      }
+      are_right_for(by_task[t].shares, event, seen, event.tasks[t], players, played_groups)
     }
 
     by_task.push(estimate_task(event, seen, task, players, played_groups))
@@ -220,13 +272,17 @@ pub fn estimate(event: Event, seen: [Appearance], groups: [List<Robot>] = []) ->
     invariant every done: Robot { by_robot.has(done) == robots[..at].has(done) }
 
     row = shares_at(by_task, players.find(robot))
-    prove is_right_row(row, event, seen, robot)
+    prove is_right_row(row, event, seen, [robot])
     by_robot[robot] = row
   }
 
   var by_group = Map<List<Robot>, List<Share>>()
-  for group in groups {
-    by_group[group] = shares_at(by_task, played_groups.find(group).map(i => players.size + i))
+  for at, group in groups {
+    invariant every done: List<Robot> { by_group.has(done) == groups[..at].has(done) }
+
+    row = shares_at(by_task, played_groups.find(group).map(i => players.size + i))
+    prove is_right_row(row, event, seen, group)
+    by_group[group] = row
   }
 
   Shares { by_robot, by_group, tangles: by_task.flat_map(of_task => of_task.tangles) }

@@ -101,6 +101,8 @@ fn best_share(estimates: Shares, task: Size, count: Size) -> Fraction {
   ranked = best_first(scorers_in(estimates, task))
   var best = Fraction.of(0)
   for place in 0..count {
+    invariant best.ratio() == sum_of_first(ranked, place)
+
     if ranked.get(place) is some(one) { best = best.add(one.fit.points) }
   }
 

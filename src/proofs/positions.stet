@@ -9,11 +9,13 @@ spec fn are_by_position(
 ) -> Bool {
   equations.size == measurements.size and every i, equation in equations {
     equation.total == measurements[i].half_points
-      and equation.unknowns.size == measurements[i].robots.size
-      and every j, unknown in equation.unknowns {
-        unknown < players.size and players[unknown] == measurements[i].robots[j]
-      }
+      and are_positions(equation.unknowns, players, measurements[i].robots)
   }
+}
+
+spec fn are_positions(unknowns: [Size], players: [Robot], robots: [Robot]) -> Bool {
+  unknowns.size == robots.size
+    and every j, unknown in unknowns { unknown < players.size and players[unknown] == robots[j] }
 }
 
 spec fn agree(numbered: Trial, placed: Trial, players: [Robot]) -> Bool {
@@ -132,23 +134,36 @@ proof fn best_fits_agree(
   }
 }
 
+proof fn totals_agree(
+  unknowns: [Size],
+  players: [Robot],
+  robots: [Robot],
+  numbered: Trial,
+  placed: Trial,
+) {
+  require are_positions(unknowns, players, robots), agree(numbered, placed, players)
+  claim numbered.total(robots) == placed.total(unknowns)
+}
+
 proof fn fixed_is_share(
   event: Event,
   seen: [Appearance],
   task: Str,
   players: [Robot],
   equations: [Equation],
-  i: Int,
+  unknowns: [Size],
+  robots: [Robot],
   half_points: Fraction,
   points: Fraction,
 ) {
-  require is_same_problem(event, seen, task, players, equations), 0 <= i < players.size
-  require is_fixed_at(equations, i, half_points)
+  require is_same_problem(event, seen, task, players, equations),
+    are_positions(unknowns, players, robots)
+  require is_fixed_at(equations, unknowns, half_points)
   require points.numerator.value() == half_points.numerator.value()
   require points.denominator.value() == 2 * half_points.denominator.value()
-  claim is_share(event, seen, task, players[i], points)
+  claim is_share(event, seen, task, robots, points)
 
-  unfold is_fixed_at(equations, i, half_points)
+  unfold is_fixed_at(equations, unknowns, half_points)
   prove every placed: Trial {
     if is_best(equations, placed) { fits_best(event, seen, task, by_number(placed, players)) }
   } by {
@@ -156,9 +171,10 @@ proof fn fixed_is_share(
   }
 
   prove every trial: Trial {
-    if fits_best(event, seen, task, trial) { trial.gives(players[i], half_points) }
+    if fits_best(event, seen, task, trial) { trial.gives(robots, half_points) }
   } by {
     best_fits_agree(event, seen, task, players, equations, trial, by_position(trial, players))
+    totals_agree(unknowns, players, robots, trial, by_position(trial, players))
   }
 }
 
@@ -168,21 +184,61 @@ proof fn unfixed_is_inseparable(
   task: Str,
   players: [Robot],
   equations: [Equation],
-  i: Int,
+  unknowns: [Size],
+  robots: [Robot],
 ) {
-  require is_same_problem(event, seen, task, players, equations), 0 <= i < players.size
-  require is_unfixed(equations, i)
-  claim is_inseparable(event, seen, task, players[i])
+  require is_same_problem(event, seen, task, players, equations),
+    are_positions(unknowns, players, robots)
+  require is_unfixed(equations, unknowns)
+  claim is_inseparable(event, seen, task, robots)
 
   prove every first: Trial {
     every second: Trial {
-      if is_best(equations, first) and is_best(equations, second) and first.differs(second, i) {
-        is_inseparable(event, seen, task, players[i])
+      if is_best(equations, first)
+          and is_best(equations, second)
+          and first.differs(second, unknowns) {
+        is_inseparable(event, seen, task, robots)
       }
     }
   } by {
     best_fits_agree(event, seen, task, players, equations, by_number(first, players), first)
     best_fits_agree(event, seen, task, players, equations, by_number(second, players), second)
-    prove by_number(first, players).differs(by_number(second, players), players[i])
+    totals_agree(unknowns, players, robots, by_number(first, players), first)
+    totals_agree(unknowns, players, robots, by_number(second, players), second)
+    prove by_number(first, players).differs(by_number(second, players), robots)
+  }
+}
+
+// The share is the solver's value, which is in half points.
+spec fn is_in_points(share: Share, value: least_squares.Determined?) -> Bool {
+  half_points = value else return share is :inseparable
+  share is :known(known)
+    and known.points.numerator.value() == half_points.value.numerator.value()
+    and known.points.denominator.value() == 2 * half_points.value.denominator.value()
+}
+
+proof fn answer_is_right(
+  event: Event,
+  seen: [Appearance],
+  task: Str,
+  players: [Robot],
+  equations: [Equation],
+  unknowns: [Size],
+  robots: [Robot],
+  value: least_squares.Determined?,
+  share: Share,
+) {
+  require is_same_problem(event, seen, task, players, equations),
+    are_positions(unknowns, players, robots)
+  require every robot in players { event.has_score_for(robot) }
+  require least_squares.is_answer(value, equations, unknowns), is_in_points(share, value)
+  claim is_right(share, event, seen, task, robots)
+
+  if value is some(half_points) and share is :known(known) {
+    fixed_is_share(
+      event, seen, task, players, equations, unknowns, robots, half_points.value, known.points,
+    )
+  } else {
+    unfixed_is_inseparable(event, seen, task, players, equations, unknowns, robots)
   }
 }

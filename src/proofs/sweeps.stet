@@ -405,25 +405,140 @@ proof fn last_column_is_best(
   normal_equations.level_is_best(equations, count, column_trial(tableau, swept, count, count))
 }
 
-proof fn untangled_is_fixed(
+spec fn swept_sum(tableau: Tableau, swept: [Size], unknowns: [Size], j: Int) -> Int {
+  unknowns.filter(i => swept.has(i)).sum(i => tableau.at(i, j))
+}
+
+// Raising any free unknown takes as much from the swept ones among `unknowns` as it adds.
+spec fn is_balanced(tableau: Tableau, swept: [Size], free: [Size], unknowns: [Size]) -> Bool {
+  every f in free {
+    swept_sum(tableau, swept, unknowns, f) == tableau.scale.value() * unknowns.count(i => i == f)
+  }
+}
+
+spec fn is_read_off(total: Fraction, tableau: Tableau, swept: [Size], unknowns: [Size]) -> Bool {
+  total.numerator.value() == swept_sum(tableau, swept, unknowns, tableau.rows.size - 1)
+    and total.denominator.value() == tableau.scale.value()
+}
+
+proof fn tangled_is_unbalanced(
   tableau: Tableau,
   swept: [Size],
   free: [Size],
   count: Int,
   equations: [Equation],
-  i: Int,
-  value: Fraction,
+  i: Size,
 ) {
-  require is_reduced(tableau, swept, free, count, equations, count)
-  require 0 <= i < count, not is_tangled(tableau, swept, free, i)
-  require value.numerator.value() == tableau.at(count, i),
-    value.denominator.value() == tableau.scale.value()
-  claim is_fixed_at(equations, i, value)
+  require is_reduced(tableau, swept, free, count, equations, count), i < count
+  claim is_tangled(tableau, swept, free, i) == not is_balanced(tableau, swept, free, [i])
+
+  prove every f in free {
+    swept_sum(tableau, swept, [i], f) == if is_among(swept, i) { tableau.at(i, f) } else { 0 }
+  }
+}
+
+proof fn column_total(tableau: Tableau, swept: [Size], count: Int, unknowns: [Size], j: Int) {
+  require not is_among(swept, j), every i in unknowns { i < count }
+  claim column_trial(tableau, swept, count, j).total(unknowns)
+    == swept_sum(tableau, swept, unknowns, j) - tableau.scale.value() * unknowns.count(i => i == j)
+
+  if unknowns.size > 0 {
+    column_total(tableau, swept, count, unknowns[..unknowns.size - 1], j)
+  }
+}
+
+// A best fit is a mix of the unswept columns' trials.
+proof fn best_is_a_mix(
+  tableau: Tableau,
+  swept: [Size],
+  free: [Size],
+  count: Int,
+  equations: [Equation],
+  point: Point,
+  i: Int,
+) {
+  require is_reduced(tableau, swept, free, count, equations, count), 0 <= i < count
+  require has_true_slopes(point, count, equations), is_level(equations, count, point.trial)
+  claim -tableau.scale.value() * point.trial.at(i) == range_list(0, count + 1)
+    .sum(j => input(point, swept, count, j) * column_trial(tableau, swept, count, j).at(i))
+
+  if is_among(swept, i) {
+    prove admits(tableau, swept, count, point)
+    prove row_sum(tableau, swept, count, point, i) == -tableau.scale.value() * point.trial.at(i)
+    sum_same(
+      range_list(0, count + 1),
+      j => tableau.at(i, j) * input(point, swept, count, j),
+      j => input(point, swept, count, j) * column_trial(tableau, swept, count, j).at(i),
+    )
+  } else {
+    sum_of_one_term(
+      count + 1,
+      i,
+      j => input(point, swept, count, j) * column_trial(tableau, swept, count, j).at(i),
+    )
+  }
+}
+
+// So its total for some unknowns is the same mix of those trials' totals.
+proof fn total_is_a_mix(
+  tableau: Tableau,
+  swept: [Size],
+  free: [Size],
+  count: Int,
+  equations: [Equation],
+  point: Point,
+  unknowns: [Size],
+) {
+  require is_reduced(tableau, swept, free, count, equations, count),
+    every i in unknowns { i < count }
+  require has_true_slopes(point, count, equations), is_level(equations, count, point.trial)
+  claim -tableau.scale.value() * point.trial.total(unknowns) == range_list(0, count + 1).sum(
+    j => input(point, swept, count, j) * column_trial(tableau, swept, count, j).total(unknowns)
+  )
+
+  if unknowns.last() is some(last) {
+    earlier = unknowns[..unknowns.size - 1]
+    total_is_a_mix(tableau, swept, free, count, equations, point, earlier)
+    best_is_a_mix(tableau, swept, free, count, equations, point, last)
+    prove every trial: Trial {
+      trial.total(unknowns) == trial.total(earlier) + trial.at(last)
+    }
+
+    sum_combined(
+      range_list(0, count + 1),
+      1,
+      j => input(point, swept, count, j) * column_trial(tableau, swept, count, j).total(earlier),
+      1,
+      j => input(point, swept, count, j) * column_trial(tableau, swept, count, j).at(last),
+      j => input(point, swept, count, j) * column_trial(tableau, swept, count, j).total(unknowns),
+    )
+  }
+}
+
+proof fn balanced_is_fixed(
+  tableau: Tableau,
+  swept: [Size],
+  free: [Size],
+  count: Int,
+  equations: [Equation],
+  unknowns: [Size],
+  total: Fraction,
+) {
+  require is_reduced(tableau, swept, free, count, equations, count),
+    every i in unknowns { i < count }
+  require is_balanced(tableau, swept, free, unknowns), is_read_off(total, tableau, swept, unknowns)
+  claim is_fixed_at(equations, unknowns, total)
 
   last_column_is_best(tableau, swept, free, count, equations)
-  prove is_among(swept, i) and tableau.at(count, i) == tableau.at(i, count)
+  column_total(tableau, swept, count, unknowns, count)
+  prove every j in 0..count {
+    if not is_among(swept, j) { column_trial(tableau, swept, count, j).total(unknowns) == 0 }
+  } by {
+    column_total(tableau, swept, count, unknowns, j)
+  }
+
   prove every trial: Trial {
-    if is_best(equations, trial) { trial.gives(i, value) }
+    if is_best(equations, trial) { trial.gives(unknowns, total) }
   } by {
     normal_equations.best_is_level(
       equations,
@@ -436,9 +551,12 @@ proof fn untangled_is_fixed(
       slopes: range_list(0, count + 1).map(j => slope(equations, count, trial, j)),
     }
 
-    prove admits(tableau, swept, count, point)
-    sum_of_one_term(count + 1, count, j => tableau.at(i, j) * input(point, swept, count, j))
-    prove row_sum(tableau, swept, count, point, i) == -tableau.at(i, count) * trial.denominator
+    total_is_a_mix(tableau, swept, free, count, equations, point, unknowns)
+    sum_of_one_term(
+      count + 1,
+      count,
+      j => input(point, swept, count, j) * column_trial(tableau, swept, count, j).total(unknowns),
+    )
   }
 }
 
@@ -448,13 +566,13 @@ proof fn unnoticed_change_is_unfixed(
   count: Int,
   best: Trial,
   change: Trial,
-  i: Int,
+  unknowns: [Size],
 ) {
-  require are_within(equations, count), is_best(equations, best), 0 <= i < count
+  require are_within(equations, count), is_best(equations, best), every i in unknowns { i < count }
   require change.denominator == 0,
-    change.at(i) != 0,
+    change.total(unknowns) != 0,
     every equation in equations { miss(equation, change) == 0 }
-  claim is_unfixed(equations, i)
+  claim is_unfixed(equations, unknowns)
 
   moved = Trial {
     numerators: range_list(0, count).map(j => best.at(j) + change.at(j)),
@@ -465,6 +583,7 @@ proof fn unnoticed_change_is_unfixed(
     sum_combined(equation.unknowns, 1, j => best.at(j), 1, j => change.at(j), j => moved.at(j))
   }
 
+  sum_combined(unknowns, 1, j => best.at(j), 1, j => change.at(j), j => moved.at(j))
   sum_same(
     equations,
     equation => square(miss(equation, moved)),
@@ -472,27 +591,58 @@ proof fn unnoticed_change_is_unfixed(
   )
 }
 
-proof fn tangled_is_unfixed(
+proof fn unbalanced_is_unfixed(
   tableau: Tableau,
   swept: [Size],
   free: [Size],
   count: Int,
   equations: [Equation],
-  i: Int,
+  unknowns: [Size],
 ) {
-  require is_reduced(tableau, swept, free, count, equations, count)
-  require 0 <= i < count, is_tangled(tableau, swept, free, i)
-  claim is_unfixed(equations, i)
+  require is_reduced(tableau, swept, free, count, equations, count),
+    every i in unknowns { i < count }
+  require not is_balanced(tableau, swept, free, unknowns)
+  claim is_unfixed(equations, unknowns)
 
   last_column_is_best(tableau, swept, free, count, equations)
-  if free.first_where(f => f == i or (is_among(swept, i) and tableau.at(i, f) != 0)) is some(f) {
+  if free.first_where(f => not is_balanced(tableau, swept, [f], unknowns)) is some(f) {
     pivot_is_an_error(tableau, swept, count, equations, f)
+    column_total(tableau, swept, count, unknowns, f)
     unnoticed_change_is_unfixed(
       equations,
       count,
       column_trial(tableau, swept, count, count),
       column_trial(tableau, swept, count, f),
-      i,
+      unknowns,
     )
+  }
+}
+
+proof fn totals_are_answers(
+  tableau: Tableau,
+  swept: [Size],
+  free: [Size],
+  count: Int,
+  equations: [Equation],
+) {
+  require is_reduced(tableau, swept, free, count, equations, count)
+  claim every unknowns: List<Size> {
+    every total: Fraction {
+      if (every i in unknowns { i < count })
+          and is_balanced(tableau, swept, free, unknowns)
+          and is_read_off(total, tableau, swept, unknowns) {
+        is_fixed_at(equations, unknowns, total)
+      }
+    }
+  } by {
+    balanced_is_fixed(tableau, swept, free, count, equations, unknowns, total)
+  }
+
+  claim every unknowns: List<Size> {
+    if (every i in unknowns { i < count }) and not is_balanced(tableau, swept, free, unknowns) {
+      is_unfixed(equations, unknowns)
+    }
+  } by {
+    unbalanced_is_unfixed(tableau, swept, free, count, equations, unknowns)
   }
 }
