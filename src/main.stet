@@ -36,7 +36,16 @@ Options is cli.Cli {
   skip as "--skip LIST"
 }
 
+spec fn Options.names(self, robot: Robot) -> Bool {
+  robot == @team
+    or (any list in @partners { list.robots.has(robot) })
+    or (any list in @rival { list.robots.has(robot) })
+    or any list in @skip { list.robots.has(robot) }
+}
+
 fn Options.picks(self) -> Picks {
+  claim every robot: Robot { result.is_free(robot) == not @names(robot) }
+
   Picks {
     our_group: [@team] + @partners.flat_map(list => list.robots),
     rivals: @rival.map(list => list.robots),
@@ -103,6 +112,11 @@ fn run(options: Options) {
             and unreadable == scouting.unreadable
         }
       }
+  }
+
+  // We're never told to pick our own robot, or one that we said is taken or unwanted.
+  claim before report.render(findings, _) {
+    every chosen in findings.shortlist.chosen { not options.names(chosen.robot) }
   }
 
   // That report is printed, and nothing else is.

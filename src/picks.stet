@@ -6,9 +6,15 @@ pub data Picks { our_group: List<Robot>, rivals: List<List<Robot>> = [], skipped
 
 pub fn Picks.groups(self) -> List<List<Robot>> { [copy @our_group] + @rivals }
 
-fn Picks.in_groups(self) -> List<Robot> { @groups().flat_map(group => group) }
+fn Picks.in_groups(self) -> List<Robot> { @our_group + @rivals.flat_map(group => group) }
+
+pub spec fn Picks.times_grouped(self, robot: Robot) -> Int {
+  (@our_group + @rivals.flat_map(group => group)).count(member => member == robot)
+}
 
 pub fn Picks.is_free(self, robot: Robot) -> Bool {
+  claim result == (@times_grouped(robot) == 0 and not @skipped.has(robot))
+
   not @our_group.has(robot)
     and not @rivals.any(group => group.has(robot))
     and not @skipped.has(robot)
@@ -22,8 +28,19 @@ pub fn Picks.have_begun(self) -> Bool { @have_groups() or not @skipped.is_empty(
 
 // Returns the lowest robot that was put in groups more than once.
 pub fn Picks.repeated(self) -> Robot? {
+  claim if result is some(lowest) { @times_grouped(lowest) > 1 }
+  claim every robot: Robot {
+    if @times_grouped(robot) > 1 { result is some(lowest) and lowest <= robot }
+  }
+
+  members = @in_groups()
   var met = Set<Robot>(), repeats = List<Robot>()
-  for robot in @in_groups() {
+  for at, robot in members {
+    invariant every done: Robot {
+      met.has(done) == (members[..at].count(member => member == done) > 0)
+        and repeats.has(done) == (members[..at].count(member => member == done) > 1)
+    }
+
     if not met.add(robot) { repeats.push(robot) }
   }
 

@@ -4,7 +4,7 @@ part proofs/positions
 import ./appearances { Appearance }
 import ./best_fit { Equation, Trial, error, is_best, is_fixed_at, is_unfixed, miss, square }
 import ./evidence { appearance_error, fits_best, group_error, is_inseparable, is_share, misfit }
-import ./fraction { Fraction }
+import ./fraction { Fraction, is_less }
 import ./least_squares
 import ./results { Event, Group, Match, Robot }
 
@@ -152,6 +152,27 @@ pub spec fn is_right(
     :inseparable => have_played and is_inseparable(event, seen, task, robots)
     :not_played => not have_played
   }
+}
+
+// Only one share is right, so nothing but the results and the appearances can change it.
+pub proof fn only_one_is_right(
+  a: Share,
+  b: Share,
+  event: Event,
+  seen: [Appearance],
+  task: Str,
+  robots: [Robot],
+) {
+  require is_right(a, event, seen, task, robots), is_right(b, event, seen, task, robots)
+  claim match (a, b) {
+    (:known(first), :known(second)) =>
+      not is_less(first.points, second.points) and not is_less(second.points, first.points)
+    else => a == b
+  }
+
+  if a is :known(first) { unfold is_share(event, seen, task, robots, first.points) }
+  if b is :known(second) { unfold is_share(event, seen, task, robots, second.points) }
+  unfold is_inseparable(event, seen, task, robots)
 }
 
 // One task's shares: the players' in order, and then the groups'.
