@@ -326,8 +326,6 @@ pub fn solve(count: Size, equations: [Equation], summed: [List<Size>] = []) -> S
   proof totals_are_answers(tableau, swept, free, count, equations)
   prove every i in 0..count {
     is_tangled(tableau, swept, free, i) == not is_balanced(tableau, swept, free, [i])
-  } by {
-    tangled_is_unbalanced(tableau, swept, free, count, equations, i)
   }
 
   Solution {

@@ -289,18 +289,14 @@ pub fn estimate(event: Event, seen: [Appearance], groups: [List<Robot>] = []) ->
   }
 
   var by_robot = Map<Robot, List<Share>>()
-  for at, robot in robots {
-    invariant every done: Robot { by_robot.has(done) == robots[..at].has(done) }
-
+  for robot in robots {
     row = shares_at(by_task, players.find(robot))
     prove is_right_row(row, event, seen, [robot])
     by_robot[robot] = row
   }
 
   var by_group = Map<List<Robot>, List<Share>>()
-  for at, group in groups {
-    invariant every done: List<Robot> { by_group.has(done) == groups[..at].has(done) }
-
+  for group in groups {
     row = shares_at(by_task, played_groups.find(group).map(i => players.size + i))
     prove is_right_row(row, event, seen, group)
     by_group[group] = row

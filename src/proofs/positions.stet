@@ -203,7 +203,11 @@ proof fn unfixed_is_inseparable(
   } by {
     best_fits_agree(event, seen, task, players, equations, by_number(first, players), first)
     best_fits_agree(event, seen, task, players, equations, by_number(second, players), second)
+
+    // Renumbering keeps the first trial's total.
     totals_agree(unknowns, players, robots, by_number(first, players), first)
+
+    // It keeps the second's too, so they still differ.
     totals_agree(unknowns, players, robots, by_number(second, players), second)
     prove by_number(first, players).differs(by_number(second, players), robots)
   }

@@ -421,22 +421,6 @@ spec fn is_read_off(total: Fraction, tableau: Tableau, swept: [Size], unknowns: 
     and total.denominator.value() == tableau.scale.value()
 }
 
-proof fn tangled_is_unbalanced(
-  tableau: Tableau,
-  swept: [Size],
-  free: [Size],
-  count: Int,
-  equations: [Equation],
-  i: Size,
-) {
-  require is_reduced(tableau, swept, free, count, equations, count), i < count
-  claim is_tangled(tableau, swept, free, i) == not is_balanced(tableau, swept, free, [i])
-
-  prove every f in free {
-    swept_sum(tableau, swept, [i], f) == if is_among(swept, i) { tableau.at(i, f) } else { 0 }
-  }
-}
-
 proof fn column_total(tableau: Tableau, swept: [Size], count: Int, unknowns: [Size], j: Int) {
   require not is_among(swept, j), every i in unknowns { i < count }
   claim column_trial(tableau, swept, count, j).total(unknowns)
@@ -465,11 +449,6 @@ proof fn best_is_a_mix(
   if is_among(swept, i) {
     prove admits(tableau, swept, count, point)
     prove row_sum(tableau, swept, count, point, i) == -tableau.scale.value() * point.trial.at(i)
-    sum_same(
-      range_list(0, count + 1),
-      j => tableau.at(i, j) * input(point, swept, count, j),
-      j => input(point, swept, count, j) * column_trial(tableau, swept, count, j).at(i),
-    )
   } else {
     sum_of_one_term(
       count + 1,
@@ -500,10 +479,6 @@ proof fn total_is_a_mix(
     earlier = unknowns[..unknowns.size - 1]
     total_is_a_mix(tableau, swept, free, count, equations, point, earlier)
     best_is_a_mix(tableau, swept, free, count, equations, point, last)
-    prove every trial: Trial {
-      trial.total(unknowns) == trial.total(earlier) + trial.at(last)
-    }
-
     sum_combined(
       range_list(0, count + 1),
       1,
