@@ -38,11 +38,70 @@ it treats all of a task's scores and observations as independent and equally noi
 
 `--no-notes` does without the scouting server. RESULTS_TOKEN and SCOUTING_TOKEN, if set, are sent as
 bearer tokens, which needs https unless the server is on your own machine. The exit code is 1 if the
-results are inconsistent or lack your robot, 2 for a wrong option or setting, 3 if a server's answer
-can't be fetched or read, and 4 if the output is lost.
+results are inconsistent or lack a robot you named, 2 for a wrong option or setting, 3 if a server's
+answer can't be fetched or read, and 4 if the output is lost.
 
 The arithmetic is exact, so its cost grows quickly. With five tasks, 100 robots take half a second,
 200 take 6 seconds and 300 take 40.
+
+## Picking day
+Three options say how picking stands. Each takes robot numbers joined by commas, and may be repeated.
+- `--with` names partners that you already have. They and your robot are *your group*.
+- Each `--rival` names one group that other teams have formed, which may be a single robot.
+- `--skip` names robots that you can't or won't pick.
+
+Only *free* robots are ranked: those that are in no group and aren't skipped. Say that 1678 picks 971
+before your first turn, and that 33 has broken down:
+
+    tmp/main spring --team 254 --top 3 --rival 1678,971 --skip 33
+
+The others' fits are as they were, and 1323 moves up to fill the list:
+
+    Partners for 254
+      Rank  Robot        Fit    Evidence      auto      cargo      climb
+         1    148  25.2 ±1.1        fair  6.8 ±0.9   9.4 ±0.9  15.5 ±0.7
+         2   2056  25.1 ±1.0        fair  7.7 ±0.8  21.1 ±0.8   8.5 ±0.6
+         3   1323  19.0 ±1.1  close call  2.3 ±0.8   3.5 ±0.9  15.9 ±0.7
+      Fit counts auto at 81%, cargo at 50% and climb at 97%.
+
+You pick 148. By your second turn, two more groups have formed:
+
+    tmp/main spring --team 254 --top 3 --with 148 --skip 33 \
+      --rival 1678,971 --rival 2056,118 --rival 7101,7102
+
+Your group can climb now, so climbing counts for less, and 846 overtakes 1323:
+
+    Partners for 254 and 148
+      Rank  Robot        Fit  Evidence      auto      cargo      climb
+         1    846  19.1 ±1.1      fair  4.1 ±1.0  19.6 ±1.0   4.8 ±0.8
+         2   1323  15.7 ±1.0      fair  2.3 ±0.8   3.5 ±0.9  15.9 ±0.7
+         3    604   6.1 ±0.9      fair  4.7 ±0.8   1.9 ±0.9   2.2 ±0.7
+      Fit counts auto at 70%, cargo at 64% and climb at 75%.
+
+    Groups so far
+          Group      Total       auto      cargo      climb
+        254,148  67.3 ±1.9  10.5 ±1.2  40.2 ±1.2  16.6 ±1.0
+       1678,971  66.7 ±2.2  17.7 ±1.4  20.3 ±1.4  28.7 ±1.1
+       2056,118  66.6 ±2.0  11.4 ±1.2  46.9 ±1.2   8.3 ±1.0
+      7101,7102  36.0 ±3.6   8.0 ±2.2  12.0 ±2.2  16.0 ±1.8
+
+A *group's share* of a task is the total that every best fit gives its robots together. So it's known
+for 7101 and 7102, though they're inseparable from each other. Its margin is that of the total itself,
+which allows for the robots having played together. A cell has "-" if a member hasn't played, and else
+"inseparable" if best fits differ on the total. *Total* adds up the known tasks without weights. It
+says "partial" if some are unknown, and is "-" if all are.
+
+With k robots in your group, *best* is the sum of the k largest known shares of a task among all
+robots, free or not. A negative or missing one counts as zero. In a fit, the task counts for:
+
+| If your group's share is | It counts for |
+|-|-|
+| unknown | 75% |
+| zero or less | 100% |
+| otherwise at least *best* | 50% |
+| anything else | 1 − share ÷ (2 × *best*) |
+
+Only free robots and your group's are worth watching again. The rest of the report covers every robot.
 
 ## Limits to keep in mind
 - **A strong robot that's inseparable can miss the shortlist.** It ranks by its known tasks alone, so
@@ -91,11 +150,14 @@ servers' decoded answers to the findings that the report is made from.
   each standing group's score, once and without penalty points, and each appearance's figure, once.
   src/evidence.stet has the definition.
 - A robot that has played is marked inseparable in a task just when two best fits differ on it.
+- A group's share is known just when all its robots have played and every best fit gives them the same
+  total, and it's then that total.
+- Only one share is right for a robot, so `--with`, `--rival` and `--skip` can't change it.
 - A fit is the sum of the robot's known shares, each times its task's weight. The weights follow the
-  rule above, and are from a half to one.
-- Every robot but yours that has a known share is ranked exactly once, by exact fit, and a tie goes to
-  the lower number. The shortlist is the top of that ranking, as long as you asked for if there are
-  enough robots.
+  rule above, in which `--rival` and `--skip` have no part, and are from a half to one.
+- Just the free robots that have a known share are ranked, each exactly once, by exact fit, and a tie
+  goes to the lower number. The shortlist is the top of that ranking, as long as you asked for if there
+  are enough robots. It never has a robot that you named in an option.
 
 It's also proved that results are only refused as inconsistent over their list of tasks or over a
 listing that stands, and so never over an ignored schedule.
@@ -110,8 +172,11 @@ stop with no report.
 
 **Only tested:**
 - the calls to the servers, reading their JSON, and which faults make the results inconsistent
+- reading the options' lists, and refusing a robot that's in a group twice or isn't at the event
 - which names are the same scout's
-- the margins, and how inseparable robots are grouped and totaled under "Can't be separated"
+- the margins, a group's too, and that the options don't change a robot's or a fit's
+- how inseparable robots are grouped and totaled under "Can't be separated"
+- the Total column of "Groups so far", and the order of its rows
 - the Played, Watched and Evidence columns, and the watch list
 - which reason is given for a note that has several, the guesses at what it meant, and the doubts
   about notes
@@ -120,5 +185,7 @@ stop with no report.
 test/reports.py compares every line of the built program's report with a separate exact model
 (test/model.py), on 500 drawn contests with replays, corrections, kept schedules, ties and faulty
 notes. It also checks that neither the order of the results nor a kept schedule changes the report.
-test/contests.py compares the shares with the equations that its contests were made from, and runs
-an event of 100 robots.
+On 250 of them it draws partners, rivals and skipped robots too, and checks that those change no
+share or margin, and that rivals and skips change no fit. test/contests.py compares the shares with
+the equations that its contests were made from, and runs an event of 100 robots, with and without
+groups.
