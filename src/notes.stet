@@ -9,9 +9,13 @@ pub data Note {
   play: Play? = none,
   robot: Robot,
   tasks: Map<Text, Points?>,
+  is_moved: Bool = false,  // The user gave it this match and robot, in place of the scout's.
 }
 
-pub Note is Json { match_number as "match" }
+pub Note is Json {
+  match_number as "match"
+  skip is_moved
+}
 
 pub spec fn Note.figure(self, task: Str) -> Points? {
   if @tasks.get(task) is some(some(points)) { points } else { none }
