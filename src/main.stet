@@ -7,6 +7,7 @@ import system
 import web
 import ./analysis { Analysis }
 import ./fraction
+import ./moves { Move }
 import ./picks { Picks, RobotList }
 import ./report
 import ./results { Event, Published, Robot }
@@ -15,6 +16,7 @@ import ./servers { ResultsServer, Scouting, ScoutingServer }
 // Estimates each robot's share of its groups' scores, and shortlists partners for yours.
 // RESULTS_URL and SCOUTING_URL say where the servers are, and RESULTS_TOKEN and SCOUTING_TOKEN are
 // their tokens, if they need any. A LIST is robot numbers joined by commas, such as 254,118.
+// FROM and TO are each a match's number and a robot's, as in --move 2:1687=2:1678.
 data Options {
   event: EventCode,           // the event's code on the servers
   team: Robot,                // your own robot's number
@@ -23,17 +25,20 @@ data Options {
   partners: List<RobotList>,  // partners that you already have
   rival: List<RobotList>,     // one group that other teams have formed
   skip: List<RobotList>,      // robots that you can't or won't pick
+  moves: List<ActualMove>,    // take the notes that name FROM to be about TO
 }
 
 type EventCode = Text where fits_in_a_path(it), "isn't a valid event code"
 type ListSize = Int where it >= 1
+type ActualMove = Move where it.from != it.to, "TO is the same as FROM"
 
 Options is cli.Cli {
   event as "EVENT",
   team as "--team NUMBER",
   partners as "--with LIST",
   rival as "--rival LIST",
-  skip as "--skip LIST"
+  skip as "--skip LIST",
+  moves as "--move FROM=TO"
 }
 
 spec fn Options.names(self, robot: Robot) -> Bool {
@@ -89,8 +94,9 @@ fn fetch(options: Options) -> (Published, Scouting) {
 }
 
 fn run(options: Options) {
-  // A report is only made from the results that stand, and the notes that the scouts sent.
-  claim before report.render(findings, _) {
+  // A report is only made from the results that stand, and the notes that the scouts sent, with
+  // the moves that we asked for.
+  claim before report.render(findings, _, _) {
     any ResultsServer.fetch(_, code) returned published {
       code == options.event
         and findings.event.tasks == published.tasks
@@ -99,7 +105,7 @@ fn run(options: Options) {
     }
   }
 
-  claim before report.render(findings, unreadable) {
+  claim before report.render(findings, unreadable, _) {
     findings.picks.our_group == [options.team] + options.partners.flat_map(list => list.robots)
       and findings.picks.rivals == options.rival.map(list => list.robots)
       and findings.picks.skipped == options.skip.flat_map(list => list.robots)
@@ -108,14 +114,18 @@ fn run(options: Options) {
       } else {
         any ScoutingServer.fetch(_, code) returned scouting {
           code == options.event
-            and analysis.follows_from(findings, scouting.notes, options.top)
+            and analysis.follows_from(
+              findings,
+              moves.apply(options.moves, scouting.notes),
+              options.top,
+            )
             and unreadable == scouting.unreadable
         }
       }
   }
 
   // We're never told to pick our own robot, or one that we said is taken or unwanted.
-  claim before report.render(findings, _) {
+  claim before report.render(findings, _, _) {
     every chosen in findings.shortlist.chosen { not options.names(chosen.robot) }
   }
 
@@ -135,6 +145,10 @@ fn run(options: Options) {
     fail failure(:bad_setting, "robot {robot} is in a group twice")
   }
 
+  if moves.repeated(options.moves) is some(from) {
+    fail failure(:bad_setting, "{from} is moved twice")
+  }
+
   (published, scouting) = fetch(options)
   event = Event.of(published) catch e {
     fail failure(:unusable_data, "the results can't be used: {e.message}")
@@ -144,8 +158,12 @@ fn run(options: Options) {
     fail failure(:unusable_data, "robot {robot} isn't in any match of this event")
   }
 
-  findings = Analysis.of(event, scouting.notes, picked, options.top)
-  text = report.render(findings, scouting.unreadable) catch fraction.TooLargeForFloat(_) {
+  mended = moves.apply(options.moves, scouting.notes)
+  moved_count = if options.moves.is_empty() { none } else { mended.count(note => note.is_moved) }
+  findings = Analysis.of(event, mended, picked, options.top)
+  text = report.render(
+    findings, scouting.unreadable, moved_count,
+  ) catch fraction.TooLargeForFloat(_) {
     fail failure(:unusable_data, "an estimate is too large to show")
   }
 

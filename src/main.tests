@@ -5,8 +5,9 @@ import server/scenarios {
   set_peer, set_peer_behavior, start_command,
 }
 import web
-import ./results { Group, Match, Points, Score }
-import ./samples { first_play, scored }
+import ./notes { Note }
+import ./results { Group, Match, Play, Points, Score }
+import ./samples { first_play, note, scored }
 
 with scenarios
 
@@ -633,4 +634,218 @@ test "of the robots that aren't at the event, ours is named, or else the lowest"
       stderr: "real-share: robot {named} isn't in any match of this event\n",
     }
   })
+}
+
+// ## Moving notes
+
+const demo_results: Str = embed "../demo/events/spring/results"
+const demo_notes: Str = embed "../demo/events/spring/notes"
+
+test "the demo event's two slips are put right" {
+  with_servers(() => {
+    set_peer_behavior("results", Behavior { body: demo_results })
+    set_peer_behavior("scouting", Behavior { body: demo_notes })
+    printed =
+      run_command("spring --team 254 --top 4 --move 2:1687=2:1678 --move 9:1678=8:1678").stdout
+    expect printed.lines()[1..3] == [
+      "39 notes used, of 27 appearances. "
+        + "Not used: 0 to check, 1 on replaced plays, 0 awaiting a score.",
+      "2 notes moved.",
+    ]
+    shortlisted = lines_under("Partners for 254", printed) else []
+    expect shortlisted[1..5].map(line => line.words().list()[1..5].join(" "))
+      == ["1678 25.7 ±1.2 fair", "971 25.3 ±1.0 fair", "2056 25.2 ±1.0 fair", "148 25.1 ±1.1 fair"]
+    expect robots_to_watch(printed) == [7101, 7102]
+    expect not printed.contains("Notes to check")
+  })
+}
+
+// The only task is cargo. Robots 1 and 2 have only played together, and so have 3 and 4.
+fn serve_event_c(scouted: [Note], more_matches: [Match] = []) {
+  matches: List<Match> = [
+    first_play(1, [on_cargo([1, 2], 10), on_cargo([3, 4], 20)]),
+    first_play(2, [on_cargo([1, 2], 14), on_cargo([3, 4], 22)]),
+    first_play(3, [on_cargo([5], 9), on_cargo([6], 6)]),
+  ]
+  published = Published { tasks: ["cargo"], results: matches + more_matches }
+  set_peer_behavior("results", Behavior { body: json.encode(published) })
+  set_peer_behavior("scouting", Behavior { body: "\{\"notes\": {json.encode(copy scouted)}}" })
+}
+
+fn on_cargo(take robots: List<Robot>, points: Points) -> Group {
+  Group { robots, score: cargo(points) }
+}
+
+// Each row has a robot, its matches played and watched, and its cargo.
+fn share_rows(printed: Str) -> List<Text> {
+  lines = from_the_shares_on(printed).cut_text("\n\n").0.lines()
+  lines[2..].map(line => line.words().list().join(" "))
+}
+
+fn with_third_line(line: Str, printed: Str) -> Text {
+  printed.replace("awaiting a score.\n", "awaiting a score.\n{line}\n")
+}
+
+test "a moved note is used" {
+  with_servers(() => {
+    serve_event_c([note("Ana", 1, 21, 4)])
+    printed = report_with("--move 1:21=1:1")
+    expect printed.lines()[2] == "1 note moved."
+    expect share_rows(printed)[..2] == ["1 2 1 4.0 ±2.2", "2 2 0 8.0 ±2.7"]
+    expect not printed.contains("Notes to check")
+  })
+}
+
+test "moves go by what the scout wrote, in any order" {
+  with_servers(() => {
+    serve_event_c([note("Ana", 1, 1, 7), note("Bo", 1, 2, 3)])
+    swapped = report_with("--move 1:1=1:2 --move 1:2=1:1")
+    expect swapped.lines()[2] == "2 notes moved."
+    expect share_rows(swapped)[..2] == ["1 2 1 3.8 ±1.5", "2 2 1 7.8 ±1.5"]
+
+    serve_event_c([note("Ana", 3, 1, 3), note("Bo", 1, 1, 7)])
+    expect report_with("--move 3:1=1:1 --move 1:1=1:2") == swapped
+    expect report_with("--move 1:1=1:2 --move 3:1=1:1") == swapped
+  })
+}
+
+test "moved notes join an appearance, and can conflict there" {
+  with_servers(() => {
+    serve_event_c([note("Ana", 1, 1, 2), note("Bo", 1, 21, 9), note("Cy", 1, 21, 4)])
+    printed = report_with("--move 1:21=1:1")
+    expect printed.lines()[1].starts_with("3 notes used, of 1 appearance.")
+    expect printed.lines()[2] == "2 notes moved."
+    expect share_rows(printed)[0] == "1 2 1 4.0 ±2.2"
+    expect lines_under("Notes to check, which were used", printed)
+      == ["Match 1, robot 1: the notes on cargo range from 2 to 9."]
+  })
+}
+
+test "a moved note keeps its place, so a scout's later figure is still their vote" {
+  (first, last) = each((21, 1), (1, 21))
+  with_servers(() => {
+    serve_event_c([note("Ana", 1, first, 2), note("Ana", 1, last, 4)])
+    expect share_rows(report_with("--move 1:21=1:1"))[0] == "1 2 1 4.0 ±2.2"
+  })
+}
+
+test "a move that finds no note only adds its line" {
+  with_servers(() => {
+    serve_event_c([note("Ana", 1, 21, 4)])
+    plain = report_with("")
+    expect plain.contains("Match 1, robot 21, by Ana") and not plain.contains("moved")
+    expect report_with("--move 2:21=2:1") == with_third_line("0 notes moved.", plain)
+    expect report_with("--move 1:21=1:1 --no-notes")
+      == with_third_line("0 notes moved.", report_with("--no-notes"))
+  })
+}
+
+test "a note that can't be read isn't moved" {
+  with_servers(() => {
+    serve(event_b(), `{"scout": "Ana", "match": 1, "robot": 21, "tasks": {"cargo": -4}}`)
+    expect report_with("--move 1:21=1:1") == with_third_line("0 notes moved.", report_with(""))
+  })
+}
+
+// Match 4 was replayed, with robot 3 in place of 2, and match 5 has no score.
+fn replay_and_schedule() -> List<Match> {
+  [
+    first_play(4, [on_cargo([1, 2], 12)]),
+    Match { number: 4, play: 2, groups: [on_cargo([1, 3], 15)] },
+    first_play(5, [Group { robots: [1, 7] }]),
+  ]
+}
+
+test "a moved note that the results rule out changes no share, and we're told of it" {
+  (to, play, line) = each<(Str, Play?, Text)>(
+    ("9:1", none, "Match 9, robot 1, by Ana: there's no such match."),
+    ("3:50", none, "Match 3, robot 50, by Ana: that robot isn't in that match. Was it robot 5?"),
+    (
+      "3:6",
+      none,
+      "Match 3, robot 6, by Ana: that's more cargo than its whole group scored. "
+        + "Was it robot 5?",
+    ),
+    ("3:5", 2, "Match 3, robot 5, by Ana: there's no such play of that match."),
+    (
+      "4:3",
+      1,
+      "Match 4, robot 3, by Ana: that robot is only in another play of that match. "
+        + "Was it match 2?",
+    ),
+    (
+      "4:1",
+      none,
+      "Match 4, robot 1, by Ana: "
+        + "the match was replayed, and the note doesn't say which play it saw.",
+    ),
+  )
+  with_servers(() => {
+    serve_event_c([Note { ..note("Ana", 1, 21, 7), play }], replay_and_schedule())
+    printed = report_with("--move 1:21={to}")
+    expect printed.lines()[1].starts_with("0 notes used, of 0 appearances. Not used: 1 to check,")
+    expect printed.lines()[2] == "1 note moved."
+    expect share_rows(printed) == share_rows(report_with("--no-notes"))
+    expect lines_under("Notes to check, which weren't used", printed) == [line]
+  })
+}
+
+test "a note that's moved to a replaced play or an unscored match is only counted" {
+  (to, counts) = each(
+    ("4:1", "1 on replaced plays, 0 awaiting a score."),
+    ("5:7", "0 on replaced plays, 1 awaiting a score."),
+  )
+  with_servers(() => {
+    serve_event_c([Note { ..note("Ana", 1, 21, 7), play: 1 }], replay_and_schedule())
+    printed = report_with("--move 1:21={to}")
+    expect printed.lines()[1..3]
+      == ["0 notes used, of 0 appearances. Not used: 0 to check, {counts}", "1 note moved."]
+    expect share_rows(printed) == share_rows(report_with("--no-notes"))
+    expect not printed.contains("Notes to check")
+  })
+}
+
+test "a note that names the replay can be moved to it" {
+  with_servers(() => {
+    serve_event_c([Note { ..note("Ana", 1, 21, 7), play: 2 }], replay_and_schedule())
+    expect report_with("--move 1:21=4:3").lines()[1].starts_with("1 note used, of 1 appearance.")
+  })
+}
+
+fn expect_wrong_option(options: Str, message: Str) {
+  with_servers(() => {
+    since = checkpoint()
+    expect run_command("{usual_command} {options}")
+      == CommandResult { exit_code: 2, stderr: "real-share: {message}\n" }
+    expect since.outgoing_calls("").is_empty()
+  })
+}
+
+test "a malformed move is a wrong option" {
+  move = each(
+    "1:21",
+    "1:21=1",
+    "1:0=1:1",
+    "1:21=1:1=1:2",
+    "1:21=0:1",
+    "1:21=1:-1",
+    "1:2:3=1:1",
+    ":21=1:1",
+    "1:21=",
+    `""`,
+    `"1:21 = 1:1"`,
+    "1:21=1:1,1:2=1:3",
+    "1:21=1:99999999999999999999",
+  )
+  expect_wrong_option("--move {move}", "--move must be MATCH:ROBOT=MATCH:ROBOT (see --help)")
+}
+
+test "a move whose TO is its FROM is a wrong option" {
+  to = each("1:21", "01:+21")
+  expect_wrong_option("--move 1:21={to}", "--move: TO is the same as FROM (see --help)")
+}
+
+test "a FROM that's given twice is a wrong option" {
+  second = each("1:21=1:2", "1:21=1:1", "+1:021=1:2 --no-notes")
+  expect_wrong_option("--move 1:21=1:1 --move {second}", "1:21 is moved twice")
 }

@@ -230,10 +230,17 @@ fn notes_summary(findings: Analysis, unreadable: [Unreadable]) -> Text {
     + "Not used: {faulty} to check, {replaced} on replaced plays, {waiting} awaiting a score.\n"
 }
 
-pub fn render(findings: Analysis, unreadable: [Unreadable]) -> Text {
+fn moves_summary(moved_count: Int?) -> Text {
+  count = moved_count else return ""
+  "{count.with_noun("note", "notes")} moved.\n"
+}
+
+// `moved_count` is none if no move was asked for.
+pub fn render(findings: Analysis, unreadable: [Unreadable], moved_count: Int?) -> Text {
   to_watch = watchlist.entries(findings)
   results_summary(findings.event)
     + notes_summary(findings, unreadable)
+    + moves_summary(moved_count)
     + section(
       "Partners for {numbers(findings.picks.our_group)}",
       shortlist_lines(findings, to_watch),
