@@ -747,6 +747,18 @@ test "a note that can't be read isn't moved" {
   })
 }
 
+test "a moved note with no points is used, and isn't taken for zero" {
+  with_servers(() => {
+    serve_event_c([note("Ana", 1, 21), note("Bo", 1, 2)])
+    printed = report_with("--move 1:21=1:1")
+    expect printed.lines()[1].starts_with("1 note used, of 1 appearance. Not used: 1 to check,")
+    expect share_rows(printed)[..2] == ["1 2 1 inseparable", "2 2 0 inseparable"]
+    expect printed.contains("watched in only 1 match; no notes on cargo\n")
+    expect lines_under("Notes to check, which weren't used", printed)
+      == ["Match 1, robot 2, by Bo: it has no points for any official task."]
+  })
+}
+
 // Match 4 was replayed, with robot 3 in place of 2, and match 5 has no score.
 fn replay_and_schedule() -> List<Match> {
   [
