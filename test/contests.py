@@ -15,10 +15,10 @@ from program import printed_report
 TASKS = ["auto", "cargo", "panels", "climb", "park"]
 
 
-def printed_shares(results, notes):
+def printed_shares(results, notes, moves=()):
     """Returns each robot's cells: matches played, matches watched, and a share for each task."""
     team = next(r for r in results if r["play"] == 2)["groups"][0]["robots"][0]
-    report = printed_report(TASKS, results, notes, team)
+    report = printed_report(TASKS, results, notes, team, moves=moves)
     table = report.split("Each robot's")[1].split("\n\n")[0].splitlines()[2:]
     rows = [re.split(r"\s{2,}", line.strip()) for line in table]
     return {int(row[0]): row[1:] for row in rows}
@@ -111,6 +111,20 @@ def a_large_contest_gives_back_the_true_skills(count):
     assert shares == {r: counts[r] + [f"{skill[r][task]}.0 ±0.0" for task in TASKS] for r in counts}
 
 
+def moves_put_a_large_contest_right(count):
+    """Every note names a match and a robot that don't exist, until it's moved back."""
+    rng = random.Random(0)
+    skill = made_up_skill(rng, count)
+    results, notes, _, counts = contest(rng, skill, 2 * count, 3, 0, 0.7)
+    slip = 10_000
+    wrong = [{**note, "match": note["match"] + slip, "robot": note["robot"] + slip} for note in notes]
+    moves = {(n["match"] + slip, n["robot"] + slip): (n["match"], n["robot"]) for n in notes}
+    start = time.monotonic()
+    shares = printed_shares(results, wrong, moves.items())
+    print(f"{count} robots, with {len(moves)} moves: {time.monotonic() - start:.1f} s")
+    assert shares == {r: counts[r] + [f"{skill[r][task]}.0 ±0.0" for task in TASKS] for r in counts}
+
+
 def large_groups_get_their_true_totals(count):
     """Half of the robots are in our group, and the others but ten are in rival groups of four."""
     rng = random.Random(0)
@@ -131,8 +145,10 @@ def large_groups_get_their_true_totals(count):
 
 if len(sys.argv) > 1:
     a_large_contest_gives_back_the_true_skills(int(sys.argv[1]))
+    moves_put_a_large_contest_right(int(sys.argv[1]))
     large_groups_get_their_true_totals(int(sys.argv[1]))
 else:
     small_contests_match_the_model()
     a_large_contest_gives_back_the_true_skills(100)
+    moves_put_a_large_contest_right(100)
     large_groups_get_their_true_totals(100)

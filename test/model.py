@@ -125,11 +125,20 @@ def has_score(listing):
     return any("score" in group for group in listing["groups"])
 
 
+def after_moves(note, moves):
+    """A move is a pair of (match, robot) pairs."""
+    for source, (number, robot) in moves:
+        if source == (note["match"], note["robot"]):
+            return {**note, "match": number, "robot": robot, "moved": True}
+    return note
+
+
 class Contest:
-    def __init__(self, tasks, listings, notes, ours, top, partners=(), rivals=(), skipped=()):
+    def __init__(self, tasks, listings, notes, ours, top, partners=(), rivals=(), skipped=(), moves=()):
+        notes = [after_moves(note, moves) for note in notes]
         scored_versions = {version_of(r) for r in listings if has_score(r)}
         results = [r for r in listings if has_score(r) or version_of(r) not in scored_versions]
-        self.tasks, self.results, self.notes = tasks, results, notes
+        self.tasks, self.results, self.notes, self.moves = tasks, results, notes, moves
         self.our_group, self.rivals, self.skipped = [ours, *partners], rivals, skipped
         self.matches = {
             number: max((r for r in results if r["match"] == number), key=lambda r: (r["play"], r["revision"]))
@@ -186,7 +195,7 @@ class Contest:
         for task in recorded:
             if note["tasks"][task] > group["score"]["tasks"][task]:
                 return f"that's more {task} than its whole group scored"
-        return None if recorded else "it has no points for any official task"
+        return None if recorded or "moved" in note else "it has no points for any official task"
 
     def guesses(self, note):
         if not self.flaw(note).startswith(("there's no such", "that robot", "that's more")):
@@ -287,6 +296,8 @@ class Contest:
             f"{counted(used, 'note', 'notes')} used, of {counted(len(self.seen), 'appearance', 'appearances')}. "
             f"Not used: {flaws.total()} to check, {replaced} on replaced plays, {waiting} awaiting a score."
         )
+        if self.moves:
+            yield f"{counted(sum('moved' in note for note in self.notes), 'note', 'notes')} moved."
 
     def partners(self):
         if not self.chosen:

@@ -24,12 +24,13 @@ server = http.server.ThreadingHTTPServer(("127.0.0.1", int(os.environ["PORT"])),
 threading.Thread(target=server.serve_forever, daemon=True).start()
 
 
-def printed_report(tasks, results, notes, team, top=8, partners=(), rivals=(), skipped=()):
+def printed_report(tasks, results, notes, team, top=8, partners=(), rivals=(), skipped=(), moves=()):
     bodies["/events/e/results"] = {"tasks": tasks, "results": results}
     bodies["/events/e/notes"] = {"notes": notes}
     url = f"http://127.0.0.1:{server.server_port}"
     lists = [("--with", partners), *(("--rival", group) for group in rivals), ("--skip", skipped)]
     options = [word for name, robots in lists if robots for word in (name, ",".join(map(str, robots)))]
+    options += [word for source, target in moves for word in ("--move", "{}:{}={}:{}".format(*source, *target))]
     return subprocess.run(
         [os.environ["PROGRAM"], "e", "--team", str(team), "--top", str(top), *options],
         env={"RESULTS_URL": url, "SCOUTING_URL": url},

@@ -199,7 +199,8 @@ def order_and_kept_schedules_change_nothing(count):
             assert first == second, f"seed {seed}: the same results gave\n{first}\nand\n{second}"
 
 
-count = int(sys.argv[1]) if len(sys.argv) > 1 else 500
-drawn_contests_match_the_model(count)
-picking_days_match_the_model(count // 2)
-order_and_kept_schedules_change_nothing(count)
+if __name__ == "__main__":
+    count = int(sys.argv[1]) if len(sys.argv) > 1 else 500
+    drawn_contests_match_the_model(count)
+    picking_days_match_the_model(count // 2)
+    order_and_kept_schedules_change_nothing(count)
