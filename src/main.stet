@@ -8,6 +8,7 @@ import web
 import ./analysis { Analysis }
 import ./fraction
 import ./moves { Move }
+import ./notes
 import ./picks { Picks, RobotList }
 import ./report
 import ./results { Event, Published, Robot }
@@ -124,6 +125,11 @@ fn run(options: Options) {
       }
   }
 
+  // Whatever we move, no note is used that the official results don't bear out.
+  claim before report.render(findings, _, _) {
+    every note in findings.review.usable { notes.agrees_with_results(findings.event, note) }
+  }
+
   // We're never told to pick our own robot, or one that we said is taken or unwanted.
   claim before report.render(findings, _, _) {
     every chosen in findings.shortlist.chosen { not options.names(chosen.robot) }
@@ -159,11 +165,9 @@ fn run(options: Options) {
   }
 
   mended = moves.apply(options.moves, scouting.notes)
-  moved_count = if options.moves.is_empty() { none } else { mended.count(note => note.is_moved) }
+  moved = if options.moves.is_empty() { none } else { mended.count(note => note.is_moved) }
   findings = Analysis.of(event, mended, picked, options.top)
-  text = report.render(
-    findings, scouting.unreadable, moved_count,
-  ) catch fraction.TooLargeForFloat(_) {
+  text = report.render(findings, scouting.unreadable, moved) catch fraction.TooLargeForFloat(_) {
     fail failure(:unusable_data, "an estimate is too large to show")
   }
 

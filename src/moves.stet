@@ -35,18 +35,60 @@ pub Move is Shown, FromText {
 
 // Returns the lowest FROM that's given more than once.
 pub fn repeated(moves: [Move]) -> Performance? {
-  moves
-    .group_by(move => move.from)
-    .filter_map((from, same) => if same.size > 1 { from } else { none })
-    .min()
+  claim (result is none) == moves.all_distinct(move => move.from)
+
+  var met = Set<Performance>(), repeats = List<Performance>()
+  for at, move in moves {
+    invariant every from: Performance {
+      met.has(from) == moves[..at].any(done => done.from == from)
+    }
+
+    invariant repeats.is_empty() == moves[..at].all_distinct(done => done.from)
+
+    if not met.add(move.from) { repeats.push(move.from) }
+  }
+
+  repeats.min()
+}
+
+spec fn Move.finds(self, note: Note) -> Bool {
+  note.match_number == @from.match_number and note.robot == @from.robot
+}
+
+// Each note keeps its place. One that names a FROM gets that move's TO, and keeps all else. Any
+// other is as it was.
+pub spec fn are_applied(moves: [Move], scouted: [Note], mended: [Note]) -> Bool {
+  mended.size == scouted.size and every at, note in scouted {
+    (identical(mended[at], note) or any move in moves { move.finds(note) })
+      and every move in moves {
+        if move.finds(note) {
+          identical(mended[at], Note {
+            ..note,
+            match_number: move.to.match_number,
+            robot: move.to.robot,
+            is_moved: true,
+          })
+        }
+      }
+  }
 }
 
 // Each note is looked up once, by what its scout wrote, so none moves twice.
 pub fn apply(moves: [Move], scouted: [Note]) -> List<Note> {
+  proved require moves.all_distinct(move => move.from)
+  claim are_applied(moves, scouted, result)
+  claim if moves.is_empty() { identical(result, scouted) }
+
   destinations = Map.of(moves, move => (move.from, move.to))
   scouted.map(note => {
     written = Performance { match_number: note.match_number, robot: note.robot }
     to = destinations.get(written) else return note
     Note { ..note, match_number: to.match_number, robot: to.robot, is_moved: true }
   })
+}
+
+pub proof fn order_changes_nothing(moves: [Move], reordered: [Move], scouted: [Note]) {
+  require moves.all_distinct(move => move.from), reordered.all_distinct(move => move.from)
+  require is_permutation(moves, reordered)
+  claim identical(apply(moves, scouted), apply(reordered, scouted))
 }
