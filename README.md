@@ -31,6 +31,7 @@ Part of what it prints is:
 
     Notes to check, which weren't used
       Match 2, robot 1687, by Cy: that robot isn't in that match. Was it robot 1678?
+      Match 9, robot 1678, by Cy: that robot isn't in that match. Was it match 8?
 
 *Fit* adds up a robot's points per match. A task counts in full if your robot scores nothing in it,
 and down to half if yours is the best at it. ± is one standard error. Take it as a rough guide, since
@@ -43,6 +44,35 @@ answer can't be fetched or read, and 4 if the output is lost.
 
 The arithmetic is exact, so its cost grows quickly. With five tasks, 100 robots take half a second,
 200 take 6 seconds and 300 take 40.
+
+## Putting notes right
+Once you've checked a slip, `--move FROM=TO` puts it right. FROM and TO are each a match number, a
+colon and a robot number, and the option may be repeated. To say yes to both of the questions above:
+
+    tmp/main spring --team 254 --top 4 --move 2:1687=2:1678 --move 9:1678=8:1678
+
+Cy's two notes on 1678 now count, so its evidence is fair, and no notes are left to check:
+
+    39 notes used, of 27 appearances. Not used: 0 to check, 1 on replaced plays, 0 awaiting a score.
+    2 notes moved.
+
+    Partners for 254
+      Rank  Robot        Fit  Evidence      auto      cargo      climb
+         1   1678  25.7 ±1.2      fair  9.8 ±1.0  14.3 ±0.9  11.1 ±0.8
+         2    971  25.3 ±1.0      fair  7.9 ±0.8   5.4 ±0.9  16.9 ±0.6
+         3   2056  25.2 ±1.0      fair  7.7 ±0.8  21.2 ±0.8   8.6 ±0.6
+         4    148  25.1 ±1.1      fair  6.8 ±0.9   9.4 ±0.9  15.5 ±0.7
+      Fit counts auto at 81%, cargo at 50% and climb at 96%.
+
+Every readable note that names FROM becomes a note on TO, and keeps its scout, play, points and place
+in the list. Nothing changes on the server, so give the moves each time.
+- Moves go by what the scout wrote, so no note moves twice, and `--move 1:1=1:2 --move 1:2=1:1` swaps
+  two teammates' notes. The report gives TO's numbers, so if a move was wrong, change that move.
+- A FROM that no note names is fine. One that's given twice, or is its own TO, is a wrong option.
+- **A move can't overrule the official results.** A moved note that they rule out is still unused, and
+  listed to check. One on a replaced play, or on a match with no score yet, is only counted.
+- **A move can't give a note a play.** So one that names none isn't used if you move it to a replayed
+  match, even where the report suggested that match. It has to be mended on the server.
 
 ## Picking day
 Three options say how picking stands. Each takes robot numbers joined by commas, and may be repeated.
@@ -138,11 +168,14 @@ These are **proved** of every report. The claims on `run` in src/main.stet join 
 servers' decoded answers to the findings that the report is made from.
 - Each match counts once, as the latest correction of its latest replay. Where that's listed both
   with and without a score, a scored listing counts. The same goes for who was in a replaced play.
+- A move gives its TO to just the notes that name its FROM, and leaves their scout, play, points and
+  place alone. No note is lost, copied or moved twice, and with no moves none changes. The order of the
+  moves makes no difference to the notes, and the rest of this list is about the notes as moved.
 - A note is used just when it's about the play that stands, its robot was in that match and has a
-  score, it records an official task, and it gives the robot no more than its group scored in any.
-  Every other note is set aside, for a reason that's true of it. One that's put down to a replaced
-  play or a missing score, and so is only counted, names a robot that was in that play (or in the
-  replay, if the server doesn't list that play).
+  score, it gives the robot no more than its group scored in any task, and it records an official task
+  or was moved. Every other note is set aside, for a reason that's true of it. One that's put down to a
+  replaced play or a missing score, and so is only counted, names a robot that was in that play (or in
+  the replay, if the server doesn't list that play).
 - The used notes on one robot in one match make exactly one appearance, which has those and no others.
 - A scout's vote is their last figure. An appearance's figure for a task is the middle vote, or midway
   between the middle two. It's unknown just when nobody recorded the task.
@@ -173,6 +206,7 @@ stop with no report.
 **Only tested:**
 - the calls to the servers, reading their JSON, and which faults make the results inconsistent
 - reading the options' lists, and refusing a robot that's in a group twice or isn't at the event
+- reading and refusing the moves, counting the moved notes, and that a server can't mark one as moved
 - which names are the same scout's
 - the margins, a group's too, and that the options don't change a robot's or a fit's
 - how inseparable robots are grouped and totaled under "Can't be separated"
@@ -186,6 +220,7 @@ test/reports.py compares every line of the built program's report with a separat
 (test/model.py), on 500 drawn contests with replays, corrections, kept schedules, ties and faulty
 notes. It also checks that neither the order of the results nor a kept schedule changes the report.
 On 250 of them it draws partners, rivals and skipped robots too, and checks that those change no
-share or margin, and that rivals and skips change no fit. test/contests.py compares the shares with
-the equations that its contests were made from, and runs an event of 100 robots, with and without
-groups.
+share or margin, and that rivals and skips change no fit. test/moves.py compares 250 with drawn moves,
+and checks that their order doesn't change the report. test/contests.py compares the shares with the
+equations that its contests were made from, and runs an event of 100 robots as it is, with groups, and
+with every note moved.
