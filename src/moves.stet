@@ -74,20 +74,24 @@ pub spec fn are_applied(moves: [Move], scouted: [Note], mended: [Note]) -> Bool 
 }
 
 // Each note is looked up once, by what its scout wrote, so none moves twice.
-pub fn apply(moves: [Move], scouted: [Note]) -> List<Note> {
+pub fn apply(moves: [Move], take scouted: List<Note>) -> List<Note> {
   proved require moves.all_distinct(move => move.from)
-  claim are_applied(moves, scouted, result)
-  claim if moves.is_empty() { identical(result, scouted) }
+  claim are_applied(moves, old scouted, result)
+  claim if moves.is_empty() { identical(result, old scouted) }
 
   destinations = Map.of(moves, move => (move.from, move.to))
-  scouted.map(note => {
+  for edit note in scouted {
     written = Performance { match_number: note.match_number, robot: note.robot }
-    to = destinations.get(written) else return note
-    Note { ..note, match_number: to.match_number, robot: to.robot, is_moved: true }
-  })
+    to = destinations.get(written) else continue
+    note.match_number = to.match_number
+    note.robot = to.robot
+    note.is_moved = true
+  }
+
+  scouted
 }
 
-pub proof fn order_changes_nothing(moves: [Move], reordered: [Move], scouted: [Note]) {
+pub proof fn order_changes_nothing(moves: [Move], reordered: [Move], scouted: List<Note>) {
   require moves.all_distinct(move => move.from), reordered.all_distinct(move => move.from)
   require is_permutation(moves, reordered)
   claim identical(apply(moves, scouted), apply(reordered, scouted))
