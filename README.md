@@ -164,36 +164,48 @@ scout saw the robot score, and may leave any out. `play` is needed only if the m
     {"notes": [{"scout": "Ana", "match": 4, "play": 2, "robot": 254, "tasks": {"cargo": 15}}]}
 
 ## What's proved, and what's tested
-These are **proved** of every report. The claims on `run` in src/main.stet join the steps, from the
-servers' decoded answers to the findings that the report is made from.
+These are **proved** of every report. The claims on `run` in src/main.stet join the steps together.
+
+*Results*
 - Each match counts once, as the latest correction of its latest replay. Where that's listed both
-  with and without a score, a scored listing counts. The same goes for who was in a replaced play.
-- A move gives its TO to just the notes that name its FROM, and leaves their scout, play, points and
-  place alone. No note is lost, copied or moved twice, and with no moves none changes. The order of the
-  moves makes no difference to the notes, and the rest of this list is about the notes as moved.
-- A note is used just when it's about the play that stands, its robot was in that match and has a
-  score, it gives the robot no more than its group scored in any task, and it records an official task
-  or was moved. Every other note is set aside, for a reason that's true of it. One that's put down to a
-  replaced play or a missing score, and so is only counted, names a robot that was in that play (or in
-  the replay, if the server doesn't list that play).
-- The used notes on one robot in one match make exactly one appearance, which has those and no others.
-- A scout's vote is their last figure. An appearance's figure for a task is the middle vote, or midway
-  between the middle two. It's unknown just when nobody recorded the task.
-- A share is the least-squares answer: every best fit gives the robot that number. What's fitted is
-  each standing group's score, once and without penalty points, and each appearance's figure, once.
-  src/evidence.stet has the definition.
+  with and without a score, a scored listing counts.
+- Who was in a replaced play also goes by its latest correction, and by a scored listing if that has one.
+- Results are refused as inconsistent only over their list of tasks or a listing that stands. But any
+  listing that can't be read, such as one with a negative score, stops the report, even if it was
+  corrected or replaced.
+
+*Notes*
+- A move changes just the notes that name its FROM. They get its TO, and keep their scout, play, points
+  and place. No note is lost, copied or moved twice, and the order of the moves makes no difference to
+  the notes. The rules below are about the notes as moved.
+- A readable note is used just when all of these hold:
+  - It's about the play that stands. One that names no play is usable only if there was no replay.
+  - Its robot was in that play, and its group has a score.
+  - It gives the robot no more than its group scored in any task.
+  - It records an official task, or was moved.
+- Every other readable note is set aside, for a reason that's true of it.
+- A note that's only counted, as being on a replaced play or awaiting a score, names a robot that was
+  in that play. If the server doesn't list a replaced play, the replay's robots stand in for it.
+- The used notes on one robot in one match make exactly one appearance, which has no other notes.
+- In an appearance, a scout's vote on a task is their last figure for it. The appearance's figure is
+  the middle vote, or midway between the middle two. It's unknown just when nobody recorded the task.
+
+*Shares.* A *best fit* is any way of giving the robots points in a task that has the least squared
+error. The error counts each standing score once, without penalty points, and each appearance's figure
+once (src/evidence.stet).
 - A robot that has played is marked inseparable in a task just when two best fits differ on it.
+  Otherwise its share is the number that every best fit gives it.
 - A group's share is known just when all its robots have played and every best fit gives them the same
   total, and it's then that total.
-- Only one share is right for a robot, so `--with`, `--rival` and `--skip` can't change it.
-- A fit is the sum of the robot's known shares, each times its task's weight. The weights follow the
-  rule above, in which `--rival` and `--skip` have no part, and are from a half to one.
-- Just the free robots that have a known share are ranked, each exactly once, by exact fit, and a tie
-  goes to the lower number. The shortlist is the top of that ranking, as long as you asked for if there
-  are enough robots. It never has a robot that you named in an option.
+- `--with`, `--rival` and `--skip` can't change a robot's share.
 
-It's also proved that results are only refused as inconsistent over their list of tasks or over a
-listing that stands, and so never over an ignored schedule.
+*The shortlist*
+- A robot's Fit is the sum of its known shares, each times its task's weight. The weights follow the
+  table under "Picking day", so they're from 50% to 100%, and `--rival` and `--skip` don't change them.
+- The ranking has each free robot with a known share exactly once, and no others. It goes by Fit before
+  rounding, and a tie goes to the lower number.
+- The shortlist is the top of that ranking, and is as long as `--top` asks if there are enough robots.
+  It never has a robot that you named in `--team`, `--with`, `--rival` or `--skip`.
 
 **Where the proofs stop.** They cover runs that reach a report, and don't show that a run will. They
 begin after the JSON is decoded, and end before the findings are rounded and laid out as text. They
@@ -208,12 +220,13 @@ stop with no report.
 - reading the options' lists, and refusing a robot that's in a group twice or isn't at the event
 - reading and refusing the moves, counting the moved notes, and that a server can't mark one as moved
 - which names are the same scout's
-- the margins, a group's too, and that the options don't change a robot's or a fit's
-- how inseparable robots are grouped and totaled under "Can't be separated"
+- all the margins (±), including that `--with`, `--rival` and `--skip` don't change a robot's, and that
+  `--rival` and `--skip` don't change a Fit's
+- the list under "Can't be separated": that it has every inseparable robot, and its sets and totals
 - the Total column of "Groups so far", and the order of its rows
-- the Played, Watched and Evidence columns, and the watch list
-- which reason is given for a note that has several, the guesses at what it meant, and the doubts
-  about notes
+- the Played, Watched and Evidence columns, and "Worth watching again"
+- which reason is given for a note that has several, the guesses at what it meant, and finding the
+  notes that conflict
 - the printed text, including that it shows the proved numbers and marks, and the notes to check
 
 test/reports.py compares every line of the built program's report with a separate exact model
