@@ -6,7 +6,7 @@ import server/scenarios {
 }
 import web
 import ./notes { Note }
-import ./results { Group, Match, Play, Points, Score }
+import ./results { Group, Match, MatchNumber, Play, Points, Score }
 import ./samples { first_play, note, scored }
 
 with scenarios
@@ -860,4 +860,48 @@ test "a move whose TO is its FROM is a wrong option" {
 test "a FROM that's given twice is a wrong option" {
   second = each("1:21=1:2", "1:21=1:1", "+1:021=1:2 --no-notes")
   expect_wrong_option("--move 1:21=1:1 --move {second}", "1:21 is moved twice")
+}
+
+// ## Matches with no score
+
+fn scheduled(number: MatchNumber, groups: [List<Robot>]) -> Match {
+  first_play(number, groups.map(robots => Group { robots }))
+}
+
+test "a final that isn't filled in yet leaves the report as it was" {
+  final = each(scheduled(4, [[], []]), scheduled(4, []))
+  with_servers(() => {
+    serve_event_c([])
+    without = report_with("")
+    serve_event_c([], [final])
+    expect report_with("") == without
+  })
+}
+
+test "a score for an empty group is refused, and so is a schedule that has a robot twice" {
+  (final, defect) = each(
+    (first_play(4, [on_cargo([3, 5], 9), on_cargo([], 0)]), "has a group with no robots"),
+    (scheduled(4, [[3, 5], [3]]), "lists a robot twice"),
+    (scheduled(4, [[3, 3], []]), "lists a robot twice"),
+  )
+  with_servers(() => {
+    serve_event_c([], [final])
+    expect run_command(usual_command) == CommandResult {
+      exit_code: 1,
+      stderr: "real-share: the results can't be used: match 4 {defect}\n",
+    }
+  })
+}
+
+test "a final that's partly filled in is scheduled for the robots that it lists" {
+  with_servers(() => {
+    serve_event_c([note("Ana", 4, 5, 4), note("Bo", 4, 6, 4)], [scheduled(4, [[3, 5], []])])
+    printed = report_with("")
+    expect printed.lines()[1]
+      == "0 notes used, of 0 appearances. "
+        + "Not used: 1 to check, 0 on replaced plays, 1 awaiting a score."
+    expect [3, 5].all(robot => printed.contains("\n  {robot} (next in match 4): "))
+    expect lines_under("Notes to check, which weren't used", printed)
+      == ["Match 4, robot 6, by Bo: that robot isn't in that match. Was it match 3?"]
+  })
 }
