@@ -54,6 +54,10 @@ pub spec fn Match.has_score(self) -> Bool {
   any group in @groups { group.score is not none }
 }
 
+pub spec fn Match.lists_a_robot_twice(self) -> Bool {
+  not @groups.flat_map(group => group.robots).all_distinct(robot => robot)
+}
+
 // `later` is a correction to this play, or the score for which this was only the schedule.
 pub spec fn Match.is_updated_by(self, later: Match) -> Bool {
   later.number == @number
@@ -171,6 +175,7 @@ proof fn distinct_robots_make_separate_groups(groups: [Group]) {
 // Says what makes this result unusable, if anything does.
 fn Match.defect(self, tasks: [Text]) -> Str? {
   claim if result is none { is_sound(self, tasks) }
+  claim if not @has_score() { (result is not none) == @lists_a_robot_twice() }
 
   if @groups.is_empty() { return "has no groups" }
   if @groups.any(group => group.robots.is_empty()) { return "has a group with no robots" }
@@ -202,17 +207,20 @@ pub fn Event.of(published: Published) -> Event fails Inconsistent {
       and are_replaced(result.replaced, published.results)
   }
 
-  // A listing that doesn't stand never costs us the report.
+  // A listing that doesn't stand never costs us the report. Nor does one with no score, however
+  // little of it is filled in, unless it lists a robot twice or has a different twin.
   claim if fails {
     published.tasks.is_empty()
       or Set.of(published.tasks).size < published.tasks.size
       or any one: Match {
         one.stands(published.results)
-          and (one.defect(published.tasks) is not none or any twin in published.results {
-            twin.number == one.number
-              and twin.stands(published.results)
-              and twin.sorted_groups() != one.sorted_groups()
-          })
+          and ((one.has_score() and one.defect(published.tasks) is not none)
+            or one.lists_a_robot_twice()
+            or any twin in published.results {
+              twin.number == one.number
+                and twin.stands(published.results)
+                and twin.sorted_groups() != one.sorted_groups()
+            })
       }
   }
 
