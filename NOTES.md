@@ -32,13 +32,15 @@ below, which the ticket doesn't name, so for just these moved notes the rules ar
 12. A move changes only the notes that name its FROM, and never loses or copies one.
 13. The order of the moves never changes the report.
 14. Without `--move`, no note is moved, and the report says nothing of moves.
+15. Adding a new match with no robots and no score changes no share, fit or place on the shortlist.
 
 ## Other rules
 - Robots and matches go by positive whole numbers, and points are whole and never negative.
 - The results are refused if one that stands makes no sense, or has a different twin with the same
   play and revision, both scored or both unscored. A replaced one only has to be well formed, and so
   does a schedule that's ignored for its score. A listing with a score for any of its groups counts
-  as scored here.
+  as scored here. An open listing and a filled-in one are different twins too, so filling one in takes
+  a higher revision if the server keeps both.
 - A note that can't be read is reported, and the others are still used, as long as the whole list is
   JSON in UTF-8. A note that's ruled out in one task is set aside whole, since it may be about
   another robot.

@@ -153,6 +153,10 @@ match that's only scheduled has no `score`. `penalty_points` are never included 
         {"robots": [254, 118], "score": {"tasks": {"cargo": 24, "climb": 2}, "penalty_points": 5}},
         {"robots": [971, 33], "score": {"tasks": {"cargo": 9, "climb": 16}}}]}]}
 
+A listing with no score may have empty groups, or none, as a final does before anyone knows who's in
+it. It's an ordinary scheduled match for the robots that it does list. A scored one with an empty
+group is refused.
+
 A server may keep the schedule when it adds the score. Once a listing has a score, those with the same
 match, play and revision and no score are ignored. So the scored one says who played, and it isn't
 counted as a correction. A higher play or revision takes over even if it has no score, and the match
@@ -173,6 +177,8 @@ These are **proved** of every report. The claims on `run` in src/main.stet join 
 - Results are refused as inconsistent only over their list of tasks or a listing that stands. But any
   listing that can't be read, such as one with a negative score, stops the report, even if it was
   corrected or replaced.
+- A listing with no score is refused as inconsistent only if it has a robot twice, or differs from
+  another with the same match, play and revision.
 
 *Notes*
 - A move changes just the notes that name its FROM. They get its TO, and keep their scout, play, points
@@ -233,7 +239,8 @@ test/reports.py compares every line of the built program's report with a separat
 (test/model.py), on 500 drawn contests with replays, corrections, kept schedules, ties and faulty
 notes. It also checks that neither the order of the results nor a kept schedule changes the report.
 On 250 of them it draws partners, rivals and skipped robots too, and checks that those change no
-share or margin, and that rivals and skips change no fit. test/moves.py compares 250 with drawn moves,
+share or margin, and that rivals and skips change no fit. On 250 it adds matches that aren't filled
+in, and checks that one with no robots changes no share, fit or place. test/moves.py compares 250 with drawn moves,
 and checks that their order doesn't change the report. test/contests.py compares the shares with the
 equations that its contests were made from, and runs an event of 100 robots as it is, with groups, and
 with every note moved.

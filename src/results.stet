@@ -9,7 +9,8 @@ pub type Points = u32
 // `penalty_points` were awarded for the opponents' penalties, and aren't part of any task.
 pub data Score is Json { tasks: Map<Text, Points>, penalty_points: Points = 0 }
 
-// Robots that played on one side. They have no score while the match is only scheduled.
+// Robots that played on one side. While the match is only scheduled there's no score, and there may
+// be no robots yet.
 pub data Group is Json { robots: List<Robot>, score: Score? = none }
 
 // One version of a match's result. A replay has a higher `play`, and a correction to a play has a
@@ -177,8 +178,10 @@ fn Match.defect(self, tasks: [Text]) -> Str? {
   claim if result is none { is_sound(self, tasks) }
   claim if not @has_score() { (result is not none) == @lists_a_robot_twice() }
 
-  if @groups.is_empty() { return "has no groups" }
-  if @groups.any(group => group.robots.is_empty()) { return "has a group with no robots" }
+  if @is_scored() and @groups.any(group => group.robots.is_empty()) {
+    return "has a group with no robots"
+  }
+
   robots = @robots()
   if Set.of(robots).size < robots.size { return "lists a robot twice" }
   proof distinct_robots_make_separate_groups(@groups)

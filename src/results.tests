@@ -42,7 +42,7 @@ test "results that make no sense are refused" {
   expect refusal(both, [group]) == "accepted"
   expect refusal([], [group]) == "no tasks are listed"
   expect refusal(["cargo", "cargo"], [group]) == "a task is listed twice"
-  expect refusal(both, []) == "match 7 has no groups"
+  expect refusal(both, []) == "accepted"
   expect refusal(both, [scored([], 1, 1)]) == "match 7 has a group with no robots"
   expect refusal(both, [group, scored([2, 3], 1, 1)]) == "match 7 lists a robot twice"
   expect refusal(both, [group, Group { robots: [3] }])
