@@ -905,3 +905,23 @@ test "a final that's partly filled in is scheduled for the robots that it lists"
       == ["Match 4, robot 6, by Bo: that robot isn't in that match. Was it match 3?"]
   })
 }
+
+// ## Scouts' names
+
+fn shares_after_a_correction(first_name: Str, second_name: Str) -> List<Text> {
+  serve_event_c([note(first_name, 1, 1, 7), note(second_name, 1, 1, 4)])
+  share_rows(report_with(""))[..2].map(row => row.words().list()[3..].join(" "))
+}
+
+test "a scout who types their name in another case still has one vote" {
+  (first, second) = each(("İpek", "ipek"), ("Ali", "ALİ"), ("Işık", "IŞIK"), ("Groß", "GROSS"))
+  with_servers(() => {
+    expect shares_after_a_correction(first, second) == ["4.0 ±2.2", "8.0 ±2.7"]
+  })
+}
+
+test "an accent makes another scout" {
+  with_servers(() => {
+    expect shares_after_a_correction("Zoë", "Zoe") == ["5.5 ±2.2", "6.5 ±2.7"]
+  })
+}
