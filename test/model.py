@@ -1,6 +1,7 @@
 # A plain model of the whole report, in exact fractions, written from SPEC.md, README.md and
 # NOTES.md. It starts from what the servers send, and shares no code with the program.
 import math
+import re
 import statistics
 from collections import Counter
 from fractions import Fraction
@@ -125,6 +126,11 @@ def has_score(listing):
     return any("score" in group for group in listing["groups"])
 
 
+def scout_of(note):
+    """This is enough for the names that are drawn, whose letters are each one character."""
+    return re.sub("[İı]", "i", note["scout"]).strip().casefold()
+
+
 def after_moves(note, moves):
     """A move is a pair of (match, robot) pairs."""
     for source, (number, robot) in moves:
@@ -212,7 +218,7 @@ class Contest:
 
     def figures(self, key, task):
         notes = self.seen.get(key, [])
-        return [(n["scout"].strip().lower(), n["tasks"][task]) for n in notes if n["tasks"].get(task) is not None]
+        return [(scout_of(n), n["tasks"][task]) for n in notes if n["tasks"].get(task) is not None]
 
     def median(self, key, task):
         return statistics.median(map(Fraction, dict(self.figures(key, task)).values()))

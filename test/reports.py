@@ -12,7 +12,7 @@ from program import printed_report
 # Many of these numbers are one slip apart.
 ROBOTS = [1, 2, 11, 12, 21, 25, 112, 121, 245, 254, 2540, 971]
 MATCHES = [*range(1, 15), 21, 31, 41, 120]
-SCOUTS = ["Ana", "ana ", " ANA", "Bo", "Cy", "Di"]
+SCOUTS = ["Işık", "işik ", " IŞİK", "Isik", "Cy", "Di"]
 
 # The order of these sections' lines isn't specified.
 UNORDERED = ["Can't be separated", "Notes to check, which were used"]
