@@ -33,6 +33,7 @@ below, which the ticket doesn't name, so for just these moved notes the rules ar
 13. The order of the moves never changes the report.
 14. Without `--move`, no note is moved, and the report says nothing of moves.
 15. Adding a new match with no robots and no score changes no share, fit or place on the shortlist.
+16. A scout has one vote on a task in a performance, in whatever case they type their name.
 
 ## Other rules
 - Robots and matches go by positive whole numbers, and points are whole and never negative.
@@ -50,8 +51,9 @@ below, which the ticket doesn't name, so for just these moved notes the rules ar
   corrected or scored. Its points aren't checked. A play that the server doesn't list is taken to
   have had the same robots as the one that stands.
 - An appearance has the median of its scouts' figures. A scout has one vote, which is their last
-  usable figure, and their name's case and outer spaces don't matter. Notes with a blank name are
-  one scout's.
+  usable figure, and their name's case and outer spaces don't matter. I, İ, ı and i are one letter, so
+  a dot above an i never tells names apart, though other accents do. Notes with a blank name are one
+  scout's.
 - In the least squares, an appearance weighs the same as a group's score. A share may be negative.
 - A guess at what a note meant changes one number, and has to fit the scores: a match within two or
   with two digits swapped, or a robot with one digit changed, added or dropped, or two swapped.

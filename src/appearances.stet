@@ -30,7 +30,20 @@ pub fn gather(usable: [Note]) -> List<Appearance> {
     .map((key, same) => Appearance { match_number: key.0, robot: key.1, notes: same })
 }
 
-fn voter(note: Note) -> Text { unicode.name_key(note.scout) }
+const dot_above = '\u{307}'
+
+// Turkish pairs i with İ and ı with I, and name_key doesn't, so all four count as i here. name_key
+// makes İ an i with a dot above, which may come after the letter's other accents.
+fn voter(note: Note) -> Text {
+  var key = "", is_on_an_i = false
+  for char in unicode.nfd(unicode.name_key(note.scout)).chars {
+    if unicode.category(char) is not :nonspacing_mark { is_on_an_i = char is 'i' | 'ı' }
+    if char == dot_above and is_on_an_i { continue }
+    key.push_char(if char == 'ı' { 'i' } else { char })
+  }
+
+  key
+}
 
 // Each scout has one vote, which is the last figure that they sent.
 fn Appearance.votes(self, task: Str) -> Map<Text, Points> {
