@@ -661,14 +661,17 @@ test "the demo event's two slips are put right" {
 }
 
 // The only task is cargo. Robots 1 and 2 have only played together, and so have 3 and 4.
-fn serve_event_c(scouted: [Note], more_matches: [Match] = []) {
+fn event_c(more_matches: [Match] = []) -> Published {
   matches: List<Match> = [
     first_play(1, [on_cargo([1, 2], 10), on_cargo([3, 4], 20)]),
     first_play(2, [on_cargo([1, 2], 14), on_cargo([3, 4], 22)]),
     first_play(3, [on_cargo([5], 9), on_cargo([6], 6)]),
   ]
-  published = Published { tasks: ["cargo"], results: matches + more_matches }
-  set_peer_behavior("results", Behavior { body: json.encode(published) })
+  Published { tasks: ["cargo"], results: matches + more_matches }
+}
+
+fn serve_event_c(scouted: [Note], more_matches: [Match] = []) {
+  set_peer_behavior("results", Behavior { body: json.encode(event_c(more_matches)) })
   set_peer_behavior("scouting", Behavior { body: "\{\"notes\": {json.encode(copy scouted)}}" })
 }
 
@@ -903,6 +906,61 @@ test "a final that's partly filled in is scheduled for the robots that it lists"
     expect [3, 5].all(robot => printed.contains("\n  {robot} (next in match 4): "))
     expect lines_under("Notes to check, which weren't used", printed)
       == ["Match 4, robot 6, by Bo: that robot isn't in that match. Was it match 3?"]
+  })
+}
+
+fn without_scores(listing: Match) -> Match {
+  Match { ..listing, groups: listing.groups.map(group => Group { robots: group.robots }) }
+}
+
+fn serve_without_scores(published: Published, numbers: [MatchNumber]) {
+  listings = published.results.map(listing => if numbers.has(listing.number) {
+    without_scores(listing)
+  } else {
+    listing
+  })
+
+  set_peer_behavior("results", Behavior {
+    body: json.encode(Published { ..published, results: listings }),
+  })
+}
+
+fn watch_lines(printed: Str) -> List<Text> { lines_under("Worth watching again", printed) else [] }
+
+test "scouts are sent to the next match that isn't overdue, and told of the one that is" {
+  with_servers(() => {
+    serve_without_scores(json.decode<Published>(demo_results), [2])
+    set_peer_behavior("scouting", Behavior { body: demo_notes })
+    lines = watch_lines(run_command("spring --team 254 --top 4").stdout)
+    expect lines[0] == "1678 (next in match 14; match 2 has no score): no usable notes"
+    for robot in [7101, 7102] {
+      expect lines.any(line => line.starts_with("{robot} (next in match 17): "))
+    }
+  })
+}
+
+test "a match is only overdue once a higher one has a score" {
+  with_servers(() => {
+    serve_event_c([])
+    serve_without_scores(event_c(), [1, 2])
+    expect watch_lines(report_with("")).sorted() == [
+      "1 (match 1 has no score): hasn't played",
+      "2 (match 1 has no score): hasn't played",
+      "3 (match 1 has no score): hasn't played",
+      "4 (match 1 has no score): hasn't played",
+      "5 (no match scheduled): played only 1 match; no usable notes",
+      "6 (no match scheduled): played only 1 match; no usable notes",
+    ]
+
+    serve_without_scores(event_c(), [1, 2, 3])
+    expect watch_lines(report_with("")) == [
+      "1 (next in match 1): hasn't played",
+      "2 (next in match 1): hasn't played",
+      "3 (next in match 1): hasn't played",
+      "4 (next in match 1): hasn't played",
+      "5 (next in match 3): hasn't played",
+      "6 (next in match 3): hasn't played",
+    ]
   })
 }
 
