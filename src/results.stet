@@ -277,8 +277,24 @@ pub fn Event.times_played(self, robot: Robot) -> Int {
   @matches.count((_, played) => played.is_scored() and played.robots().has(robot))
 }
 
-// Returns the robot's first match that has no score yet.
+// The robot is in that match, which has no score.
+pub spec fn Event.awaits_score(self, number: MatchNumber, robot: Robot) -> Bool {
+  @matches.get(number) is some(due) and due.lists(robot) and not due.has_score()
+}
+
+pub spec fn Event.has_score_after(self, number: MatchNumber) -> Bool {
+  any later, played in @matches { later > number and played.has_score() }
+}
+
 pub fn Event.next_match(self, robot: Robot) -> MatchNumber? {
+  // Scouts are never sent to a match that the contest has gone past, or past one that's to come.
+  claim if result is some(next) { @awaits_score(next, robot) and not @has_score_after(next) }
+  claim every number: MatchNumber {
+    if @awaits_score(number, robot) and not @has_score_after(number) {
+      result is some(next) and next <= number
+    }
+  }
+
   @matches
     .filter_map((number, due) => if not due.is_scored() and due.robots().has(robot) {
       number

@@ -343,9 +343,16 @@ class Contest:
             reasons = list(self.thin_evidence(robot)) if matters else []
             if self.is_near_cut(robot, 1):
                 reasons.append("a close call for the shortlist")
-            due = [number for number, g in self.groups if "score" not in g and robot in g["robots"]]
             if reasons:
-                yield f"{robot} ({f'next in match {min(due)}' if due else 'no match scheduled'}): {'; '.join(reasons)}"
+                yield f"{robot} ({'; '.join(self.schedule(robot)) or 'no match scheduled'}): {'; '.join(reasons)}"
+
+    def schedule(self, robot):
+        unscored = {number for number, g in self.groups if "score" not in g and robot in g["robots"]}
+        overdue = {number for number in unscored if any(later > number for later, _ in self.scored)}
+        if unscored - overdue:
+            yield f"next in match {min(unscored - overdue)}"
+        if overdue:
+            yield f"match {min(overdue)} has no score"
 
     def share_table(self):
         yield f"Robot Played Watched {' '.join(self.tasks)}"

@@ -150,7 +150,7 @@ PHRASES = [
     "inseparable in", "played only", "watched in only", "no usable notes", "no notes on", "its notes conflict",
     "next in match", "between them", "no such match", "no such play", "isn't in that match", "which play it saw",
     "whole group scored", "no points for any", "isn't an official task", "Was it match", "Was it robot",
-    "range from", "add up to", "another play",
+    "range from", "add up to", "another play", "(match ", "; match ", "no match scheduled",
 ]
 
 # Rounding in floats once decided a tie or a close call in these contests.
