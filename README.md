@@ -140,6 +140,11 @@ Only free robots and your group's are worth watching again. The rest of the repo
   used.
 - **Scouts who leave their names blank share one vote.** Only the last of their figures for a
   performance counts, so have everyone give a name.
+- **The results can't show whether a match is late, postponed or called off.** So there's one rule: a
+  match with no score is *overdue* if one with a higher number has a score, going by the listings that
+  stand. A robot's next match is its lowest with no score that isn't overdue. Its lowest overdue one is
+  named too, as in "1678 (next in match 14; match 2 has no score)", so ask whether that's still to be
+  played. Nothing else in the report changes for an overdue match.
 
 ## What the servers send
 The formats are this program's own, so a service that sends another needs an adapter.
@@ -212,6 +217,11 @@ once (src/evidence.stet).
   rounding, and a tie goes to the lower number.
 - The shortlist is the top of that ranking, and is as long as `--top` asks if there are enough robots.
   It never has a robot that you named in `--team`, `--with`, `--rival` or `--skip`.
+
+*Matches to watch*
+- A robot's next match is its lowest with no score that isn't overdue, and its overdue match is its
+  lowest that is. Each is found whenever there's one. That the report puts them beside the right robot
+  is only tested.
 
 **Where the proofs stop.** They cover runs that reach a report, and don't show that a run will. They
 begin after the JSON is decoded, and end before the findings are rounded and laid out as text. They

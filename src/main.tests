@@ -941,7 +941,7 @@ test "scouts are sent to the next match that isn't overdue, and told of the one 
 
 test "a match is only overdue once a higher one has a score" {
   with_servers(() => {
-    serve_event_c([])
+    set_peer_behavior("scouting", Behavior { body: `{"notes": []}` })
     serve_without_scores(event_c(), [1, 2])
     expect watch_lines(report_with("")).sorted() == [
       "1 (match 1 has no score): hasn't played",

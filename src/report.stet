@@ -137,14 +137,18 @@ fn reason_text(reason: Reason) -> Text {
   }
 }
 
-fn watch_line(entry: Entry) -> Text {
-  next = if entry.next_match is some(number) {
-    "next in match {number}"
-  } else {
-    "no match scheduled"
+fn schedule_text(entry: Entry) -> Text {
+  match (entry.next_match, entry.overdue_match) {
+    (some(next), none) => "next in match {next}"
+    (some(next), some(overdue)) => "next in match {next}; match {overdue} has no score"
+    (none, some(overdue)) => "match {overdue} has no score"
+    (none, none) => "no match scheduled"
   }
+}
 
-  "{entry.robot} ({next}): {entry.reasons.map(reason => reason_text(reason)).join("; ")}"
+fn watch_line(entry: Entry) -> Text {
+  reasons = entry.reasons.map(reason => reason_text(reason))
+  "{entry.robot} ({schedule_text(entry)}): {reasons.join("; ")}"
 }
 
 fn share_lines(findings: Analysis) -> List<Text> {

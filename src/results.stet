@@ -286,6 +286,19 @@ pub spec fn Event.has_score_after(self, number: MatchNumber) -> Bool {
   any later, played in @matches { later > number and played.has_score() }
 }
 
+// Returns 0 if no match has a score.
+fn Event.highest_scored(self) -> Int {
+  @matches.keys().filter(number => @matches[number].is_scored()).max() else 0
+}
+
+fn Event.unscored_matches(self, robot: Robot) -> List<MatchNumber> {
+  claim every number: MatchNumber { result.has(number) == @awaits_score(number, robot) }
+
+  @matches.filter_map((number, due) => {
+    if not due.is_scored() and due.robots().has(robot) { number } else { none }
+  })
+}
+
 pub fn Event.next_match(self, robot: Robot) -> MatchNumber? {
   // Scouts are never sent to a match that the contest has gone past, or past one that's to come.
   claim if result is some(next) { @awaits_score(next, robot) and not @has_score_after(next) }
@@ -295,11 +308,19 @@ pub fn Event.next_match(self, robot: Robot) -> MatchNumber? {
     }
   }
 
-  @matches
-    .filter_map((number, due) => if not due.is_scored() and due.robots().has(robot) {
-      number
-    } else {
-      none
-    })
-    .min()
+  reached = @highest_scored()
+  @unscored_matches(robot).filter(number => number > reached).min()
+}
+
+// A match with no score is overdue once a higher one has a score. Returns the robot's lowest.
+pub fn Event.overdue_match(self, robot: Robot) -> MatchNumber? {
+  claim if result is some(late) { @awaits_score(late, robot) and @has_score_after(late) }
+  claim every number: MatchNumber {
+    if @awaits_score(number, robot) and @has_score_after(number) {
+      result is some(late) and late <= number
+    }
+  }
+
+  reached = @highest_scored()
+  @unscored_matches(robot).filter(number => number < reached).min()
 }

@@ -17,7 +17,12 @@ pub type Reason =
   | doubtful_notes
   | close_call
 
-pub data Entry { robot: Robot, reasons: List<Reason>, next_match: MatchNumber? }
+pub data Entry {
+  robot: Robot,
+  reasons: List<Reason>,
+  next_match: MatchNumber?,
+  overdue_match: MatchNumber?,
+}
 
 fn gaps_in_evidence(findings: Analysis, robot: Robot) -> List<Reason> {
   played = findings.event.times_played(robot)
@@ -76,6 +81,11 @@ pub fn entries(findings: Analysis) -> List<Entry> {
     var reasons = gaps_in_evidence(findings, robot)
     if is_near_cut(list, robot, errors: 1) { reasons.push(:close_call) }
     if reasons.is_empty() { return none }
-    Entry { robot, reasons, next_match: findings.event.next_match(robot) }
+    Entry {
+      robot,
+      reasons,
+      next_match: findings.event.next_match(robot),
+      overdue_match: findings.event.overdue_match(robot),
+    }
   })
 }
