@@ -750,15 +750,40 @@ test "a note that can't be read isn't moved" {
   })
 }
 
-test "a moved note with no points is used, and isn't taken for zero" {
+test "a moved note with no points is listed like any other, and isn't taken for zero" {
   with_servers(() => {
     serve_event_c([note("Ana", 1, 21), note("Bo", 1, 2)])
     printed = report_with("--move 1:21=1:1")
-    expect printed.lines()[1].starts_with("1 note used, of 1 appearance. Not used: 1 to check,")
-    expect share_rows(printed)[..2] == ["1 2 1 inseparable", "2 2 0 inseparable"]
-    expect printed.contains("watched in only 1 match; no notes on cargo\n")
+    expect printed.lines()[1].starts_with("0 notes used, of 0 appearances. Not used: 2 to check,")
+    expect share_rows(printed)[..2] == ["1 2 0 inseparable", "2 2 0 inseparable"]
+    expect lines_under("Notes to check, which weren't used", printed) == [
+      "Match 1, robot 1, by Ana: it has no points for any official task.",
+      "Match 1, robot 2, by Bo: it has no points for any official task.",
+    ]
+  })
+}
+
+test "moving an empty note doesn't hide thin evidence" {
+  matches =
+    List.filled_by(3, i => first_play(i + 1, [on_cargo([1], 5), on_cargo([2], Points(9 + i))]))
+  with_servers(() => {
+    published = Published { tasks: ["cargo"], results: matches }
+    set_peer_behavior("results", Behavior { body: json.encode(published) })
+    set_peer_behavior("scouting", Behavior {
+      body: `{"notes": [{"scout": "Ana", "match": 1, "robot": 2, "tasks": {"cargo": 9}},`
+        + `{"scout": "Bo", "match": 2, "robot": 22, "tasks": {}}]}`,
+    })
+
+    printed = report_with("--move 2:22=2:2")
+    expect printed.lines()[1..3] == [
+      "1 note used, of 1 appearance. "
+        + "Not used: 1 to check, 0 on replaced plays, 0 awaiting a score.",
+      "1 note moved.",
+    ]
+    expect (lines_under("Partners for 1", printed) else [])[1].contains(" thin ")
+    expect watch_lines(printed).has("2 (no match scheduled): watched in only 1 match")
     expect lines_under("Notes to check, which weren't used", printed)
-      == ["Match 1, robot 2, by Bo: it has no points for any official task."]
+      == ["Match 2, robot 2, by Bo: it has no points for any official task."]
   })
 }
 
