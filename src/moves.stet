@@ -55,8 +55,8 @@ spec fn Move.finds(self, note: Note) -> Bool {
   note.match_number == @from.match_number and note.robot == @from.robot
 }
 
-// Each note keeps its place. One that names a FROM gets that move's TO, and keeps all else. Any
-// other is as it was.
+// Each note keeps its place. One that names a FROM gets that move's TO, and keeps all else, just
+// as if it had been mended on the server. Any other is as it was.
 pub spec fn are_applied(moves: [Move], scouted: [Note], mended: [Note]) -> Bool {
   mended.size == scouted.size and every at, note in scouted {
     (identical(mended[at], note) or any move in moves { move.finds(note) })
@@ -66,7 +66,6 @@ pub spec fn are_applied(moves: [Move], scouted: [Note], mended: [Note]) -> Bool 
             ..note,
             match_number: move.to.match_number,
             robot: move.to.robot,
-            is_moved: true,
           })
         }
       }

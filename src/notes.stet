@@ -57,10 +57,8 @@ pub spec fn agrees_with_results(event: Event, note: Note) -> Bool {
     }
 }
 
-// The user vouches for a moved note, but can't overrule the results.
 pub spec fn is_usable(event: Event, note: Note) -> Bool {
-  agrees_with_results(event, note)
-    and (note.is_moved or any task in event.tasks { note.figure(task) is not none })
+  agrees_with_results(event, note) and any task in event.tasks { note.figure(task) is not none }
 }
 
 spec fn was_in_any_play(event: Event, played: Match, robot: Robot) -> Bool {
@@ -99,7 +97,7 @@ pub spec fn has_flaw(event: Event, note: Note, flaw: Flaw) -> Bool {
         and note.figure(task) is some(points)
         and points > total
     }
-    :no_points => not note.is_moved and every task in event.tasks { note.figure(task) is none }
+    :no_points => every task in event.tasks { note.figure(task) is none }
   }
 }
 

@@ -201,7 +201,7 @@ class Contest:
         for task in recorded:
             if note["tasks"][task] > group["score"]["tasks"][task]:
                 return f"that's more {task} than its whole group scored"
-        return None if recorded or "moved" in note else "it has no points for any official task"
+        return None if recorded else "it has no points for any official task"
 
     def guesses(self, note):
         if not self.flaw(note).startswith(("there's no such", "that robot", "that's more")):

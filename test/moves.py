@@ -1,5 +1,6 @@
 #!/usr/bin/env python3
-# Compares the built program's report with model.py's, on drawn contests with drawn moves.
+# Compares the built program's report with model.py's, on drawn contests with drawn moves, and
+# with the report that mending those notes on the server gives.
 # `moves.py COUNT` tries that many.
 import random
 import re
@@ -37,9 +38,15 @@ def moves_match_the_model(count):
         shuffled = printed_report(*inputs, moves=rng.sample(moves, len(moves)))
         assert shuffled == report, f"seed {seed}: the same moves gave\n{report}\nand\n{shuffled}"
 
+        # This compares the program with itself, and owes the model only the mended notes.
+        tasks, results, _, *options = inputs
+        mended = [{field: value for field, value in note.items() if field != "moved"} for note in contest.notes]
+        on_the_server = printed_report(tasks, results, mended, *options)
+        but_for_the_count = re.sub(r"(?m)^[\d,]+ notes? moved\.\n", "", report)
+        assert but_for_the_count == on_the_server, f"seed {seed}: moves gave\n{report}\nand mending\n{on_the_server}"
+
         for note in (note for note in contest.notes if "moved" in note):
-            is_blank = all(note["tasks"].get(task) is None for task in contest.tasks)
-            met[re.sub("more .*", "more", contest.flaw(note) or ("blank" if is_blank else "used"))] += 1
+            met[re.sub("more .*", "more", contest.flaw(note) or "used")] += 1
             met["moved to another FROM"] += (note["match"], note["robot"]) in dict(moves)
     assert len(met) == 11 and min(met.values()) >= 3, met
 
