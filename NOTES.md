@@ -1,16 +1,7 @@
 # Notes
 
 ## Open questions
-**Should a moved note be used even if the official results don't bear it out?** The ticket for `--move`
-says that a moved note is used, and isn't listed as one to check. That clashes with rules 1 and 5
-below, which the ticket doesn't name, so for just these moved notes the rules are kept:
-- One that the results rule out is set aside and listed, under TO's numbers (rule 5). That's when
-  there's no such match or play, the robot wasn't in it, or it has more points than the group scored.
-- One on a replaced play is only counted (rule 1).
-- One that names no play, on a replayed match, is set aside and listed. It may be of the replaced play
-  (rule 1), and a move can't give it a play.
-- One on a match with no score is counted as awaiting it. Until then the match counts for nobody
-  (rule 1), and nothing shows that its points are possible (rule 5).
+None.
 
 ## Rules that must always hold
 1. A match counts once, by the latest correction of its latest replay. Nothing from a play that was
@@ -34,6 +25,8 @@ below, which the ticket doesn't name, so for just these moved notes the rules ar
 14. Without `--move`, no note is moved, and the report says nothing of moves.
 15. Adding a new match with no robots and no score changes no share, fit or place on the shortlist.
 16. A scout has one vote on a task in a performance, in whatever case they type their name.
+17. Apart from the line "N notes moved.", moves give just the report that mending those notes on the
+    server would.
 
 ## Other rules
 - Robots and matches go by positive whole numbers, and points are whole and never negative.
@@ -60,8 +53,6 @@ below, which the ticket doesn't name, so for just these moved notes the rules ar
   Guesses are listed by number, and not by how likely they are. The program never repairs a note on
   its own guess. A person mends it, on the scouting server or with `--move`.
 - "N notes moved." counts every readable note that names a FROM, whether or not it's then used.
-- A moved note with no points for any official task is used, unlike one that wasn't moved. It counts
-  as watching the robot, and changes no share. A task name that isn't official is still reported.
 - A number in a move is read as `--team`'s is, so `01:+21` is the same FROM or TO as `1:21`. If several
   FROMs are given twice, the lowest is named, by match and then by robot.
 - Notes on one performance conflict if they differ by over 3 points and over a third of the larger.

@@ -69,8 +69,10 @@ in the list. Nothing changes on the server, so give the moves each time.
 - Moves go by what the scout wrote, so no note moves twice, and `--move 1:1=1:2 --move 1:2=1:1` swaps
   two teammates' notes. The report gives TO's numbers, so if a move was wrong, change that move.
 - A FROM that no note names is fine. One that's given twice, or is its own TO, is a wrong option.
-- **A move can't overrule the official results.** A moved note that they rule out is still unused, and
-  listed to check. One on a replaced play, or on a match with no score yet, is only counted.
+- **A moved note is checked just as any other is.** One that the official results rule out, or that has
+  no points, is still unused, and listed to check. One on a replaced play, or on a match with no score
+  yet, is only counted. Apart from "N notes moved.", you get the report that mending the notes on the
+  server would give.
 - **A move can't give a note a play.** So one that names none isn't used if you move it to a replayed
   match, even where the report suggested that match. It has to be mended on the server.
 
@@ -193,7 +195,7 @@ These are **proved** of every report. The claims on `run` in src/main.stet join 
   - It's about the play that stands. One that names no play is usable only if there was no replay.
   - Its robot was in that play, and its group has a score.
   - It gives the robot no more than its group scored in any task.
-  - It records an official task, or was moved.
+  - It records an official task.
 - Every other readable note is set aside, for a reason that's true of it.
 - A note that's only counted, as being on a replaced play or awaiting a score, names a robot that was
   in that play. If the server doesn't list a replaced play, the replay's robots stand in for it.
@@ -234,7 +236,7 @@ stop with no report.
 **Only tested:**
 - the calls to the servers, reading their JSON, and which faults make the results inconsistent
 - reading the options' lists, and refusing a robot that's in a group twice or isn't at the event
-- reading and refusing the moves, counting the moved notes, and that a server can't mark one as moved
+- reading and refusing the moves, and the line "N notes moved."
 - which names are the same scout's
 - all the margins (±), including that `--with`, `--rival` and `--skip` don't change a robot's, and that
   `--rival` and `--skip` don't change a Fit's
@@ -251,6 +253,6 @@ notes. It also checks that neither the order of the results nor a kept schedule 
 On 250 of them it draws partners, rivals and skipped robots too, and checks that those change no
 share or margin, and that rivals and skips change no fit. On 250 it adds matches that aren't filled
 in, and checks that one with no robots changes no share, fit or place. test/moves.py compares 250 with drawn moves,
-and checks that their order doesn't change the report. test/contests.py compares the shares with the
+and checks that their order doesn't change the report, and that mending those notes on the server gives the same one. test/contests.py compares the shares with the
 equations that its contests were made from, and runs an event of 100 robots as it is, with groups, and
 with every note moved.

@@ -164,8 +164,13 @@ fn run(options: Options) {
     fail failure(:unusable_data, "robot {robot} isn't in any match of this event")
   }
 
+  moved = if options.moves.is_empty() {
+    none
+  } else {
+    moves.count_moved(options.moves, scouting.notes)
+  }
+
   mended = moves.apply(options.moves, scouting.notes)
-  moved = if options.moves.is_empty() { none } else { mended.count(note => note.is_moved) }
   findings = Analysis.of(event, mended, picked, options.top)
   text = report.render(findings, scouting.unreadable, moved) catch fraction.TooLargeForFloat(_) {
     fail failure(:unusable_data, "an estimate is too large to show")

@@ -72,6 +72,18 @@ pub spec fn are_applied(moves: [Move], scouted: [Note], mended: [Note]) -> Bool 
   }
 }
 
+fn named_by(note: Note) -> Performance {
+  Performance { match_number: note.match_number, robot: note.robot }
+}
+
+// Returns how many notes `apply` moves.
+pub fn count_moved(moves: [Move], scouted: [Note]) -> Int {
+  claim result == scouted.count(note => any move in moves { move.finds(note) })
+
+  sources = Set.of(moves.map(move => move.from))
+  scouted.count(note => sources.has(named_by(note)))
+}
+
 // Each note is looked up once, by what its scout wrote, so none moves twice.
 pub fn apply(moves: [Move], take scouted: List<Note>) -> List<Note> {
   proved require moves.all_distinct(move => move.from)
@@ -80,11 +92,9 @@ pub fn apply(moves: [Move], take scouted: List<Note>) -> List<Note> {
 
   destinations = Map.of(moves, move => (move.from, move.to))
   for edit note in scouted {
-    written = Performance { match_number: note.match_number, robot: note.robot }
-    to = destinations.get(written) else continue
+    to = destinations.get(named_by(note)) else continue
     note.match_number = to.match_number
     note.robot = to.robot
-    note.is_moved = true
   }
 
   scouted

@@ -9,13 +9,9 @@ pub data Note {
   play: Play? = none,
   robot: Robot,
   tasks: Map<Text, Points?>,
-  is_moved: Bool = false,  // The user gave it this match and robot, in place of the scout's.
 }
 
-pub Note is Json {
-  match_number as "match"
-  skip is_moved
-}
+pub Note is Json { match_number as "match" }
 
 pub spec fn Note.figure(self, task: Str) -> Points? {
   if @tasks.get(task) is some(some(points)) { points } else { none }
@@ -139,7 +135,7 @@ pub fn find_flaw(event: Event, note: Note) -> Flaw? {
     return :above_score(task)
   }
 
-  if not note.is_moved and event.tasks.all(task => note.points(task) is none) { return :no_points }
+  if event.tasks.all(task => note.points(task) is none) { return :no_points }
   none
 }
 
