@@ -241,6 +241,7 @@ test "a note that can't be read is reported, and the ones around it are still us
     ("null", "is null"),
     ("[]", "must be an object"),
     (`{"match": 2, "robot": 3, "tasks": {}}`, "scout is needed"),
+    (`{"scout": "Ana", "match": 1, "robot": 1, "tasks": null}`, "tasks is null"),
     (`{"scout": "Bo", "match": 2, "robot": 3, "robot": 2, "tasks": {}}`, "robot appears twice"),
     (
       `{"scout": "Bo", "match": 2, "robot": 3, "tasks": {"climb": -1}}`,
@@ -1006,5 +1007,68 @@ test "a scout who types their name in another case still has one vote" {
 test "an accent makes another scout" {
   with_servers(() => {
     expect shares_after_a_correction("Zoë", "Zoe") == ["5.5 ±2.2", "6.5 ±2.7"]
+  })
+}
+
+// ## Messages
+
+const try_without_notes = ". To do without, pass --no-notes"
+
+fn expect_not_fetched(message: Str) {
+  expect run_command(usual_command)
+    == CommandResult { exit_code: 3, stderr: "real-share: can't get the {message}\n" }
+}
+
+test "a null in place of a list is named" {
+  (peer, body, message) = each<(Str, Text, Text)>(
+    ("scouting", `{"notes": null}`, "notes: notes is null{try_without_notes}"),
+    ("results", `{"tasks": ["cargo"], "results": null}`, "results: results is null"),
+    (
+      "results",
+      `{"tasks": ["cargo"], "results": [{"match": 1, "groups": null}]}`,
+      "results: results[0].groups is null",
+    ),
+    (
+      "results",
+      `{"tasks": ["cargo"], "results": [{"match": 1, "groups": [{"robots": null}]}]}`,
+      "results: results[0].groups[0].robots is null",
+    ),
+  )
+  with_servers(() => {
+    set_peer_behavior(peer, Behavior { body })
+    expect_not_fetched(message)
+  })
+}
+
+test "a redirect isn't followed, and the setting with the address is named" {
+  redirect = "the server answered 301, a redirect, which isn't followed. Check the address in"
+  with_servers(() => {
+    set_peer("scouting", :status(301))
+    expect_not_fetched("notes: {redirect} SCOUTING_URL{try_without_notes}")
+    set_peer("results", :status(301))
+    expect_not_fetched("results: {redirect} RESULTS_URL")
+  })
+}
+
+test "a refused connection or a timeout is reported once" {
+  (response, message) = each<(scenarios.PeerResponse, Str)>(
+    (:down, "the connection was refused. Check the address in RESULTS_URL"),
+    (:stall, "no response arrived in time"),
+  )
+  with_servers(() => {
+    set_peer("results", response)
+    expect_not_fetched("results: {message}")
+  })
+}
+
+test "a token needs an https address, and isn't shown" {
+  server = each("RESULTS", "SCOUTING")
+  with_servers(() => {
+    expect run_command("{server}_URL=http://far.invalid {server}_TOKEN=a-key {usual_command}")
+      == CommandResult {
+        exit_code: 2,
+        stderr: "real-share: {server}_TOKEN needs an https address in {server}_URL, "
+          + "unless the server is on this machine\n",
+      }
   })
 }
