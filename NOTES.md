@@ -27,6 +27,7 @@ None.
 16. A scout has one vote on a task in a performance, in whatever case they type their name.
 17. Apart from the line "N notes moved.", moves give just the report that mending those notes on the
     server would.
+18. No token is ever printed.
 
 ## Other rules
 - Robots and matches go by positive whole numbers, and points are whole and never negative.
@@ -78,3 +79,9 @@ None.
   server is called. Any other is sent as it is, percent-encoded.
 - Each server is tried up to three times. If either can't be read, or sends over 16 MiB, there's no
   report.
+- A message says what's wrong in a user's words, just once, and advises only what a user can do. A null
+  is named by its place, as in "results[0].groups is null". A redirect's target isn't shown, since it
+  could hold a token. A certificate that has expired, or is for another host, gets its own message,
+  since SSL_CERT_FILE wouldn't help.
+- After a failed https handshake or an unknown host, Stet's runtime puts a warning of its own before our
+  message. It begins "Tls" or "A connect failed", and the program can't turn it off.

@@ -42,6 +42,10 @@ bearer tokens, which needs https unless the server is on your own machine. The e
 results are inconsistent or lack a robot you named, 2 for a wrong option or setting, 3 if a server's
 answer can't be fetched or read, and 4 if the output is lost.
 
+Redirects aren't followed, so give each server's own address. If an https server's certificate is
+self-signed, or comes from your school's own authority, set SSL_CERT_FILE to a PEM file that has that
+certificate or its issuer's. Both servers use that one file, so put in it all that they need.
+
 The arithmetic is exact, so its cost grows quickly. With five tasks, 100 robots take half a second,
 200 take 6 seconds and 300 take 40.
 
@@ -235,6 +239,7 @@ stop with no report.
 
 **Only tested:**
 - the calls to the servers, reading their JSON, and which faults make the results inconsistent
+- the messages, and that no token is printed
 - reading the options' lists, and refusing a robot that's in a group twice or isn't at the event
 - reading and refusing the moves, and the line "N notes moved."
 - which names are the same scout's

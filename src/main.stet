@@ -81,14 +81,13 @@ fn connect(options: Options) -> (ResultsServer, ScoutingServer?) {
 fn fetch(options: Options) -> (Published, Scouting) {
   (official, scouts) = connect(options) catch e { fail failure(:bad_setting, "{e}") }
   published = official.fetch(options.event) catch e {
-    fail failure(:not_fetched, "can't get the results: {e.operator_message()}")
+    fail failure(:not_fetched, "can't get the results: {e.message}")
   }
 
   // The notes come second, so that --no-notes is only suggested when it would help.
   server = scouts else return (published, Scouting {})
   scouting = server.fetch(options.event) catch e {
-    reason = e.operator_message()
-    fail failure(:not_fetched, "can't get the notes: {reason}. To do without, pass --no-notes")
+    fail failure(:not_fetched, "can't get the notes: {e.message}. To do without, pass --no-notes")
   }
 
   (published, scouting)

@@ -97,7 +97,7 @@ def faulty_answers_are_explained(server):
         (b"hello\r\n\r\n", "HTTP"),
         (response(good)[:-1], "incomplete"),
         (b"HTTP/1.1 200 OK\r\nTransfer-Encoding: chunked\r\n\r\nzz\r\n", "incomplete"),
-        (b"HTTP/1.0 200 OK\r\n\r\n" + good[:-1], "ends too soon"),
+        (b"HTTP/1.0 200 OK\r\n\r\n" + good[:-1], "may be incomplete"),
         (response(huge), "16 MiB"),
         (response(gzip.compress(huge), header="Content-Encoding: gzip"), "16 MiB"),
         (response(good, header="X: " + "y" * 300_000), "too large"),
