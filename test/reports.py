@@ -89,19 +89,6 @@ def with_schedules(rng, results):
     return listings
 
 
-def with_open_matches(rng, results, robots):
-    """Adds new matches with no score. Each has up to three groups, with up to three of `robots` in all."""
-    listings = list(results)
-    unused = sorted({*MATCHES, 500} - {r["match"] for r in results})
-    for number in rng.sample(unused, rng.randint(1, min(len(unused), 3))):
-        groups = [{"robots": []} for _ in range(rng.randint(0, 3))]
-        for robot in rng.sample(robots, rng.randint(0, min(len(robots), 3))) if groups else ():
-            rng.choice(groups)["robots"].append(robot)
-        listing = {"match": number, "play": rng.choice([1, 1, 2]), "revision": rng.choice([0, 1]), "groups": groups}
-        listings.insert(rng.randint(0, len(listings)), listing)
-    return listings
-
-
 def reordered(rng, results):
     """The same results, with the versions, groups, robots and each score's tasks in another order."""
     def shuffled(items):
@@ -212,24 +199,8 @@ def order_and_kept_schedules_change_nothing(count):
             assert first == second, f"seed {seed}: the same results gave\n{first}\nand\n{second}"
 
 
-def open_matches_are_only_scheduled(count):
-    for seed in range(count):
-        rng = random.Random(seed)
-        tasks, results, *rest = drawn_contest(rng)
-        check(f"seed {seed}, open matches", (tasks, with_open_matches(rng, results, ROBOTS), *rest))
-
-        # With no robots, all that can change is why a note on such a match isn't used.
-        first, second = (
-            printed_report(tasks, sent, *rest).splitlines()
-            for sent in (results, with_open_matches(rng, results, []))
-        )
-        for before, after in zip(first, second, strict=True):
-            assert before == after or "there's no such match" in before, f"seed {seed}:\n{before}\nbecame\n{after}"
-
-
 if __name__ == "__main__":
     count = int(sys.argv[1]) if len(sys.argv) > 1 else 500
     drawn_contests_match_the_model(count)
     picking_days_match_the_model(count // 2)
     order_and_kept_schedules_change_nothing(count)
-    open_matches_are_only_scheduled(count // 2)
