@@ -256,8 +256,10 @@ test/reports.py compares every line of the built program's report with a separat
 (test/model.py), on 500 drawn contests with replays, corrections, kept schedules, ties and faulty
 notes. It also checks that neither the order of the results nor a kept schedule changes the report.
 On 250 of them it draws partners, rivals and skipped robots too, and checks that those change no
-share or margin, and that rivals and skips change no fit. On 250 it adds matches that aren't filled
-in, and checks that one with no robots changes no share, fit or place. test/moves.py compares 250 with drawn moves,
-and checks that their order doesn't change the report, and that mending those notes on the server gives the same one. test/contests.py compares the shares with the
-equations that its contests were made from, and runs an event of 100 robots as it is, with groups, and
-with every note moved.
+share or margin, and that rivals and skips change no fit. test/open_matches.py compares 250 with
+matches that aren't filled in, and checks that one with no robots changes no share, fit or place.
+test/moves.py compares 250 with drawn moves, and checks that their order doesn't change the report, and
+that mending those notes on the server gives the same one. test/contests.py compares the shares with
+the equations that its contests were made from, and runs an event of 100 robots as it is, with groups,
+and with every note moved. test/messages.py checks what's said of faulty servers and settings, and
+needs openssl.
