@@ -6,7 +6,7 @@ import ./doubts { Doubt }
 import ./fraction { Fraction }
 import ./notes { Flaw, SetAside }
 import ./picks { RobotList }
-import ./results { Event, Robot }
+import ./results { Event, Robot, Schedule }
 import ./servers { Unreadable }
 import ./shares { Estimate, Share, Tangle }
 import ./shortlist
@@ -137,8 +137,8 @@ fn reason_text(reason: Reason) -> Text {
   }
 }
 
-fn schedule_text(entry: Entry) -> Text {
-  match (entry.next_match, entry.overdue_match) {
+fn schedule_text(schedule: Schedule) -> Text {
+  match (schedule.next, schedule.overdue) {
     (some(next), none) => "next in match {next}"
     (some(next), some(overdue)) => "next in match {next}; match {overdue} has no score"
     (none, some(overdue)) => "match {overdue} has no score"
@@ -148,7 +148,7 @@ fn schedule_text(entry: Entry) -> Text {
 
 fn watch_line(entry: Entry) -> Text {
   reasons = entry.reasons.map(reason => reason_text(reason))
-  "{entry.robot} ({schedule_text(entry)}): {reasons.join("; ")}"
+  "{entry.robot} ({schedule_text(entry.schedule)}): {reasons.join("; ")}"
 }
 
 fn share_lines(findings: Analysis) -> List<Text> {

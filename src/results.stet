@@ -288,7 +288,8 @@ pub spec fn Event.has_score_after(self, number: MatchNumber) -> Bool {
 
 // Returns 0 if no match has a score.
 fn Event.highest_scored(self) -> Int {
-  @matches.keys().filter(number => @matches[number].is_scored()).max() else 0
+  @matches.filter_map((number, played) => if played.is_scored() { number } else { none }).max()
+    else 0
 }
 
 fn Event.unscored_matches(self, robot: Robot) -> List<MatchNumber> {
@@ -299,28 +300,24 @@ fn Event.unscored_matches(self, robot: Robot) -> List<MatchNumber> {
   })
 }
 
-pub fn Event.next_match(self, robot: Robot) -> MatchNumber? {
+// A robot's matches with no score. Such a match is overdue once a higher one has a score. `overdue`
+// is the lowest that is, and `next` is the lowest that isn't.
+pub data Schedule { next: MatchNumber? = none, overdue: MatchNumber? = none }
+
+pub fn Event.schedule(self, robot: Robot) -> Schedule {
   // Scouts are never sent to a match that the contest has gone past, or past one that's to come.
-  claim if result is some(next) { @awaits_score(next, robot) and not @has_score_after(next) }
+  claim if result.next is some(next) { @awaits_score(next, robot) and not @has_score_after(next) }
+  claim if result.overdue is some(late) { @awaits_score(late, robot) and @has_score_after(late) }
   claim every number: MatchNumber {
-    if @awaits_score(number, robot) and not @has_score_after(number) {
-      result is some(next) and next <= number
+    if @awaits_score(number, robot) {
+      named = if @has_score_after(number) { result.overdue } else { result.next }
+      named is some(lowest) and lowest <= number
     }
   }
 
-  reached = @highest_scored()
-  @unscored_matches(robot).filter(number => number > reached).min()
-}
-
-// A match with no score is overdue once a higher one has a score. Returns the robot's lowest.
-pub fn Event.overdue_match(self, robot: Robot) -> MatchNumber? {
-  claim if result is some(late) { @awaits_score(late, robot) and @has_score_after(late) }
-  claim every number: MatchNumber {
-    if @awaits_score(number, robot) and @has_score_after(number) {
-      result is some(late) and late <= number
-    }
+  (reached, unscored) = (@highest_scored(), @unscored_matches(robot))
+  Schedule {
+    next: unscored.filter(number => number > reached).min(),
+    overdue: unscored.filter(number => number < reached).min(),
   }
-
-  reached = @highest_scored()
-  @unscored_matches(robot).filter(number => number < reached).min()
 }

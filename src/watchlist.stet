@@ -2,7 +2,7 @@
 // our choice.
 import ./analysis { Analysis }
 import ./fraction { Fraction }
-import ./results { MatchNumber, Robot }
+import ./results { Robot, Schedule }
 import ./shortlist { Candidate, Shortlist }
 
 const enough_played = 3
@@ -17,12 +17,7 @@ pub type Reason =
   | doubtful_notes
   | close_call
 
-pub data Entry {
-  robot: Robot,
-  reasons: List<Reason>,
-  next_match: MatchNumber?,
-  overdue_match: MatchNumber?,
-}
+pub data Entry { robot: Robot, reasons: List<Reason>, schedule: Schedule }
 
 fn gaps_in_evidence(findings: Analysis, robot: Robot) -> List<Reason> {
   played = findings.event.times_played(robot)
@@ -81,11 +76,6 @@ pub fn entries(findings: Analysis) -> List<Entry> {
     var reasons = gaps_in_evidence(findings, robot)
     if is_near_cut(list, robot, errors: 1) { reasons.push(:close_call) }
     if reasons.is_empty() { return none }
-    Entry {
-      robot,
-      reasons,
-      next_match: findings.event.next_match(robot),
-      overdue_match: findings.event.overdue_match(robot),
-    }
+    Entry { robot, reasons, schedule: findings.event.schedule(robot) }
   })
 }

@@ -80,9 +80,9 @@ test "a robot with an unknown share is always listed, with its next match" {
   )
   tangled: List<Reason> = [:inseparable(["cargo", "climb"]), :few_matches(1), :seldom_watched(0)]
   expect entries(findings) == [
-    Entry { robot: 7, reasons: tangled, next_match: 6, overdue_match: none },
-    Entry { robot: 8, reasons: tangled, next_match: none, overdue_match: none },
-    Entry { robot: 9, reasons: [:not_played], next_match: 9, overdue_match: none },
+    Entry { robot: 7, reasons: tangled, schedule: Schedule { next: 6 } },
+    Entry { robot: 8, reasons: tangled, schedule: Schedule {} },
+    Entry { robot: 9, reasons: [:not_played], schedule: Schedule { next: 9 } },
   ]
 }
 
