@@ -7,27 +7,23 @@ None.
 1. A match counts once, by the latest correction of its latest replay. Nothing from a play that was
    replaced counts, and that includes the scouts' notes.
 2. No robot gets credit for its opponents' penalties.
-3. A robot's share is the least-squares answer. If the data can't separate it from other robots',
-   it's marked, and no number is made up for it.
-4. However many scouts watch one performance, it counts as one appearance.
+3. A robot's or a group's share is shown just when the data settles it, and is then the least-squares
+   answer. Any other is marked, and no number is made up for it.
+4. However many scouts watch one performance, it counts as one appearance. Each of them has one vote
+   on a task in it, in whatever case they type their name.
 5. A note that the official results rule out never changes an estimate, and we're told of it.
 6. A task that a scout didn't record is unknown, and is never taken for zero.
 7. Only free robots are on the shortlist, and none is left off it for one that fits worse. A robot is
    free if it isn't ours, a partner, in a rival group or skipped.
-8. Once a listing has a score, adding or removing unscored listings with its match, play and revision
-   never changes the report.
-9. The order of the listings never changes the report.
+8. The order of the listings never changes the report. Once a listing has a score, nor does adding or
+   removing unscored listings with its match, play and revision.
+9. Adding a new match with no robots and no score changes no share, fit or place on the shortlist.
 10. `--with`, `--rival` and `--skip` never change a robot's share or its margin, and `--rival` and
     `--skip` never change a fit.
-11. A group's share is shown just when the data settles it, and is then the least-squares answer.
-12. A move changes only the notes that name its FROM, and never loses or copies one.
-13. The order of the moves never changes the report.
-14. Without `--move`, no note is moved, and the report says nothing of moves.
-15. Adding a new match with no robots and no score changes no share, fit or place on the shortlist.
-16. A scout has one vote on a task in a performance, in whatever case they type their name.
-17. Apart from the line "N notes moved.", moves give just the report that mending those notes on the
-    server would.
-18. No token is ever printed.
+11. Apart from the line "N notes moved.", moves in any order give just the report that mending the
+    notes that name their FROMs on the server would. So no other note changes, and none is lost or
+    copied.
+12. No token is ever printed.
 
 ## Other rules
 - Robots and matches go by positive whole numbers, and points are whole and never negative.
