@@ -8,6 +8,10 @@ import web
 import ./notes { Note }
 import ./results { Group, Match, MatchNumber, Play, Points, Score }
 import ./samples { first_play, note, scored }
+import ./scenes/events {
+  cargo_and_climb, cargo_only, cargo_pairs, climbing_pairs, demo_notes, demo_results, on_cargo,
+  schedule, solo_robots, without_scores,
+}
 
 with scenarios
 
@@ -74,14 +78,14 @@ test "a server that keeps failing is tried three times" {
 
 test "results that can't be read or used give no report" {
   with_servers(() => {
-    set_peer_behavior("results", Behavior { body: results_json.replace("24", "-24") })
+    send("results", results_json.replace("24", "-24"))
     expect run_command(usual_command) == CommandResult {
       exit_code: 3,
       stderr: "real-share: can't get the results: results[0].groups[0].score.tasks.*, line 3: "
         + "the response isn't the expected JSON: must be 0 to 4294967295\n",
     }
 
-    set_peer_behavior("results", Behavior { body: results_json.replace("[7, 9]", "[7, 7]") })
+    send("results", results_json.replace("[7, 9]", "[7, 7]"))
     expect run_command(usual_command) == CommandResult {
       exit_code: 1,
       stderr: "real-share: the results can't be used: match 4 lists a robot twice\n",
@@ -98,8 +102,8 @@ test "a missing setting is named" {
 
 test "a server's text can't control the terminal" {
   with_servers(() => {
-    set_peer_behavior("results", Behavior { body: results_json.replace("cargo", `\u001b[2J`) })
-    set_peer_behavior("scouting", Behavior { body: notes_json.replace("Bo", `\u001b[2J`) })
+    send("results", results_json.replace("cargo", `\u001b[2J`))
+    send("scouting", notes_json.replace("Bo", `\u001b[2J`))
     result = run_command(usual_command)
     expect result.exit_code == 0 and not result.stdout.bytes.has(27)
   })
@@ -141,8 +145,7 @@ test "a team that isn't at the event is refused" {
 
 test "before any match is scored, nobody is ranked" {
   with_servers(() => {
-    schedule = `{"tasks": ["cargo"], "results": [{"match": 1, "groups": [{"robots": [1, 2]}]}]}`
-    set_peer_behavior("results", Behavior { body: schedule })
+    send("results", json.encode(cargo_only([schedule(1, [[1, 2]])])))
     result = run_command(usual_command)
     expect result.exit_code == 0
     expect result.stdout.contains("Partners for 1\n  No other robot's share is known yet.\n")
@@ -162,16 +165,11 @@ test "a mistyped event is blamed on the results, even if the scouting server say
 // Robots 7 and 8 have 10 climb and -10 cargo between them, so their whole fits add up to 0.
 test "a fit that leaves out a task isn't shown as a lower bound" {
   with_servers(() => {
-    matches: List<Match> = [
+    published = cargo_and_climb([
       first_play(1, [scored([1], 0, 0), scored([2], 20, 0)]),
       first_play(2, [scored([2, 7, 8], 10, 10)]),
-    ]
-    published = Published { tasks: ["cargo", "climb"], results: matches }
-    set_peer_behavior("results", Behavior { body: json.encode(published) })
-    set_peer_behavior("scouting", Behavior {
-      body: `{"notes": [{"scout": "Ana", "match": 2, "robot": 7, "tasks": {"climb": 10}}]}`,
-    })
-
+    ])
+    serve(published, [note("Ana", 2, 7, climb: 10)])
     report = run_command(usual_command).stdout
     expect report.contains("  cargo: 7 and 8 (-10.0 between them)\n")
     expect not report.contains("at least")
@@ -254,7 +252,7 @@ test "a note that can't be read is reported, and the ones around it are still us
   )
   with_servers(() => {
     good = `{"scout": "Ana", "match": 2, "robot": 3, "tasks": {"climb": 2}}`
-    set_peer_behavior("scouting", Behavior { body: "\{\"notes\": [{good}, {damaged}, {good}]}" })
+    send("scouting", "\{\"notes\": [{good}, {damaged}, {good}]}")
     result = run_command(usual_command)
     expect result.exit_code == 0
     expect result.stdout.contains("\n2 notes used, of 1 appearance. Not used: 1 to check,")
@@ -272,27 +270,16 @@ test "the scouting server is tried three times too" {
   })
 }
 
-// In the tests below, the only task is cargo, and robot 1 plays one opponent in match 1.
-fn cargo(points: Points) -> Score { Score { tasks: Map.of_pairs([("cargo", points)]) } }
-
-fn schedule(opponent: Robot) -> Match {
-  first_play(1, [Group { robots: [1] }, Group { robots: [opponent] }])
+// Robot 1 plays robot 2 in match 1.
+fn duel(ours: Points, theirs: Points) -> Match {
+  first_play(1, [on_cargo([1], ours), on_cargo([2], theirs)])
 }
-
-fn outcome(ours: Score, theirs: Score?) -> Match {
-  first_play(1, [Group { robots: [1], score: ours }, Group { robots: [2], score: theirs }])
-}
-
-fn four_to_six() -> Match { outcome(cargo(4), cargo(6)) }
 
 // Has the test run once for each order of the listings.
-fn run_in_any_order(listings: [Match], scouted: Str = "", team: Robot = 1) -> CommandResult {
+fn in_any_order(listings: [Match]) -> Published {
   var sent = List<Match>()
   for listing in listings { sent.insert(each(0..=sent.size), listing) }
-  published = Published { tasks: ["cargo"], results: sent }
-  set_peer_behavior("results", Behavior { body: json.encode(published) })
-  set_peer_behavior("scouting", Behavior { body: "\{\"notes\": [{scouted}]}" })
-  run_command("spring --team {team}")
+  cargo_only(sent)
 }
 
 const four_to_six_report = """
@@ -320,14 +307,15 @@ const twins_refusal = "real-share: the results can't be used: "
 
 test "a score takes over from the schedule, and isn't a correction" {
   with_servers(() => {
-    expect run_in_any_order([schedule(each(2, 3)), four_to_six()])
-      == CommandResult { stdout: four_to_six_report }
+    serve(in_any_order([schedule(1, [[1], [each(2, 3)]]), duel(4, 6)]))
+    expect run_command(usual_command) == CommandResult { stdout: four_to_six_report }
   })
 }
 
 test "a robot that was only on the schedule of a scored match isn't at the event" {
   with_servers(() => {
-    expect run_in_any_order([schedule(3), four_to_six()], team: 3) == CommandResult {
+    serve(in_any_order([schedule(1, [[1], [3]]), duel(4, 6)]))
+    expect run_command("spring --team 3") == CommandResult {
       exit_code: 1,
       stderr: "real-share: robot 3 isn't in any match of this event\n",
     }
@@ -336,16 +324,20 @@ test "a robot that was only on the schedule of a scored match isn't at the event
 
 test "a note is checked against the robots that scored, and not those on the schedule" {
   with_servers(() => {
-    note = `{"scout": "Ana", "match": 1, "robot": 3, "tasks": {"cargo": 5}}`
-    expect run_in_any_order([schedule(3), four_to_six()], note).stdout.lines().last()
+    serve(in_any_order([schedule(1, [[1], [3]]), duel(4, 6)]), [note("Ana", 1, 3, 5)])
+    expect run_command(usual_command).stdout.lines().last()
       == "  Match 1, robot 3, by Ana: that robot isn't in that match. Was it robot 2?"
   })
 }
 
 test "a higher play or revision takes over even if it has no score" {
-  later = each(Match { ..schedule(2), play: 2 }, Match { ..schedule(2), revision: 1 })
+  later = each(
+    Match { ..schedule(1, [[1], [2]]), play: 2 },
+    Match { ..schedule(1, [[1], [2]]), revision: 1 },
+  )
   with_servers(() => {
-    result = run_in_any_order([schedule(2), four_to_six(), later])
+    serve(in_any_order([schedule(1, [[1], [2]]), duel(4, 6), later]))
+    result = run_command(usual_command)
     expect result.exit_code == 0 and result.stdout.starts_with("0 matches scored")
     expect result.stdout.contains("Partners for 1\n  No other robot's share is known yet.\n")
     expect [1, 2].all(robot => result.stdout.contains("  {robot} (next in match 1)"))
@@ -354,38 +346,45 @@ test "a higher play or revision takes over even if it has no score" {
 
 test "two different scores are refused, even beside a schedule" {
   with_servers(() => {
-    expect run_in_any_order([schedule(2), four_to_six(), outcome(cargo(4), cargo(7))])
-      == CommandResult { exit_code: 1, stderr: twins_refusal }
+    serve(in_any_order([schedule(1, [[1], [2]]), duel(4, 6), duel(4, 7)]))
+    expect run_command(usual_command) == CommandResult { exit_code: 1, stderr: twins_refusal }
   })
 }
 
 test "a listing with a score for only one group isn't ignored as a schedule" {
+  half_scored = first_play(1, [on_cargo([1], 4), Group { robots: [2] }])
   with_servers(() => {
-    result = run_in_any_order([schedule(2), four_to_six(), outcome(cargo(4), none)])
+    serve(in_any_order([schedule(1, [[1], [2]]), duel(4, 6), half_scored]))
+    result = run_command(usual_command)
     expect result.exit_code == 1 and result.stdout == ""
   })
 }
 
 test "two different schedules are refused while there's no score" {
   with_servers(() => {
-    expect run_in_any_order([schedule(2), schedule(3)])
-      == CommandResult { exit_code: 1, stderr: twins_refusal }
+    serve(in_any_order([schedule(1, [[1], [2]]), schedule(1, [[1], [3]])]))
+    expect run_command(usual_command) == CommandResult { exit_code: 1, stderr: twins_refusal }
   })
 }
 
 test "once there's a score, its schedules needn't agree or make sense" {
   with_servers(() => {
-    expect run_in_any_order([schedule(2), schedule(3), four_to_six(), first_play(1, [])])
-      == CommandResult { stdout: four_to_six_report }
+    serve(in_any_order([
+      schedule(1, [[1], [2]]),
+      schedule(1, [[1], [3]]),
+      duel(4, 6),
+      first_play(1, []),
+    ]))
+    expect run_command(usual_command) == CommandResult { stdout: four_to_six_report }
   })
 }
 
 test "the score says who was in a play that was later replayed" {
-  replay = Match { ..outcome(cargo(5), cargo(7)), play: 2 }
-  scouted = `{"scout": "Ana", "match": 1, "play": 1, "robot": 2, "tasks": {"cargo": 3}},`
-    + `{"scout": "Ana", "match": 1, "play": 1, "robot": 3, "tasks": {"cargo": 3}}`
+  replay = Match { ..duel(5, 7), play: 2 }
+  scouted = [2, 3].map(robot => Note { ..note("Ana", 1, robot, 3), play: 1 })
   with_servers(() => {
-    report = run_in_any_order([schedule(3), four_to_six(), replay], scouted).stdout
+    serve(in_any_order([schedule(1, [[1], [3]]), duel(4, 6), replay]), scouted)
+    report = run_command(usual_command).stdout
     expect report.lines()[1]
       .ends_with("Not used: 1 to check, 1 on replaced plays, 0 awaiting a score.")
     expect report.ends_with(
@@ -396,19 +395,12 @@ test "the score says who was in a play that was later replayed" {
 
 // ## Picking day
 
-fn serve(take matches: List<Match>, scouted: Str = "") {
-  published = Published { tasks: ["cargo", "climb"], results: matches }
-  set_peer_behavior("results", Behavior { body: json.encode(published) })
-  set_peer_behavior("scouting", Behavior { body: "\{\"notes\": [{scouted}]}" })
-}
+// Has a server answer with this text, which needn't make sense.
+fn send(server: Str, body: Str) { set_peer_behavior(server, Behavior { body }) }
 
-// Each robot has played once, and alone.
-fn event_a() -> List<Match> {
-  [
-    first_play(1, [scored([1], 20, 0), scored([2], 4, 20)]),
-    first_play(2, [scored([3], 0, 10), scored([4], 16, 1)]),
-    first_play(3, [scored([5], 20, 4), scored([6], 8, 2)]),
-  ]
+fn serve(published: Published, scouted: [Note] = []) {
+  send("results", json.encode(published))
+  send("scouting", "\{\"notes\": {json.encode(copy scouted)}}")
 }
 
 fn report_with(options: Str) -> Text {
@@ -434,7 +426,7 @@ fn robots_to_watch(printed: Str) -> List<Int> {
 
 test "skipped robots make room on the shortlist for the next best" {
   with_servers(() => {
-    serve(event_a())
+    serve(solo_robots())
     printed = report_with("--top 2 --skip 2,5")
     expect lines_under("Partners for 1", printed) == [
       "Rank Robot Fit Evidence cargo climb",
@@ -450,7 +442,7 @@ test "skipped robots make room on the shortlist for the next best" {
 
 test "if every other robot is skipped, the shortlist says that none is free" {
   with_servers(() => {
-    serve(event_a())
+    serve(solo_robots())
     expect lines_under("Partners for 1", report_with("--skip 2,3,4,5,6"))
       == ["No free robot's share is known."]
   })
@@ -458,7 +450,7 @@ test "if every other robot is skipped, the shortlist says that none is free" {
 
 test "rival groups are added up, and their robots aren't free" {
   with_servers(() => {
-    serve(event_a())
+    serve(solo_robots())
     printed = report_with("--rival 2,3 --rival 4,5 --skip 6")
     expect printed.contains("""
 
@@ -479,7 +471,7 @@ test "rival groups are added up, and their robots aren't free" {
 
 test "the weights complement our whole group" {
   with_servers(() => {
-    serve(event_a())
+    serve(solo_robots())
     printed = report_with("--with 2")
     expect lines_under("Partners for 1 and 2", printed) == [
       "Rank Robot Fit Evidence cargo climb",
@@ -496,7 +488,7 @@ test "the weights complement our whole group" {
 
 test "rivals and skipped robots change no fit, and a skipped partner is still watched" {
   with_servers(() => {
-    serve(event_a())
+    serve(solo_robots())
     printed = report_with("--with 2 --rival 6,5 --skip 3,5,2")
     expect lines_under("Partners for 1 and 2", printed) == [
       "Rank Robot Fit Evidence cargo climb",
@@ -512,7 +504,7 @@ test "rivals and skipped robots change no fit, and a skipped partner is still wa
 
 test "our group is named with our robot first, and then as given" {
   with_servers(() => {
-    serve(event_a())
+    serve(solo_robots())
     printed = run_command("spring --with 6,2 --team 4 --with 3").stdout
     expect printed.contains("\nPartners for 4, 6, 2 and 3\n")
     expect lines_under("Groups so far", printed)
@@ -520,21 +512,9 @@ test "our group is named with our robot first, and then as given" {
   })
 }
 
-// Robots 1 and 2 have only played together, and so have 3 and 4. Robots 7 and 8 haven't played.
-fn event_b() -> List<Match> {
-  [
-    first_play(1, [scored([1, 2], 10, 6), scored([3, 4], 20, 2)]),
-    first_play(2, [scored([1, 2], 14, 6), scored([3, 4], 22, 4)]),
-    first_play(3, [scored([5], 9, 3), scored([6], 6, 1)]),
-    first_play(4, [Group { robots: [7] }, Group { robots: [8] }]),
-  ]
-}
-
-const note_on_ours = `{"scout": "Ana", "match": 1, "robot": 1, "tasks": {"cargo": 4}}`
-
 test "a group's share is known though its robots are inseparable" {
   with_servers(() => {
-    serve(event_b())
+    serve(climbing_pairs())
     printed = report_with("--with 2 --rival 3,4 --rival 7,8")
     expect lines_under("Partners for 1 and 2", printed) == [
       "Rank Robot Fit Evidence cargo climb",
@@ -556,7 +536,7 @@ test "a group's share is known though its robots are inseparable" {
 
 test "a group's margin allows for its robots having played together" {
   with_servers(() => {
-    serve(event_b(), note_on_ours)
+    serve(climbing_pairs(), [note("Ana", 1, 1, cargo: 4)])
     printed = report_with("--with 2 --rival 3,5")
     expect lines_under("Partners for 1 and 2", printed) == [
       "Rank Robot Fit Evidence cargo climb",
@@ -575,7 +555,7 @@ test "a group's margin allows for its robots having played together" {
 
 test "a task in which our group's share is unknown counts for 75%, and isn't in its total" {
   with_servers(() => {
-    serve(event_b(), note_on_ours)
+    serve(climbing_pairs(), [note("Ana", 1, 1, cargo: 4)])
     printed = report_with("--with 5")
     expect lines_under("Partners for 1 and 5", printed) == [
       "Rank Robot Fit Evidence cargo climb",
@@ -629,7 +609,7 @@ test "of the robots that aren't at the event, ours is named, or else the lowest"
     ("--team 1 --skip 90 --rival 9,3", 9),
   )
   with_servers(() => {
-    serve(event_a())
+    serve(solo_robots())
     expect run_command("spring {options}") == CommandResult {
       exit_code: 1,
       stderr: "real-share: robot {named} isn't in any match of this event\n",
@@ -639,13 +619,10 @@ test "of the robots that aren't at the event, ours is named, or else the lowest"
 
 // ## Moving notes
 
-const demo_results: Str = embed "../demo/events/spring/results"
-const demo_notes: Str = embed "../demo/events/spring/notes"
-
 test "the demo event's two slips are put right" {
   with_servers(() => {
-    set_peer_behavior("results", Behavior { body: demo_results })
-    set_peer_behavior("scouting", Behavior { body: demo_notes })
+    send("results", demo_results)
+    send("scouting", demo_notes)
     printed =
       run_command("spring --team 254 --top 4 --move 2:1687=2:1678 --move 9:1678=8:1678").stdout
     expect printed.lines()[1..3] == [
@@ -661,25 +638,6 @@ test "the demo event's two slips are put right" {
   })
 }
 
-// The only task is cargo. Robots 1 and 2 have only played together, and so have 3 and 4.
-fn event_c(more_matches: [Match] = []) -> Published {
-  matches: List<Match> = [
-    first_play(1, [on_cargo([1, 2], 10), on_cargo([3, 4], 20)]),
-    first_play(2, [on_cargo([1, 2], 14), on_cargo([3, 4], 22)]),
-    first_play(3, [on_cargo([5], 9), on_cargo([6], 6)]),
-  ]
-  Published { tasks: ["cargo"], results: matches + more_matches }
-}
-
-fn serve_event_c(scouted: [Note], more_matches: [Match] = []) {
-  set_peer_behavior("results", Behavior { body: json.encode(event_c(more_matches)) })
-  set_peer_behavior("scouting", Behavior { body: "\{\"notes\": {json.encode(copy scouted)}}" })
-}
-
-fn on_cargo(take robots: List<Robot>, points: Points) -> Group {
-  Group { robots, score: cargo(points) }
-}
-
 // Each row has a robot, its matches played and watched, and its cargo.
 fn share_rows(printed: Str) -> List<Text> {
   lines = from_the_shares_on(printed).cut_text("\n\n").0.lines()
@@ -692,7 +650,7 @@ fn with_third_line(line: Str, printed: Str) -> Text {
 
 test "a moved note is used" {
   with_servers(() => {
-    serve_event_c([note("Ana", 1, 21, 4)])
+    serve(cargo_pairs(), [note("Ana", 1, 21, 4)])
     printed = report_with("--move 1:21=1:1")
     expect printed.lines()[2] == "1 note moved."
     expect share_rows(printed)[..2] == ["1 2 1 4.0 ±2.2", "2 2 0 8.0 ±2.7"]
@@ -702,12 +660,12 @@ test "a moved note is used" {
 
 test "moves go by what the scout wrote, in any order" {
   with_servers(() => {
-    serve_event_c([note("Ana", 1, 1, 7), note("Bo", 1, 2, 3)])
+    serve(cargo_pairs(), [note("Ana", 1, 1, 7), note("Bo", 1, 2, 3)])
     swapped = report_with("--move 1:1=1:2 --move 1:2=1:1")
     expect swapped.lines()[2] == "2 notes moved."
     expect share_rows(swapped)[..2] == ["1 2 1 3.8 ±1.5", "2 2 1 7.8 ±1.5"]
 
-    serve_event_c([note("Ana", 3, 1, 3), note("Bo", 1, 1, 7)])
+    serve(cargo_pairs(), [note("Ana", 3, 1, 3), note("Bo", 1, 1, 7)])
     expect report_with("--move 3:1=1:1 --move 1:1=1:2") == swapped
     expect report_with("--move 1:1=1:2 --move 3:1=1:1") == swapped
   })
@@ -715,7 +673,7 @@ test "moves go by what the scout wrote, in any order" {
 
 test "moved notes join an appearance, and can conflict there" {
   with_servers(() => {
-    serve_event_c([note("Ana", 1, 1, 2), note("Bo", 1, 21, 9), note("Cy", 1, 21, 4)])
+    serve(cargo_pairs(), [note("Ana", 1, 1, 2), note("Bo", 1, 21, 9), note("Cy", 1, 21, 4)])
     printed = report_with("--move 1:21=1:1")
     expect printed.lines()[1].starts_with("3 notes used, of 1 appearance.")
     expect printed.lines()[2] == "2 notes moved."
@@ -728,14 +686,14 @@ test "moved notes join an appearance, and can conflict there" {
 test "a moved note keeps its place, so a scout's later figure is still their vote" {
   (first, last) = each((21, 1), (1, 21))
   with_servers(() => {
-    serve_event_c([note("Ana", 1, first, 2), note("Ana", 1, last, 4)])
+    serve(cargo_pairs(), [note("Ana", 1, first, 2), note("Ana", 1, last, 4)])
     expect share_rows(report_with("--move 1:21=1:1"))[0] == "1 2 1 4.0 ±2.2"
   })
 }
 
 test "a move that finds no note only adds its line" {
   with_servers(() => {
-    serve_event_c([note("Ana", 1, 21, 4)])
+    serve(cargo_pairs(), [note("Ana", 1, 21, 4)])
     plain = report_with("")
     expect plain.contains("Match 1, robot 21, by Ana") and not plain.contains("moved")
     expect report_with("--move 2:21=2:1") == with_third_line("0 notes moved.", plain)
@@ -746,14 +704,18 @@ test "a move that finds no note only adds its line" {
 
 test "a note that can't be read isn't moved" {
   with_servers(() => {
-    serve(event_b(), `{"scout": "Ana", "match": 1, "robot": 21, "tasks": {"cargo": -4}}`)
+    send("results", json.encode(climbing_pairs()))
+    send(
+      "scouting",
+      `{"notes": [{"scout": "Ana", "match": 1, "robot": 21, "tasks": {"cargo": -4}}]}`,
+    )
     expect report_with("--move 1:21=1:1") == with_third_line("0 notes moved.", report_with(""))
   })
 }
 
 test "a moved note with no points is listed like any other, and isn't taken for zero" {
   with_servers(() => {
-    serve_event_c([note("Ana", 1, 21), note("Bo", 1, 2)])
+    serve(cargo_pairs(), [note("Ana", 1, 21), note("Bo", 1, 2)])
     printed = report_with("--move 1:21=1:1")
     expect printed.lines()[1].starts_with("0 notes used, of 0 appearances. Not used: 2 to check,")
     expect share_rows(printed)[..2] == ["1 2 0 inseparable", "2 2 0 inseparable"]
@@ -768,13 +730,7 @@ test "moving an empty note doesn't hide thin evidence" {
   matches =
     List.filled_by(3, i => first_play(i + 1, [on_cargo([1], 5), on_cargo([2], Points(9 + i))]))
   with_servers(() => {
-    published = Published { tasks: ["cargo"], results: matches }
-    set_peer_behavior("results", Behavior { body: json.encode(published) })
-    set_peer_behavior("scouting", Behavior {
-      body: `{"notes": [{"scout": "Ana", "match": 1, "robot": 2, "tasks": {"cargo": 9}},`
-        + `{"scout": "Bo", "match": 2, "robot": 22, "tasks": {}}]}`,
-    })
-
+    serve(cargo_only(matches), [note("Ana", 1, 2, 9), Note { ..note("Bo", 2, 22), tasks: Map() }])
     printed = report_with("--move 2:22=2:2")
     expect printed.lines()[1..3] == [
       "1 note used, of 1 appearance. "
@@ -822,7 +778,7 @@ test "a moved note that the results rule out changes no share, and we're told of
     ),
   )
   with_servers(() => {
-    serve_event_c([Note { ..note("Ana", 1, 21, 7), play }], replay_and_schedule())
+    serve(cargo_pairs(replay_and_schedule()), [Note { ..note("Ana", 1, 21, 7), play }])
     printed = report_with("--move 1:21={to}")
     expect printed.lines()[1].starts_with("0 notes used, of 0 appearances. Not used: 1 to check,")
     expect printed.lines()[2] == "1 note moved."
@@ -837,7 +793,7 @@ test "a note that's moved to a replaced play or an unscored match is only counte
     ("5:7", "0 on replaced plays, 1 awaiting a score."),
   )
   with_servers(() => {
-    serve_event_c([Note { ..note("Ana", 1, 21, 7), play: 1 }], replay_and_schedule())
+    serve(cargo_pairs(replay_and_schedule()), [Note { ..note("Ana", 1, 21, 7), play: 1 }])
     printed = report_with("--move 1:21={to}")
     expect printed.lines()[1..3]
       == ["0 notes used, of 0 appearances. Not used: 0 to check, {counts}", "1 note moved."]
@@ -848,7 +804,7 @@ test "a note that's moved to a replaced play or an unscored match is only counte
 
 test "a note that names the replay can be moved to it" {
   with_servers(() => {
-    serve_event_c([Note { ..note("Ana", 1, 21, 7), play: 2 }], replay_and_schedule())
+    serve(cargo_pairs(replay_and_schedule()), [Note { ..note("Ana", 1, 21, 7), play: 2 }])
     expect report_with("--move 1:21=4:3").lines()[1].starts_with("1 note used, of 1 appearance.")
   })
 }
@@ -893,16 +849,12 @@ test "a FROM that's given twice is a wrong option" {
 
 // ## Matches with no score
 
-fn scheduled(number: MatchNumber, groups: [List<Robot>]) -> Match {
-  first_play(number, groups.map(robots => Group { robots }))
-}
-
 test "a final that isn't filled in yet leaves the report as it was" {
-  final = each(scheduled(4, [[], []]), scheduled(4, []))
+  final = each(schedule(4, [[], []]), schedule(4, []))
   with_servers(() => {
-    serve_event_c([])
+    serve(cargo_pairs())
     without = report_with("")
-    serve_event_c([], [final])
+    serve(cargo_pairs([final]))
     expect report_with("") == without
   })
 }
@@ -910,11 +862,11 @@ test "a final that isn't filled in yet leaves the report as it was" {
 test "a score for an empty group is refused, and so is a schedule that has a robot twice" {
   (final, defect) = each(
     (first_play(4, [on_cargo([3, 5], 9), on_cargo([], 0)]), "has a group with no robots"),
-    (scheduled(4, [[3, 5], [3]]), "lists a robot twice"),
-    (scheduled(4, [[3, 3], []]), "lists a robot twice"),
+    (schedule(4, [[3, 5], [3]]), "lists a robot twice"),
+    (schedule(4, [[3, 3], []]), "lists a robot twice"),
   )
   with_servers(() => {
-    serve_event_c([], [final])
+    serve(cargo_pairs([final]))
     expect run_command(usual_command) == CommandResult {
       exit_code: 1,
       stderr: "real-share: the results can't be used: match 4 {defect}\n",
@@ -924,7 +876,7 @@ test "a score for an empty group is refused, and so is a schedule that has a rob
 
 test "a final that's partly filled in is scheduled for the robots that it lists" {
   with_servers(() => {
-    serve_event_c([note("Ana", 4, 5, 4), note("Bo", 4, 6, 4)], [scheduled(4, [[3, 5], []])])
+    serve(cargo_pairs([schedule(4, [[3, 5], []])]), [note("Ana", 4, 5, 4), note("Bo", 4, 6, 4)])
     printed = report_with("")
     expect printed.lines()[1]
       == "0 notes used, of 0 appearances. "
@@ -935,28 +887,12 @@ test "a final that's partly filled in is scheduled for the robots that it lists"
   })
 }
 
-fn without_scores(listing: Match) -> Match {
-  Match { ..listing, groups: listing.groups.map(group => Group { robots: group.robots }) }
-}
-
-fn serve_without_scores(published: Published, numbers: [MatchNumber]) {
-  listings = published.results.map(listing => if numbers.has(listing.number) {
-    without_scores(listing)
-  } else {
-    listing
-  })
-
-  set_peer_behavior("results", Behavior {
-    body: json.encode(Published { ..published, results: listings }),
-  })
-}
-
 fn watch_lines(printed: Str) -> List<Text> { lines_under("Worth watching again", printed) else [] }
 
 test "scouts are sent to the next match that isn't overdue, and told of the one that is" {
   with_servers(() => {
-    serve_without_scores(json.decode<Published>(demo_results), [2])
-    set_peer_behavior("scouting", Behavior { body: demo_notes })
+    send("results", json.encode(without_scores(json.decode<Published>(demo_results), [2])))
+    send("scouting", demo_notes)
     lines = watch_lines(run_command("spring --team 254 --top 4").stdout)
     expect lines[0] == "1678 (next in match 14; match 2 has no score): no usable notes"
     for robot in [7101, 7102] {
@@ -967,8 +903,7 @@ test "scouts are sent to the next match that isn't overdue, and told of the one 
 
 test "a match is only overdue once a higher one has a score" {
   with_servers(() => {
-    set_peer_behavior("scouting", Behavior { body: `{"notes": []}` })
-    serve_without_scores(event_c(), [1, 2])
+    serve(without_scores(cargo_pairs(), [1, 2]))
     expect watch_lines(report_with("")).sorted() == [
       "1 (match 1 has no score): hasn't played",
       "2 (match 1 has no score): hasn't played",
@@ -978,7 +913,7 @@ test "a match is only overdue once a higher one has a score" {
       "6 (no match scheduled): played only 1 match; no usable notes",
     ]
 
-    serve_without_scores(event_c(), [1, 2, 3])
+    serve(without_scores(cargo_pairs(), [1, 2, 3]))
     expect watch_lines(report_with("")) == [
       "1 (next in match 1): hasn't played",
       "2 (next in match 1): hasn't played",
@@ -993,7 +928,7 @@ test "a match is only overdue once a higher one has a score" {
 // ## Scouts' names
 
 fn shares_after_a_correction(first_name: Str, second_name: Str) -> List<Text> {
-  serve_event_c([note(first_name, 1, 1, 7), note(second_name, 1, 1, 4)])
+  serve(cargo_pairs(), [note(first_name, 1, 1, 7), note(second_name, 1, 1, 4)])
   share_rows(report_with(""))[..2].map(row => row.words().list()[3..].join(" "))
 }
 
@@ -1035,7 +970,7 @@ test "a null in place of a list is named" {
     ),
   )
   with_servers(() => {
-    set_peer_behavior(peer, Behavior { body })
+    send(peer, body)
     expect_not_fetched(message)
   })
 }
