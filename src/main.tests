@@ -8,6 +8,10 @@ import web
 import ./notes { Note }
 import ./results { Group, Match, MatchNumber, Play, Points, Score }
 import ./samples { first_play, note, scored }
+import ./scenes/helpers {
+  expect_wrong_option, from_the_shares_on, lines_under, report_with, robots_to_watch, send, serve,
+  share_rows, usual_command, watch_lines,
+}
 import ./scenes/events {
   cargo_and_climb, cargo_only, cargo_pairs, climbing_pairs, demo_notes, demo_results, on_cargo,
   schedule, solo_robots, without_scores,
@@ -34,15 +38,13 @@ Servers is Peers {
 
 with Peers = Servers {}
 
-fn with_servers(scene: fn()) {
+pub fn with_servers(scene: fn()) {
   variables: [Str] = [
     "RESULTS_URL={peer_address("results")}",
     "SCOUTING_URL={peer_address("scouting")}",
   ]
   scenarios.run(main, autostart: false, settings: variables, scene)
 }
-
-const usual_command = "spring --team 1"
 
 test "the whole report" {
   with_servers(() => {
@@ -178,15 +180,7 @@ test "a fit that leaves out a task isn't shown as a lower bound" {
 
 test "an event code that can't go in an address is a wrong option" {
   code = each(`""`, ".", "..", "a/../b", "%2e%2e", "%2E", ".%2e", "a%00", "%c0%ae")
-  with_servers(() => {
-    since = checkpoint()
-    expect run_command("{code} --team 1") == CommandResult {
-      exit_code: 2,
-      stderr: "real-share: EVENT: isn't a valid event code (see --help)\n",
-    }
-
-    expect since.outgoing_calls("").is_empty()
-  })
+  expect_wrong_option("{code} --team 1", "EVENT: isn't a valid event code (see --help)")
 }
 
 test "an odd event code that can be sent is sent as it is" {
@@ -395,35 +389,6 @@ test "the score says who was in a play that was later replayed" {
 
 // ## Picking day
 
-// Has a server answer with this text, which needn't make sense.
-fn send(server: Str, body: Str) { set_peer_behavior(server, Behavior { body }) }
-
-fn serve(published: Published, scouted: [Note] = []) {
-  send("results", json.encode(published))
-  send("scouting", "\{\"notes\": {json.encode(copy scouted)}}")
-}
-
-fn report_with(options: Str) -> Text {
-  result = run_command("{usual_command} {options}")
-  expect result.exit_code == 0 and result.stderr == ""
-  result.stdout
-}
-
-// Returns a section's lines with single spaces, or none if the report doesn't have it.
-fn lines_under(title: Str, printed: Str) -> List<Text>? {
-  section = try printed.cut_text("\n{title}\n").1
-  section.cut_text("\n\n").0.lines().map(line => line.words().list().join(" "))
-}
-
-fn from_the_shares_on(printed: Str) -> Text {
-  printed.cut_text("\nEach robot's points").1 else panic("every report has the shares")
-}
-
-fn robots_to_watch(printed: Str) -> List<Int> {
-  lines = lines_under("Worth watching again", printed) else return []
-  lines.map(line => line.cut(' ').0.to_int() else panic("each line begins with a robot"))
-}
-
 test "skipped robots make room on the shortlist for the next best" {
   with_servers(() => {
     serve(solo_robots())
@@ -548,8 +513,7 @@ test "a group's margin allows for its robots having played together" {
       "1,2 18.0 ±1.7 12.0 ±1.6 6.0 ±0.7",
       "3,5 - inseparable inseparable",
     ]
-    expect from_the_shares_on(printed).lines()[2..4].map(line => line.words().list().join(" "))
-      == ["1 2 1 4.0 ±2.2 inseparable", "2 2 0 8.0 ±2.7 inseparable"]
+    expect share_rows(printed)[..2] == ["1 2 1 4.0 ±2.2 inseparable", "2 2 0 8.0 ±2.7 inseparable"]
   })
 }
 
@@ -578,26 +542,16 @@ test "a robot that's in groups twice is a wrong option, and the lowest is named"
     ("--rival 3,3", 3),
     ("--rival 5,4,90 --rival 90,5,4", 4),
   )
-  with_servers(() => {
-    since = checkpoint()
-    expect run_command("{usual_command} {options}")
-      == CommandResult { exit_code: 2, stderr: "real-share: robot {named} is in a group twice\n" }
-    expect since.outgoing_calls("").is_empty()
-  })
+  expect_wrong_option("{usual_command} {options}", "robot {named} is in a group twice")
 }
 
 test "a malformed or empty list is a wrong option" {
   option = each("--with", "--rival", "--skip")
   list = each("2,,3", "2,", ",2", "0", "2,-3", `""`, `"2, 3"`, "2;3", "two", "99999999999999999999")
-  with_servers(() => {
-    since = checkpoint()
-    expect run_command("{usual_command} {option} {list}") == CommandResult {
-      exit_code: 2,
-      stderr: "real-share: {option} must be robot numbers joined by commas (see --help)\n",
-    }
-
-    expect since.outgoing_calls("").is_empty()
-  })
+  expect_wrong_option(
+    "{usual_command} {option} {list}",
+    "{option} must be robot numbers joined by commas (see --help)",
+  )
 }
 
 test "of the robots that aren't at the event, ours is named, or else the lowest" {
@@ -636,12 +590,6 @@ test "the demo event's two slips are put right" {
     expect robots_to_watch(printed) == [7101, 7102]
     expect not printed.contains("Notes to check")
   })
-}
-
-// Each row has a robot, its matches played and watched, and its cargo.
-fn share_rows(printed: Str) -> List<Text> {
-  lines = from_the_shares_on(printed).cut_text("\n\n").0.lines()
-  lines[2..].map(line => line.words().list().join(" "))
 }
 
 fn with_third_line(line: Str, printed: Str) -> Text {
@@ -809,15 +757,6 @@ test "a note that names the replay can be moved to it" {
   })
 }
 
-fn expect_wrong_option(options: Str, message: Str) {
-  with_servers(() => {
-    since = checkpoint()
-    expect run_command("{usual_command} {options}")
-      == CommandResult { exit_code: 2, stderr: "real-share: {message}\n" }
-    expect since.outgoing_calls("").is_empty()
-  })
-}
-
 test "a malformed move is a wrong option" {
   move = each(
     "1:21",
@@ -834,17 +773,23 @@ test "a malformed move is a wrong option" {
     "1:21=1:1,1:2=1:3",
     "1:21=1:99999999999999999999",
   )
-  expect_wrong_option("--move {move}", "--move must be MATCH:ROBOT=MATCH:ROBOT (see --help)")
+  expect_wrong_option(
+    "{usual_command} --move {move}",
+    "--move must be MATCH:ROBOT=MATCH:ROBOT (see --help)",
+  )
 }
 
 test "a move whose TO is its FROM is a wrong option" {
   to = each("1:21", "01:+21")
-  expect_wrong_option("--move 1:21={to}", "--move: TO is the same as FROM (see --help)")
+  expect_wrong_option(
+    "{usual_command} --move 1:21={to}",
+    "--move: TO is the same as FROM (see --help)",
+  )
 }
 
 test "a FROM that's given twice is a wrong option" {
   second = each("1:21=1:2", "1:21=1:1", "+1:021=1:2 --no-notes")
-  expect_wrong_option("--move 1:21=1:1 --move {second}", "1:21 is moved twice")
+  expect_wrong_option("{usual_command} --move 1:21=1:1 --move {second}", "1:21 is moved twice")
 }
 
 // ## Matches with no score
@@ -886,8 +831,6 @@ test "a final that's partly filled in is scheduled for the robots that it lists"
       == ["Match 4, robot 6, by Bo: that robot isn't in that match. Was it match 3?"]
   })
 }
-
-fn watch_lines(printed: Str) -> List<Text> { lines_under("Worth watching again", printed) else [] }
 
 test "scouts are sent to the next match that isn't overdue, and told of the one that is" {
   with_servers(() => {
