@@ -20,9 +20,9 @@ import ./scenes/events {
 with scenarios
 
 // Match 1 was replayed, match 2 was corrected, and robots 7 and 8 have only played together.
-const results_json: Str = embed "../test/spring-results.json"
-const notes_json: Str = embed "../test/spring-notes.json"
-const usual_report: Str = embed "../test/spring-report.txt"
+pub const results_json: Str = embed "../test/spring-results.json"
+pub const notes_json: Str = embed "../test/spring-notes.json"
+pub const usual_report: Str = embed "../test/spring-report.txt"
 
 shared type Servers {}
 
@@ -36,14 +36,14 @@ Servers is Peers {
   }
 }
 
-with Peers = Servers {}
-
 pub fn with_servers(scene: fn()) {
   variables: [Str] = [
     "RESULTS_URL={peer_address("results")}",
     "SCOUTING_URL={peer_address("scouting")}",
   ]
-  scenarios.run(main, autostart: false, settings: variables, scene)
+  with Peers = Servers {} {
+    scenarios.run(main, autostart: false, settings: variables, scene)
+  }
 }
 
 test "the whole report" {
@@ -67,81 +67,10 @@ test "whatever fails, the report is whole or the command says why it isn't" {
   })
 }
 
-test "a server that keeps failing is tried three times" {
-  with_servers(() => {
-    set_peer("results", :status(503))
-    since = checkpoint()
-    result = run_command(usual_command)
-    expect result.exit_code == 3 and result.stdout == ""
-    expect result.stderr.contains("can't get the results")
-    expect since.outgoing_calls("GET /events/spring/results").size == 3
-  })
-}
-
-test "results that can't be read or used give no report" {
-  with_servers(() => {
-    send("results", results_json.replace("24", "-24"))
-    expect run_command(usual_command) == CommandResult {
-      exit_code: 3,
-      stderr: "real-share: can't get the results: results[0].groups[0].score.tasks.*, line 3: "
-        + "the response isn't the expected JSON: must be 0 to 4294967295\n",
-    }
-
-    send("results", results_json.replace("[7, 9]", "[7, 7]"))
-    expect run_command(usual_command) == CommandResult {
-      exit_code: 1,
-      stderr: "real-share: the results can't be used: match 4 lists a robot twice\n",
-    }
-  })
-}
-
 test "a missing setting is named" {
   scenarios.run(main, autostart: false, () => {
     expect run_command(usual_command)
       == CommandResult { exit_code: 2, stderr: "real-share: RESULTS_URL isn't set\n" }
-  })
-}
-
-test "a server's text can't control the terminal" {
-  with_servers(() => {
-    send("results", results_json.replace("cargo", `\u001b[2J`))
-    send("scouting", notes_json.replace("Bo", `\u001b[2J`))
-    result = run_command(usual_command)
-    expect result.exit_code == 0 and not result.stdout.bytes.has(27)
-  })
-}
-
-test "without the scouting server there's no report, unless the user asks to do without" {
-  with_servers(() => {
-    set_peer("scouting", :down)
-    refused = run_command(usual_command)
-    expect refused.exit_code == 3 and refused.stdout == "" and refused.stderr.contains("--no-notes")
-
-    result = run_command("{usual_command} --no-notes")
-    expect result.exit_code == 0 and result.stdout.contains("\n0 notes used")
-  })
-}
-
-test "each token goes to its own server, and isn't printed" {
-  with_servers(() => {
-    since = checkpoint()
-    result = run_command("RESULTS_TOKEN=first-key SCOUTING_TOKEN=second-key {usual_command}")
-    expect result == CommandResult { stdout: usual_report }
-    keys_sent = ["results", "notes"].map(path => {
-      call = since.outgoing_calls("GET /events/spring/{path}")[0]
-      (call.contains("Bearer first-key"), call.contains("Bearer second-key"))
-    })
-
-    expect keys_sent == [(true, false), (false, true)]
-  })
-}
-
-test "a team that isn't at the event is refused" {
-  with_servers(() => {
-    expect run_command("spring --team 55") == CommandResult {
-      exit_code: 1,
-      stderr: "real-share: robot 55 isn't in any match of this event\n",
-    }
   })
 }
 
@@ -151,16 +80,6 @@ test "before any match is scored, nobody is ranked" {
     result = run_command(usual_command)
     expect result.exit_code == 0
     expect result.stdout.contains("Partners for 1\n  No other robot's share is known yet.\n")
-  })
-}
-
-test "a mistyped event is blamed on the results, even if the scouting server says so first" {
-  with_servers(() => {
-    set_peer("results", :slow(1s))
-    expect run_command("sprung --team 1") == CommandResult {
-      exit_code: 3,
-      stderr: "real-share: can't get the results: the peer refused it: 404\n",
-    }
   })
 }
 
@@ -175,20 +94,6 @@ test "a fit that leaves out a task isn't shown as a lower bound" {
     report = run_command(usual_command).stdout
     expect report.contains("  cargo: 7 and 8 (-10.0 between them)\n")
     expect not report.contains("at least")
-  })
-}
-
-test "an event code that can't go in an address is a wrong option" {
-  code = each(`""`, ".", "..", "a/../b", "%2e%2e", "%2E", ".%2e", "a%00", "%c0%ae")
-  expect_wrong_option("{code} --team 1", "EVENT: isn't a valid event code (see --help)")
-}
-
-test "an odd event code that can be sent is sent as it is" {
-  (code, sent) = each(("a%2fb", "a%252fb"), ("/a//b/", "%2Fa%2F%2Fb%2F"), ("~~a", "~~a"))
-  with_servers(() => {
-    since = checkpoint()
-    _ = run_command("{code} --team 1")
-    expect since.outgoing_calls("GET /events/{sent}/results").size == 1
   })
 }
 
@@ -251,16 +156,6 @@ test "a note that can't be read is reported, and the ones around it are still us
     expect result.exit_code == 0
     expect result.stdout.contains("\n2 notes used, of 1 appearance. Not used: 1 to check,")
     expect result.stdout.contains("  Note 2 in the list can't be read: {reason}.\n")
-  })
-}
-
-test "the scouting server is tried three times too" {
-  with_servers(() => {
-    set_peer("scouting", :status(each(429, 500, 502, 503, 504)))
-    since = checkpoint()
-    result = run_command(usual_command)
-    expect result.exit_code == 3 and result.stdout == ""
-    expect since.outgoing_calls("GET /events/spring/notes").size == 3
   })
 }
 
@@ -386,8 +281,6 @@ test "the score says who was in a play that was later replayed" {
     )
   })
 }
-
-// ## Picking day
 
 test "skipped robots make room on the shortlist for the next best" {
   with_servers(() => {
@@ -532,46 +425,6 @@ test "a task in which our group's share is unknown counts for 75%, and isn't in 
       == ["Group Total cargo climb", "1,5 partial 13.0 ±3.2 13.0 ±3.2 inseparable"]
   })
 }
-
-test "a robot that's in groups twice is a wrong option, and the lowest is named" {
-  (options, named) = each(
-    ("--with 2 --rival 3,2", 2),
-    ("--with 1", 1),
-    ("--with 2 --with 2", 2),
-    ("--rival 1", 1),
-    ("--rival 3,3", 3),
-    ("--rival 5,4,90 --rival 90,5,4", 4),
-  )
-  expect_wrong_option("{usual_command} {options}", "robot {named} is in a group twice")
-}
-
-test "a malformed or empty list is a wrong option" {
-  option = each("--with", "--rival", "--skip")
-  list = each("2,,3", "2,", ",2", "0", "2,-3", `""`, `"2, 3"`, "2;3", "two", "99999999999999999999")
-  expect_wrong_option(
-    "{usual_command} {option} {list}",
-    "{option} must be robot numbers joined by commas (see --help)",
-  )
-}
-
-test "of the robots that aren't at the event, ours is named, or else the lowest" {
-  (options, named) = each(
-    ("--team 1 --skip 90,3 --skip 9", 9),
-    ("--team 55 --with 9", 55),
-    ("--team 1 --with 9,8", 8),
-    ("--team 55 --skip 9", 55),
-    ("--team 1 --skip 90 --rival 9,3", 9),
-  )
-  with_servers(() => {
-    serve(solo_robots())
-    expect run_command("spring {options}") == CommandResult {
-      exit_code: 1,
-      stderr: "real-share: robot {named} isn't in any match of this event\n",
-    }
-  })
-}
-
-// ## Moving notes
 
 test "the demo event's two slips are put right" {
   with_servers(() => {
@@ -757,43 +610,6 @@ test "a note that names the replay can be moved to it" {
   })
 }
 
-test "a malformed move is a wrong option" {
-  move = each(
-    "1:21",
-    "1:21=1",
-    "1:0=1:1",
-    "1:21=1:1=1:2",
-    "1:21=0:1",
-    "1:21=1:-1",
-    "1:2:3=1:1",
-    ":21=1:1",
-    "1:21=",
-    `""`,
-    `"1:21 = 1:1"`,
-    "1:21=1:1,1:2=1:3",
-    "1:21=1:99999999999999999999",
-  )
-  expect_wrong_option(
-    "{usual_command} --move {move}",
-    "--move must be MATCH:ROBOT=MATCH:ROBOT (see --help)",
-  )
-}
-
-test "a move whose TO is its FROM is a wrong option" {
-  to = each("1:21", "01:+21")
-  expect_wrong_option(
-    "{usual_command} --move 1:21={to}",
-    "--move: TO is the same as FROM (see --help)",
-  )
-}
-
-test "a FROM that's given twice is a wrong option" {
-  second = each("1:21=1:2", "1:21=1:1", "+1:021=1:2 --no-notes")
-  expect_wrong_option("{usual_command} --move 1:21=1:1 --move {second}", "1:21 is moved twice")
-}
-
-// ## Matches with no score
-
 test "a final that isn't filled in yet leaves the report as it was" {
   final = each(schedule(4, [[], []]), schedule(4, []))
   with_servers(() => {
@@ -868,8 +684,6 @@ test "a match is only overdue once a higher one has a score" {
   })
 }
 
-// ## Scouts' names
-
 fn shares_after_a_correction(first_name: Str, second_name: Str) -> List<Text> {
   serve(cargo_pairs(), [note(first_name, 1, 1, 7), note(second_name, 1, 1, 4)])
   share_rows(report_with(""))[..2].map(row => row.words().list()[3..].join(" "))
@@ -885,68 +699,5 @@ test "a scout who types their name in another case still has one vote" {
 test "an accent makes another scout" {
   with_servers(() => {
     expect shares_after_a_correction("Zoë", "Zoe") == ["5.5 ±2.2", "6.5 ±2.7"]
-  })
-}
-
-// ## Messages
-
-const try_without_notes = ". To do without, pass --no-notes"
-
-fn expect_not_fetched(message: Str) {
-  expect run_command(usual_command)
-    == CommandResult { exit_code: 3, stderr: "real-share: can't get the {message}\n" }
-}
-
-test "a null in place of a list is named" {
-  (peer, body, message) = each<(Str, Text, Text)>(
-    ("scouting", `{"notes": null}`, "notes: notes is null{try_without_notes}"),
-    ("results", `{"tasks": ["cargo"], "results": null}`, "results: results is null"),
-    (
-      "results",
-      `{"tasks": ["cargo"], "results": [{"match": 1, "groups": null}]}`,
-      "results: results[0].groups is null",
-    ),
-    (
-      "results",
-      `{"tasks": ["cargo"], "results": [{"match": 1, "groups": [{"robots": null}]}]}`,
-      "results: results[0].groups[0].robots is null",
-    ),
-  )
-  with_servers(() => {
-    send(peer, body)
-    expect_not_fetched(message)
-  })
-}
-
-test "a redirect isn't followed, and the setting with the address is named" {
-  redirect = "the server answered 301, a redirect, which isn't followed. Check the address in"
-  with_servers(() => {
-    set_peer("scouting", :status(301))
-    expect_not_fetched("notes: {redirect} SCOUTING_URL{try_without_notes}")
-    set_peer("results", :status(301))
-    expect_not_fetched("results: {redirect} RESULTS_URL")
-  })
-}
-
-test "a refused connection or a timeout is reported once" {
-  (response, message) = each<(scenarios.PeerResponse, Str)>(
-    (:down, "the connection was refused. Check the address in RESULTS_URL"),
-    (:stall, "no response arrived in time"),
-  )
-  with_servers(() => {
-    set_peer("results", response)
-    expect_not_fetched("results: {message}")
-  })
-}
-
-test "a token needs an https address, and isn't shown" {
-  server = each("RESULTS", "SCOUTING")
-  with_servers(() => {
-    expect run_command("{server}_URL=http://far.invalid {server}_TOKEN=a-key {usual_command}")
-      == CommandResult {
-        exit_code: 2,
-        stderr: "real-share: {server}_TOKEN needs an https address in {server}_URL, "
-          + "unless the server is on this machine\n",
-      }
   })
 }
