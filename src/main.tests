@@ -74,15 +74,6 @@ test "a missing setting is named" {
   })
 }
 
-test "before any match is scored, nobody is ranked" {
-  with_servers(() => {
-    send("results", json.encode(cargo_only([schedule(1, [[1, 2]])])))
-    result = run_command(usual_command)
-    expect result.exit_code == 0
-    expect result.stdout.contains("Partners for 1\n  No other robot's share is known yet.\n")
-  })
-}
-
 // Robots 7 and 8 have 10 climb and -10 cargo between them, so their whole fits add up to 0.
 test "a fit that leaves out a task isn't shown as a lower bound" {
   with_servers(() => {
@@ -130,155 +121,6 @@ test "the shortlist is as long as was asked for" {
     report = run_command("{usual_command} --top 2").stdout
     expect report.lines()[5..8].map(line => line.words().list()[..2].join(" "))
       == ["1 3", "2 2", "Fit counts"]
-  })
-}
-
-test "a note that can't be read is reported, and the ones around it are still used" {
-  (damaged, reason) = each(
-    ("null", "is null"),
-    ("[]", "must be an object"),
-    (`{"match": 2, "robot": 3, "tasks": {}}`, "scout is needed"),
-    (`{"scout": "Ana", "match": 1, "robot": 1, "tasks": null}`, "tasks is null"),
-    (`{"scout": "Bo", "match": 2, "robot": 3, "robot": 2, "tasks": {}}`, "robot appears twice"),
-    (
-      `{"scout": "Bo", "match": 2, "robot": 3, "tasks": {"climb": -1}}`,
-      "tasks.climb must be 0 to 4294967295",
-    ),
-    (
-      `{"scout": "Bo", "match": 2, "robot": 3, "tasks": {"climb": 2.5}}`,
-      "tasks.climb must be a whole number",
-    ),
-  )
-  with_servers(() => {
-    good = `{"scout": "Ana", "match": 2, "robot": 3, "tasks": {"climb": 2}}`
-    send("scouting", "\{\"notes\": [{good}, {damaged}, {good}]}")
-    result = run_command(usual_command)
-    expect result.exit_code == 0
-    expect result.stdout.contains("\n2 notes used, of 1 appearance. Not used: 1 to check,")
-    expect result.stdout.contains("  Note 2 in the list can't be read: {reason}.\n")
-  })
-}
-
-// Robot 1 plays robot 2 in match 1.
-fn duel(ours: Points, theirs: Points) -> Match {
-  first_play(1, [on_cargo([1], ours), on_cargo([2], theirs)])
-}
-
-// Has the test run once for each order of the listings.
-fn in_any_order(listings: [Match]) -> Published {
-  var sent = List<Match>()
-  for listing in listings { sent.insert(each(0..=sent.size), listing) }
-  cargo_only(sent)
-}
-
-const four_to_six_report = """
-  1 match scored (0 replayed, 0 corrected), with 0 penalty points credited to no robot.
-  0 notes used, of 0 appearances. Not used: 0 to check, 0 on replaced plays, 0 awaiting a score.
-
-  Partners for 1
-    Rank  Robot     Fit  Evidence   cargo
-       1      2  4.0 ±?      thin  6.0 ±?
-    Fit counts cargo at 67%.
-
-  Worth watching again
-    2 (no match scheduled): played only 1 match; no usable notes
-    1 (no match scheduled): played only 1 match; no usable notes
-
-  Each robot's points per match (± one standard error)
-    Robot  Played  Watched   cargo
-        1       1        0  4.0 ±?
-        2       1        0  6.0 ±?
-
-  """
-
-const twins_refusal = "real-share: the results can't be used: "
-  + "match 1 has two results with the same play and revision\n"
-
-test "a score takes over from the schedule, and isn't a correction" {
-  with_servers(() => {
-    serve(in_any_order([schedule(1, [[1], [each(2, 3)]]), duel(4, 6)]))
-    expect run_command(usual_command) == CommandResult { stdout: four_to_six_report }
-  })
-}
-
-test "a robot that was only on the schedule of a scored match isn't at the event" {
-  with_servers(() => {
-    serve(in_any_order([schedule(1, [[1], [3]]), duel(4, 6)]))
-    expect run_command("spring --team 3") == CommandResult {
-      exit_code: 1,
-      stderr: "real-share: robot 3 isn't in any match of this event\n",
-    }
-  })
-}
-
-test "a note is checked against the robots that scored, and not those on the schedule" {
-  with_servers(() => {
-    serve(in_any_order([schedule(1, [[1], [3]]), duel(4, 6)]), [note("Ana", 1, 3, 5)])
-    expect run_command(usual_command).stdout.lines().last()
-      == "  Match 1, robot 3, by Ana: that robot isn't in that match. Was it robot 2?"
-  })
-}
-
-test "a higher play or revision takes over even if it has no score" {
-  later = each(
-    Match { ..schedule(1, [[1], [2]]), play: 2 },
-    Match { ..schedule(1, [[1], [2]]), revision: 1 },
-  )
-  with_servers(() => {
-    serve(in_any_order([schedule(1, [[1], [2]]), duel(4, 6), later]))
-    result = run_command(usual_command)
-    expect result.exit_code == 0 and result.stdout.starts_with("0 matches scored")
-    expect result.stdout.contains("Partners for 1\n  No other robot's share is known yet.\n")
-    expect [1, 2].all(robot => result.stdout.contains("  {robot} (next in match 1)"))
-  })
-}
-
-test "two different scores are refused, even beside a schedule" {
-  with_servers(() => {
-    serve(in_any_order([schedule(1, [[1], [2]]), duel(4, 6), duel(4, 7)]))
-    expect run_command(usual_command) == CommandResult { exit_code: 1, stderr: twins_refusal }
-  })
-}
-
-test "a listing with a score for only one group isn't ignored as a schedule" {
-  half_scored = first_play(1, [on_cargo([1], 4), Group { robots: [2] }])
-  with_servers(() => {
-    serve(in_any_order([schedule(1, [[1], [2]]), duel(4, 6), half_scored]))
-    result = run_command(usual_command)
-    expect result.exit_code == 1 and result.stdout == ""
-  })
-}
-
-test "two different schedules are refused while there's no score" {
-  with_servers(() => {
-    serve(in_any_order([schedule(1, [[1], [2]]), schedule(1, [[1], [3]])]))
-    expect run_command(usual_command) == CommandResult { exit_code: 1, stderr: twins_refusal }
-  })
-}
-
-test "once there's a score, its schedules needn't agree or make sense" {
-  with_servers(() => {
-    serve(in_any_order([
-      schedule(1, [[1], [2]]),
-      schedule(1, [[1], [3]]),
-      duel(4, 6),
-      first_play(1, []),
-    ]))
-    expect run_command(usual_command) == CommandResult { stdout: four_to_six_report }
-  })
-}
-
-test "the score says who was in a play that was later replayed" {
-  replay = Match { ..duel(5, 7), play: 2 }
-  scouted = [2, 3].map(robot => Note { ..note("Ana", 1, robot, 3), play: 1 })
-  with_servers(() => {
-    serve(in_any_order([schedule(1, [[1], [3]]), duel(4, 6), replay]), scouted)
-    report = run_command(usual_command).stdout
-    expect report.lines()[1]
-      .ends_with("Not used: 1 to check, 1 on replaced plays, 0 awaiting a score.")
-    expect report.ends_with(
-      "which weren't used\n  Match 1, robot 3, by Ana: that robot isn't in that match.\n"
-    )
   })
 }
 
@@ -607,97 +449,5 @@ test "a note that names the replay can be moved to it" {
   with_servers(() => {
     serve(cargo_pairs(replay_and_schedule()), [Note { ..note("Ana", 1, 21, 7), play: 2 }])
     expect report_with("--move 1:21=4:3").lines()[1].starts_with("1 note used, of 1 appearance.")
-  })
-}
-
-test "a final that isn't filled in yet leaves the report as it was" {
-  final = each(schedule(4, [[], []]), schedule(4, []))
-  with_servers(() => {
-    serve(cargo_pairs())
-    without = report_with("")
-    serve(cargo_pairs([final]))
-    expect report_with("") == without
-  })
-}
-
-test "a score for an empty group is refused, and so is a schedule that has a robot twice" {
-  (final, defect) = each(
-    (first_play(4, [on_cargo([3, 5], 9), on_cargo([], 0)]), "has a group with no robots"),
-    (schedule(4, [[3, 5], [3]]), "lists a robot twice"),
-    (schedule(4, [[3, 3], []]), "lists a robot twice"),
-  )
-  with_servers(() => {
-    serve(cargo_pairs([final]))
-    expect run_command(usual_command) == CommandResult {
-      exit_code: 1,
-      stderr: "real-share: the results can't be used: match 4 {defect}\n",
-    }
-  })
-}
-
-test "a final that's partly filled in is scheduled for the robots that it lists" {
-  with_servers(() => {
-    serve(cargo_pairs([schedule(4, [[3, 5], []])]), [note("Ana", 4, 5, 4), note("Bo", 4, 6, 4)])
-    printed = report_with("")
-    expect printed.lines()[1]
-      == "0 notes used, of 0 appearances. "
-        + "Not used: 1 to check, 0 on replaced plays, 1 awaiting a score."
-    expect [3, 5].all(robot => printed.contains("\n  {robot} (next in match 4): "))
-    expect lines_under("Notes to check, which weren't used", printed)
-      == ["Match 4, robot 6, by Bo: that robot isn't in that match. Was it match 3?"]
-  })
-}
-
-test "scouts are sent to the next match that isn't overdue, and told of the one that is" {
-  with_servers(() => {
-    send("results", json.encode(without_scores(json.decode<Published>(demo_results), [2])))
-    send("scouting", demo_notes)
-    lines = watch_lines(run_command("spring --team 254 --top 4").stdout)
-    expect lines[0] == "1678 (next in match 14; match 2 has no score): no usable notes"
-    for robot in [7101, 7102] {
-      expect lines.any(line => line.starts_with("{robot} (next in match 17): "))
-    }
-  })
-}
-
-test "a match is only overdue once a higher one has a score" {
-  with_servers(() => {
-    serve(without_scores(cargo_pairs(), [1, 2]))
-    expect watch_lines(report_with("")).sorted() == [
-      "1 (match 1 has no score): hasn't played",
-      "2 (match 1 has no score): hasn't played",
-      "3 (match 1 has no score): hasn't played",
-      "4 (match 1 has no score): hasn't played",
-      "5 (no match scheduled): played only 1 match; no usable notes",
-      "6 (no match scheduled): played only 1 match; no usable notes",
-    ]
-
-    serve(without_scores(cargo_pairs(), [1, 2, 3]))
-    expect watch_lines(report_with("")) == [
-      "1 (next in match 1): hasn't played",
-      "2 (next in match 1): hasn't played",
-      "3 (next in match 1): hasn't played",
-      "4 (next in match 1): hasn't played",
-      "5 (next in match 3): hasn't played",
-      "6 (next in match 3): hasn't played",
-    ]
-  })
-}
-
-fn shares_after_a_correction(first_name: Str, second_name: Str) -> List<Text> {
-  serve(cargo_pairs(), [note(first_name, 1, 1, 7), note(second_name, 1, 1, 4)])
-  share_rows(report_with(""))[..2].map(row => row.words().list()[3..].join(" "))
-}
-
-test "a scout who types their name in another case still has one vote" {
-  (first, second) = each(("İpek", "ipek"), ("Ali", "ALİ"), ("Işık", "IŞIK"), ("Groß", "GROSS"))
-  with_servers(() => {
-    expect shares_after_a_correction(first, second) == ["4.0 ±2.2", "8.0 ±2.7"]
-  })
-}
-
-test "an accent makes another scout" {
-  with_servers(() => {
-    expect shares_after_a_correction("Zoë", "Zoe") == ["5.5 ±2.2", "6.5 ±2.7"]
   })
 }

@@ -1,0 +1,78 @@
+// Matches that have no score yet.
+import json
+import server/scenarios { run_command }
+import /src/main { with_servers }
+import /src/results { Match, Published }
+import /src/samples { note }
+import ./events { cargo_only, cargo_pairs, demo_notes, demo_results, schedule, without_scores }
+import ./helpers { lines_under, report_with, send, serve, usual_command, watch_lines }
+
+with scenarios
+
+test "before any match is scored, nobody is ranked" {
+  with_servers(() => {
+    send("results", json.encode(cargo_only([schedule(1, [[1, 2]])])))
+    result = run_command(usual_command)
+    expect result.exit_code == 0
+    expect result.stdout.contains("Partners for 1\n  No other robot's share is known yet.\n")
+  })
+}
+
+test "a final that isn't filled in yet leaves the report as it was" {
+  final = each(schedule(4, [[], []]), schedule(4, []))
+  with_servers(() => {
+    serve(cargo_pairs())
+    without = report_with("")
+    serve(cargo_pairs([final]))
+    expect report_with("") == without
+  })
+}
+
+test "a final that's partly filled in is scheduled for the robots that it lists" {
+  with_servers(() => {
+    serve(cargo_pairs([schedule(4, [[3, 5], []])]), [note("Ana", 4, 5, 4), note("Bo", 4, 6, 4)])
+    printed = report_with("")
+    expect printed.lines()[1]
+      == "0 notes used, of 0 appearances. "
+        + "Not used: 1 to check, 0 on replaced plays, 1 awaiting a score."
+    expect [3, 5].all(robot => printed.contains("\n  {robot} (next in match 4): "))
+    expect lines_under("Notes to check, which weren't used", printed)
+      == ["Match 4, robot 6, by Bo: that robot isn't in that match. Was it match 3?"]
+  })
+}
+
+test "scouts are sent to the next match that isn't overdue, and told of the one that is" {
+  with_servers(() => {
+    send("results", json.encode(without_scores(json.decode<Published>(demo_results), [2])))
+    send("scouting", demo_notes)
+    lines = watch_lines(run_command("spring --team 254 --top 4").stdout)
+    expect lines[0] == "1678 (next in match 14; match 2 has no score): no usable notes"
+    for robot in [7101, 7102] {
+      expect lines.any(line => line.starts_with("{robot} (next in match 17): "))
+    }
+  })
+}
+
+test "a match is only overdue once a higher one has a score" {
+  with_servers(() => {
+    serve(without_scores(cargo_pairs(), [1, 2]))
+    expect watch_lines(report_with("")).sorted() == [
+      "1 (match 1 has no score): hasn't played",
+      "2 (match 1 has no score): hasn't played",
+      "3 (match 1 has no score): hasn't played",
+      "4 (match 1 has no score): hasn't played",
+      "5 (no match scheduled): played only 1 match; no usable notes",
+      "6 (no match scheduled): played only 1 match; no usable notes",
+    ]
+
+    serve(without_scores(cargo_pairs(), [1, 2, 3]))
+    expect watch_lines(report_with("")) == [
+      "1 (next in match 1): hasn't played",
+      "2 (next in match 1): hasn't played",
+      "3 (next in match 1): hasn't played",
+      "4 (next in match 1): hasn't played",
+      "5 (next in match 3): hasn't played",
+      "6 (next in match 3): hasn't played",
+    ]
+  })
+}
