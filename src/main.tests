@@ -33,10 +33,16 @@ const code_pieces: [Str] = [
   "%c0",
 ]
 
-shared type Servers {}
+// The servers answer 503 to their first `busy_calls` calls.
+shared type Servers { busy_calls: Size }
 
 Servers is Peers {
   fn respond(edit self, request: PeerRequest) -> FakeResponse {
+    if @busy_calls > 0 {
+      @busy_calls -= 1
+      return FakeResponse { status: 503 }
+    }
+
     match (request.peer, request.route) {
       ("results", ["GET", "events", "spring", "results"]) => FakeResponse { body: results_json }
       ("scouting", ["GET", "events", "spring", "notes"]) => FakeResponse { body: notes_json }
@@ -45,12 +51,12 @@ Servers is Peers {
   }
 }
 
-pub fn with_servers(scene: fn()) {
+pub fn with_servers(busy_calls: Size = 0, scene: fn()) {
   variables: [Str] = [
     "RESULTS_URL={peer_address("results")}",
     "SCOUTING_URL={peer_address("scouting")}",
   ]
-  with Peers = Servers {} {
+  with Peers = Servers { busy_calls } {
     scenarios.run(main, autostart: false, settings: variables, scene)
   }
 }

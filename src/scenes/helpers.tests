@@ -45,6 +45,14 @@ pub fn robots_to_watch(printed: Str) -> List<Int> {
     .map(line => line.cut(' ').0.to_int() else panic("each line begins with a robot"))
 }
 
+// Returns what the watch list says of each of these robots' matches, such as "next in match 4".
+pub fn matches_due(robots: [Int], printed: Str) -> List<Text> {
+  robots.map(robot => {
+    rest = printed.cut_text("\n  {robot} (").1 else panic("robot {robot} isn't on the watch list")
+    copy rest.cut(')').0
+  })
+}
+
 pub fn from_the_shares_on(printed: Str) -> Text {
   printed.cut_text("\nEach robot's points").1 else panic("every report has the shares")
 }

@@ -1,11 +1,12 @@
 // Which of a match's listings stands, and which are refused.
+import json
 import server/scenarios { CommandResult, run_command }
 import /src/main { with_servers }
 import /src/notes { Note }
-import /src/results { Group, Match, Points, Published, Robot }
+import /src/results { Group, Match, Points, Published }
 import /src/samples { first_play, note }
 import ./events { cargo_only, cargo_pairs, on_cargo, schedule }
-import ./helpers { serve, usual_command }
+import ./helpers { send, serve, usual_command }
 
 with scenarios
 
@@ -144,5 +145,16 @@ test "a score for an empty group is refused, and so is a schedule that has a rob
       exit_code: 1,
       stderr: "real-share: the results can't be used: match 4 {defect}\n",
     }
+  })
+}
+
+test "a listing that can't be read stops the report, even once it's corrected" {
+  correction = Match { number: 3, revision: 1, groups: [on_cargo([5], 9), on_cargo([6], 6)] }
+  (before, after) = json.encode(cargo_pairs([correction])).cut_text(`"cargo":9`)
+  with_servers(() => {
+    send("results", before + `"cargo":-10` + (after else panic("robot 5 scored 9")))
+    result = run_command(usual_command)
+    expect result.exit_code == 3 and result.stdout == ""
+    expect result.stderr.contains("must be 0 to 4294967295")
   })
 }

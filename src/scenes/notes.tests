@@ -1,15 +1,17 @@
 // Reading the scouts' notes, and counting their votes.
 import server/scenarios { run_command }
 import /src/main { with_servers }
-import /src/notes { Note }
+import /src/results { Points }
 import /src/samples { note }
 import ./events { cargo_pairs }
-import ./helpers { report_with, send, serve, share_rows, usual_command }
+import ./helpers { lines_under, report_with, send, serve, share_rows, usual_command }
 
 with scenarios
 
-fn shares_after_a_correction(first_name: Str, second_name: Str) -> List<Text> {
-  serve(cargo_pairs(), [note(first_name, 1, 1, 7), note(second_name, 1, 1, 4)])
+// Each note has a scout and their figure for robot 1 in match 1. Returns the cargo of robots 1
+// and 2.
+fn shares_after(figures: [(Str, Points)]) -> List<Text> {
+  serve(cargo_pairs(), figures.map(((scout, points)) => note(scout, 1, 1, points)))
   share_rows(report_with(""))[..2].map(row => row.words().list()[3..].join(" "))
 }
 
@@ -42,12 +44,27 @@ test "a note that can't be read is reported, and the ones around it are still us
 test "a scout who types their name in another case still has one vote" {
   (first, second) = each(("İpek", "ipek"), ("Ali", "ALİ"), ("Işık", "IŞIK"), ("Groß", "GROSS"))
   with_servers(() => {
-    expect shares_after_a_correction(first, second) == ["4.0 ±2.2", "8.0 ±2.7"]
+    expect shares_after([(first, 7), (second, 4)]) == ["4.0 ±2.2", "8.0 ±2.7"]
   })
 }
 
 test "an accent makes another scout" {
   with_servers(() => {
-    expect shares_after_a_correction("Zoë", "Zoe") == ["5.5 ±2.2", "6.5 ±2.7"]
+    expect shares_after([("Zoë", 7), ("Zoe", 4)]) == ["5.5 ±2.2", "6.5 ±2.7"]
+  })
+}
+
+test "scouts who leave their names blank share one vote" {
+  with_servers(() => {
+    expect shares_after([("", 2), (" ", 2), ("", 5)]) == ["5.0 ±2.2", "7.0 ±2.7"]
+    expect shares_after([("Ana", 2), ("Bo", 2), ("Cy", 5)]) == ["2.0 ±2.2", "10.0 ±2.7"]
+  })
+}
+
+test "teammates' notes are added up by their medians, which may have half a point" {
+  with_servers(() => {
+    serve(cargo_pairs(), [note("Ana", 1, 1, 9), note("Bo", 1, 1, 10), note("Cy", 1, 2, 8)])
+    expect lines_under("Notes to check, which were used", report_with(""))
+      == ["Match 1, robots 1 and 2: the notes add up to 17.5 cargo, but the group scored 10."]
   })
 }

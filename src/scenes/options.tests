@@ -1,7 +1,8 @@
 // Options that are refused.
 import server/scenarios { CommandResult, run_command }
 import /src/main { with_servers }
-import ./events { solo_robots }
+import /src/results { Match }
+import ./events { cargo_pairs, on_cargo, solo_robots }
 import ./helpers { expect_wrong_option, serve, usual_command }
 
 with scenarios
@@ -89,6 +90,17 @@ test "of the robots that aren't at the event, ours is named, or else the lowest"
     expect run_command("spring {options}") == CommandResult {
       exit_code: 1,
       stderr: "real-share: robot {named} isn't in any match of this event\n",
+    }
+  })
+}
+
+test "a robot that was only in a replaced play isn't at the event" {
+  replay = Match { number: 3, play: 2, groups: [on_cargo([5], 9), on_cargo([7], 6)] }
+  with_servers(() => {
+    serve(cargo_pairs([replay]))
+    expect run_command("{usual_command} --skip 6") == CommandResult {
+      exit_code: 1,
+      stderr: "real-share: robot 6 isn't in any match of this event\n",
     }
   })
 }

@@ -1,9 +1,8 @@
 // The shortlist, and how partners, rivals and skipped robots change it.
 import server/scenarios { run_command }
 import /src/main { with_servers }
-import /src/results { Group, Robot }
 import /src/samples { first_play, note, scored }
-import ./events { cargo_and_climb, climbing_pairs, solo_robots }
+import ./events { cargo_and_climb, cargo_pairs, climbing_pairs, solo_robots, without_scores }
 import ./helpers {
   from_the_shares_on, lines_under, report_with, robots_to_watch, serve, share_rows, usual_command,
 }
@@ -52,6 +51,16 @@ test "if every other robot is skipped, the shortlist says that none is free" {
   with_servers(() => {
     serve(solo_robots())
     expect lines_under("Partners for 1", report_with("--skip 2,3,4,5,6"))
+      == ["No free robot's share is known."]
+  })
+}
+
+test "an empty shortlist speaks of free robots even if only our own is skipped" {
+  with_servers(() => {
+    serve(without_scores(cargo_pairs(), [3]))
+    expect lines_under("Partners for 1", report_with(""))
+      == ["No other robot's share is known yet."]
+    expect lines_under("Partners for 1", report_with("--skip 1"))
       == ["No free robot's share is known."]
   })
 }

@@ -1,5 +1,4 @@
 // Calling the servers, and what's said when they or their settings are faulty.
-import json
 import server/scenarios { CommandResult, checkpoint, run_command, set_peer }
 import /src/main { notes_json, results_json, usual_report, with_servers }
 import ./helpers { send, usual_command }
@@ -45,6 +44,35 @@ test "an odd event code that can be sent is sent as it is" {
     since = checkpoint()
     _ = run_command("{code} --team 1")
     expect since.outgoing_calls("GET /events/{sent}/results").size == 1
+  })
+}
+
+test "a server that recovers by the third try costs nothing" {
+  with_servers(busy_calls: 2, () => {
+    since = checkpoint()
+    expect run_command(usual_command) == CommandResult { stdout: usual_report }
+    expect since.outgoing_calls("GET /events/spring/results").size == 3
+  })
+}
+
+test "a server that answers 404 isn't tried again" {
+  with_servers(() => {
+    set_peer("results", :status(404))
+    since = checkpoint()
+    expect_not_fetched("results: the peer refused it: 404")
+    expect since.outgoing_calls("GET /events/spring/results").size == 1
+  })
+}
+
+test "a server has 10 seconds to answer each try" {
+  with_servers(() => {
+    set_peer("results", :slow(9.5s))
+    expect run_command(usual_command) == CommandResult { stdout: usual_report }
+
+    set_peer("results", :slow(10.5s))
+    since = checkpoint()
+    expect_not_fetched("results: no response arrived in time")
+    expect since.outgoing_calls("GET /events/spring/results").size == 3
   })
 }
 

@@ -1,11 +1,11 @@
 // Matches that have no score yet.
 import json
-import server/scenarios { run_command }
+import server/scenarios { CommandResult, run_command }
 import /src/main { with_servers }
 import /src/results { Match, Published }
 import /src/samples { note }
 import ./events { cargo_only, cargo_pairs, demo_notes, demo_results, schedule, without_scores }
-import ./helpers { lines_under, report_with, send, serve, usual_command, watch_lines }
+import ./helpers { lines_under, matches_due, report_with, send, serve, usual_command, watch_lines }
 
 with scenarios
 
@@ -38,6 +38,21 @@ test "a final that's partly filled in is scheduled for the robots that it lists"
     expect [3, 5].all(robot => printed.contains("\n  {robot} (next in match 4): "))
     expect lines_under("Notes to check, which weren't used", printed)
       == ["Match 4, robot 6, by Bo: that robot isn't in that match. Was it match 3?"]
+  })
+}
+
+test "filling in a final that's still listed as open takes a higher revision" {
+  (open, filled_in) = (schedule(4, [[], []]), schedule(4, [[3], [5]]))
+  with_servers(() => {
+    serve(cargo_pairs([open, filled_in]))
+    expect run_command(usual_command) == CommandResult {
+      exit_code: 1,
+      stderr: "real-share: the results can't be used: "
+        + "match 4 has two results with the same play and revision\n",
+    }
+
+    serve(cargo_pairs([open, Match { ..filled_in, revision: 1 }]))
+    expect matches_due([3, 5], report_with("")) == ["next in match 4", "next in match 4"]
   })
 }
 
@@ -74,5 +89,18 @@ test "a match is only overdue once a higher one has a score" {
       "5 (next in match 3): hasn't played",
       "6 (next in match 3): hasn't played",
     ]
+  })
+}
+
+test "a match stops being overdue if the only higher score is replaced by an unscored replay" {
+  replay = Match { ..schedule(3, [[5], [6]]), play: 2 }
+  with_servers(() => {
+    serve(without_scores(cargo_pairs(), [2]))
+    expect matches_due([1, 2, 3, 4], report_with("")).all(due => due == "match 2 has no score")
+
+    serve(without_scores(cargo_pairs([replay]), [2]))
+    printed = report_with("")
+    expect matches_due([1, 2, 3, 4], printed).all(due => due == "next in match 2")
+    expect matches_due([5, 6], printed).all(due => due == "next in match 3")
   })
 }
