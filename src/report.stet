@@ -3,14 +3,13 @@ import printf
 import unicode
 import ./analysis { Analysis }
 import ./doubts { Doubt }
-import ./fraction { Fraction }
 import ./notes { Flaw, SetAside }
 import ./picks { RobotList }
 import ./results { Event, Robot, Schedule }
 import ./servers { Unreadable }
 import ./shares { Estimate, Share, Tangle }
-import ./shortlist
 import ./slips { Guess }
+import ./totals { Total }
 import ./watchlist { Entry, Reason }
 
 // Rounding first, and adding 0, keeps a small negative number from being shown as -0.0.
@@ -71,8 +70,8 @@ fn weights_line(findings: Analysis) -> Text {
   "Fit counts {listed(parts)}."
 }
 
-fn total_text(total: Estimate, is_partial: Bool) -> Text {
-  "{if is_partial { "partial " } else { "" }}{estimate_text(total)}"
+fn total_text(total: Total) -> Text {
+  "{if total.is_partial { "partial " } else { "" }}{estimate_text(total.sum)}"
 }
 
 fn evidence_text(to_watch: [Entry], robot: Robot) -> Text {
@@ -92,24 +91,18 @@ fn shortlist_lines(findings: Analysis, to_watch: [Entry]) -> List<Text> {
     cells: List<Text> = [
       "{index + 1}",
       "{candidate.robot}",
-      total_text(candidate.fit, candidate.is_partial),
+      total_text(candidate.fit),
       evidence_text(to_watch, candidate.robot),
     ]
     rows.push(cells + findings.shares.by_robot[candidate.robot].map(share => share_text(share)))
   }
 
   var lines = table_lines(rows) + [weights_line(findings)]
-  if findings.shortlist.chosen.any(candidate => candidate.is_partial) {
+  if findings.shortlist.chosen.any(candidate => candidate.fit.is_partial) {
     lines.push("A partial fit leaves out the inseparable tasks, which could raise or lower it.")
   }
 
   lines
-}
-
-fn group_total_text(group_shares: [Share]) -> Text {
-  in_full = List.filled(group_shares.size, Fraction.of(1))
-  total = shortlist.weighted_total(group_shares, in_full) else return "-"
-  total_text(total, group_shares.any(share => share is not :known(_)))
 }
 
 fn group_lines(findings: Analysis) -> List<Text> {
@@ -117,7 +110,8 @@ fn group_lines(findings: Analysis) -> List<Text> {
   var rows: List<List<Text>> = [["Group", "Total"]]
   rows[0].extend(findings.event.tasks)
   for robots, group_shares in findings.shares.by_group {
-    cells: List<Text> = ["{RobotList { robots }}", group_total_text(group_shares)]
+    total = totals.unweighted(group_shares).map(known => total_text(known)) else "-"
+    cells: List<Text> = ["{RobotList { robots }}", total]
     rows.push(cells + group_shares.map(share => share_text(share)))
   }
 

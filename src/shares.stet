@@ -305,6 +305,10 @@ pub fn estimate(event: Event, seen: [Appearance], groups: [List<Robot>] = []) ->
   Shares { by_robot, by_group, tangles: by_task.flat_map(of_task => of_task.tangles) }
 }
 
+pub spec fn points_in(own: [Share], task: Int) -> Fraction? {
+  if own.get(task) is some(:known(known)) { known.points } else { none }
+}
+
 pub fn Share.points(self) -> Fraction? {
   if self is :known(known) { known.points } else { none }
 }

@@ -2,11 +2,11 @@
 import ./fraction { Fraction, Ratio, is_less }
 import ./picks { Picks }
 import ./results { Robot }
-import ./shares { Estimate, Share, Shares }
+import ./shares { Shares, points_in }
+import ./totals { Total, has_known_share, is_total }
 
-// `fit` is the weighted sum of the robot's shares. It's partial if some are unknown, and so add
-// nothing.
-pub data Candidate { robot: Robot, fit: Estimate, is_partial: Bool }
+// `fit` is the weighted total of the robot's shares.
+pub data Candidate { robot: Robot, fit: Total }
 
 // `chosen` and `passed_over` each have the best first. `weights` has one for each task.
 pub data Shortlist {
@@ -43,10 +43,6 @@ fn weight(ours: Fraction?, best: Fraction) -> Fraction {
   Fraction.of(1).sub(Fraction.of(1, 2).mul(points.div(best)))
 }
 
-pub spec fn points_in(own: [Share], task: Int) -> Fraction? {
-  if own.get(task) is some(:known(known)) { known.points } else { none }
-}
-
 pub spec fn scores_in(estimates: Shares, robot: Robot, task: Int) -> Bool {
   estimates.by_robot.get(robot) is some(own)
     and points_in(own, task) is some(points)
@@ -57,7 +53,7 @@ pub spec fn scores_in(estimates: Shares, robot: Robot, task: Int) -> Bool {
 // share.
 pub spec fn are_scorers(scorers: [Candidate], estimates: Shares, task: Int) -> Bool {
   (every one in scorers {
-    estimates.by_robot.get(one.robot) is some(own) and points_in(own, task) == one.fit.points
+    estimates.by_robot.get(one.robot) is some(own) and points_in(own, task) == one.fit.sum.points
   })
     and every robot: Robot {
       scorers.count(one => one.robot == robot)
@@ -71,7 +67,7 @@ fn scorers_in(estimates: Shares, task: Size) -> List<Candidate> {
   var scorers = List<Candidate>()
   for robot, robot_shares in estimates.by_robot {
     if robot_shares[task] is :known(fit) and fit.points.is_positive() {
-      scorers.push(Candidate { robot, fit, is_partial: false })
+      scorers.push(Candidate { robot, fit: Total { sum: fit, is_partial: false } })
     }
   }
 
@@ -83,7 +79,7 @@ pub spec fn sum_of_first(ranked: [Candidate], count: Int) -> Ratio {
   if count <= 0 { return Ratio { top: 0, bottom: 1 } }
   earlier = sum_of_first(ranked, count - 1)
   one = ranked.get(count - 1) else return earlier
-  earlier.plus(one.fit.points.ratio())
+  earlier.plus(one.fit.sum.points.ratio())
 }
 
 pub spec fn is_best_share(best: Fraction, estimates: Shares, task: Int, count: Int) -> Bool {
@@ -103,7 +99,7 @@ fn best_share(estimates: Shares, task: Size, count: Size) -> Fraction {
   for place in 0..count {
     invariant best.ratio() == sum_of_first(ranked, place)
 
-    if ranked.get(place) is some(one) { best = best.add(one.fit.points) }
+    if ranked.get(place) is some(one) { best = best.add(one.fit.sum.points) }
   }
 
   best
@@ -130,57 +126,10 @@ fn task_weights(estimates: Shares, our_group: List<Robot>) -> List<Fraction> {
   )
 }
 
-pub spec fn has_known_share(own: [Share]) -> Bool { own.any(share => share is :known(_)) }
-
-// Adds up the known shares of the first `tasks` tasks, each times its weight.
-pub spec fn weighted_sum(own: [Share], weights: [Fraction], tasks: Int) -> Ratio {
-  if tasks <= 0 { return Ratio { top: 0, bottom: 1 } }
-  earlier = weighted_sum(own, weights, tasks - 1)
-  points = points_in(own, tasks - 1) else return earlier
-  counted = weights.get(tasks - 1) else return earlier
-  earlier.plus(counted.ratio().times(points.ratio()))
-}
-
-pub spec fn has_right_fit(one: Candidate, own: [Share], weights: [Fraction]) -> Bool {
-  one.fit.points.ratio() == weighted_sum(own, weights, own.size)
-    and one.is_partial == own.any(share => share is not :known(_))
-}
-
-// Adds up the known shares, each times its weight, or returns none if there are none. The variance
-// takes the tasks' errors as independent.
-pub fn weighted_total(own: [Share], weights: [Fraction]) -> Estimate? {
-  claim if result is some(total) { total.points.ratio() == weighted_sum(own, weights, own.size) }
-  claim (result is not none) == has_known_share(own)
-
-  var points = Fraction.of(0), variance: Fraction? = Fraction.of(0)
-  for task, share in own {
-    invariant points.ratio() == weighted_sum(own, weights, task)
-
-    :known(estimate) = share else continue
-    points = points.add(weights[task].mul(estimate.points))
-    variance = match (variance, estimate.variance) {
-      (some(sum), some(added)) => sum.add(weights[task].squared().mul(added))
-      else => none
-    }
-  }
-
-  if own.any(share => share is :known(_)) { Estimate { points, variance } } else { none }
-}
-
-// Returns none for a robot with no known share.
-fn candidate(robot: Robot, robot_shares: [Share], weights: [Fraction]) -> Candidate? {
-  claim if result is some(one) { has_right_fit(one, robot_shares, weights) }
-  claim (result is not none) == has_known_share(robot_shares)
-  claim if result is some(one) { one.robot == robot }
-
-  fit = try weighted_total(robot_shares, weights)
-  Candidate { robot, fit, is_partial: robot_shares.any(share => share is not :known(_)) }
-}
-
 // `a` fits better than `b`, or just as well and has the lower number.
 pub spec fn ranks_above(a: Candidate, b: Candidate) -> Bool {
-  is_less(b.fit.points, a.fit.points)
-    or (not is_less(a.fit.points, b.fit.points) and a.robot < b.robot)
+  is_less(b.fit.sum.points, a.fit.sum.points)
+    or (not is_less(a.fit.sum.points, b.fit.sum.points) and a.robot < b.robot)
 }
 
 pub spec fn is_in_order(ranked: [Candidate]) -> Bool {
@@ -192,8 +141,8 @@ pub spec fn is_in_order(ranked: [Candidate]) -> Bool {
 fn Candidate.beats(self, other: Candidate) -> Bool {
   claim result == ranks_above(self, other)
 
-  if other.fit.points.is_below(@fit.points) { return true }
-  @robot < other.robot and not @fit.points.is_below(other.fit.points)
+  if other.fit.sum.points.is_below(@fit.sum.points) { return true }
+  @robot < other.robot and not @fit.sum.points.is_below(other.fit.sum.points)
 }
 
 fn place_for(newcomer: Candidate, ranked: [Candidate]) -> Size {
@@ -228,7 +177,7 @@ fn choose(candidates: [Candidate], picked: Picks, size: Int) -> (List<Candidate>
   require size >= 0
   claim every chosen in result.0 { picked.is_free(chosen.robot) }
   claim every chosen in result.0 {
-    every other in result.1 { not is_less(chosen.fit.points, other.fit.points) }
+    every other in result.1 { not is_less(chosen.fit.sum.points, other.fit.sum.points) }
   }
 
   claim is_in_order(result.0 + result.1)
@@ -247,7 +196,7 @@ pub spec fn can_be_ranked(estimates: Shares, robot: Robot) -> Bool {
 
 pub spec fn have_right_fits(ranked: [Candidate], estimates: Shares, weights: [Fraction]) -> Bool {
   every one in ranked {
-    estimates.by_robot.get(one.robot) is some(own) and has_right_fit(one, own, weights)
+    estimates.by_robot.get(one.robot) is some(own) and is_total(one.fit, own, weights)
   }
 }
 
@@ -259,7 +208,8 @@ fn candidates_of(estimates: Shares, weights: [Fraction]) -> List<Candidate> {
 
   var candidates = List<Candidate>()
   for robot, robot_shares in estimates.by_robot {
-    if candidate(robot, robot_shares, weights) is some(one) { candidates.push(one) }
+    fit = totals.weighted(robot_shares, weights) else continue
+    candidates.push(Candidate { robot, fit })
   }
 
   candidates
@@ -279,7 +229,7 @@ pub fn Shortlist.of(estimates: Shares, picked: Picks, size: Int) -> Shortlist {
   require estimates.by_group.has(picked.our_group) and size >= 0
   claim every chosen in result.chosen { picked.is_free(chosen.robot) }
   claim every chosen in result.chosen {
-    every other in result.passed_over { not is_less(chosen.fit.points, other.fit.points) }
+    every other in result.passed_over { not is_less(chosen.fit.sum.points, other.fit.sum.points) }
   }
 
   claim is_ranking(result, estimates, picked, size)

@@ -1,4 +1,5 @@
 import ./samples
+import ./shares { Estimate, Share }
 
 fn known(points: Int, margin: Int? = 0) -> Share {
   :known(Estimate { points: Fraction.of(points), variance: margin.map(it => Fraction.of(it * it)) })
@@ -12,7 +13,7 @@ fn shortlist_of(robots: [List<Share>], size: Size = 9) -> Shortlist {
 }
 
 fn fits(candidates: [Candidate]) -> List<(Robot, F64)> {
-  candidates.map(one => (one.robot, one.fit.points.to_float()))
+  candidates.map(one => (one.robot, one.fit.sum.points.to_float()))
 }
 
 test "a robot that does what we can't beats a higher scorer that does what we do" {
@@ -60,14 +61,14 @@ test "a robot is ranked by the shares that are known, and not at all if none are
     [:not_played, :not_played],
     [known(1), known(2)],
   ])
-  expect list.chosen.map(one => (one.robot, one.is_partial)) == [(3, true), (5, false)]
+  expect list.chosen.map(one => (one.robot, one.fit.is_partial)) == [(3, true), (5, false)]
   expect list.passed_over.is_empty()
 }
 
 test "margins add in squares, and one that's unknown makes the whole unknown" {
   list =
     shortlist_of([[known(9), known(0)], [known(2, 6), known(2, 4)], [known(1, none), known(1, 4)]])
-  expect list.chosen.map(one => samples.margin(one.fit)) == [5.0, none]
+  expect list.chosen.map(one => samples.margin(one.fit.sum)) == [5.0, none]
 }
 
 type Few = Int where -2 <= it <= 5

@@ -3,7 +3,9 @@
 import ./analysis { Analysis }
 import ./fraction { Fraction }
 import ./results { Robot, Schedule }
-import ./shortlist { Candidate, Shortlist }
+import ./shares { Estimate }
+import ./shortlist { Shortlist }
+import ./totals
 
 const enough_played = 3
 const enough_watched = 2
@@ -43,9 +45,9 @@ fn gaps_in_evidence(findings: Analysis, robot: Robot) -> List<Reason> {
 }
 
 // Whether two fits are within this many standard errors of each other, or may be for all we know.
-fn are_within(errors: Int, a: Candidate, b: Candidate) -> Bool {
-  (some(first), some(second)) = (a.fit.variance, b.fit.variance) else return true
-  gap = a.fit.points.sub(b.fit.points)
+fn are_within(errors: Int, a: Estimate, b: Estimate) -> Bool {
+  (some(first), some(second)) = (a.variance, b.variance) else return true
+  gap = a.points.sub(b.points)
   not Fraction.of(errors * errors).mul(first.add(second)).is_below(gap.squared())
 }
 
@@ -53,15 +55,17 @@ fn are_within(errors: Int, a: Candidate, b: Candidate) -> Bool {
 fn is_near_cut(list: Shortlist, robot: Robot, errors: Int) -> Bool {
   last_in = list.chosen.last() else return false
   first_out = list.passed_over.first() else return false
-  list.chosen.any(one => one.robot == robot and are_within(errors, one, first_out))
-    or list.passed_over.any(one => one.robot == robot and are_within(errors, one, last_in))
+  list.chosen.any(one => one.robot == robot and are_within(errors, one.fit.sum, first_out.fit.sum))
+    or list.passed_over.any(
+      one => one.robot == robot and are_within(errors, one.fit.sum, last_in.fit.sum)
+    )
 }
 
 // Our group's shares matter because they set the weights. A free robot with an unknown share could
 // be anywhere in the ranking.
 fn could_change_choice(findings: Analysis, robot: Robot) -> Bool {
   if not findings.picks.is_free(robot) { return findings.picks.our_group.has(robot) }
-  findings.shares.by_robot[robot].any(share => share is not :known(_))
+  totals.is_partial(findings.shares.by_robot[robot])
     or findings.shortlist.chosen.any(one => one.robot == robot)
     or is_near_cut(findings.shortlist, robot, errors: 2)
 }

@@ -2,7 +2,6 @@ import ./notes { Note }
 import ./picks { Picks }
 import ./results { Group, Match, Points }
 import ./samples { event_of, first_play, note, scored }
-import ./shares { Estimate }
 
 // Robots 1 to 4 each play alone three times, and score their usual cargo, give or take 2.
 fn solo_matches(usual: [Points; 4]) -> List<Match> {
@@ -86,8 +85,8 @@ test "a robot with an unknown share is always listed, with its next match" {
   ]
 }
 
-fn fit_of(take points: Fraction, take variance: Fraction) -> Candidate {
-  Candidate { robot: 1, fit: Estimate { points, variance }, is_partial: false }
+fn fit_of(take points: Fraction, take variance: Fraction) -> Estimate {
+  Estimate { points, variance }
 }
 
 test "a gap of exactly one standard error is within it" {
