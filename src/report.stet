@@ -10,7 +10,7 @@ import ./servers { Unreadable }
 import ./shares { Estimate, Share, Tangle }
 import ./slips { Guess }
 import ./totals { Total }
-import ./watchlist { Entry, Reason }
+import ./watchlist { Entry, Evidence, Reason, Watchlist }
 
 // Rounding first, and adding 0, keeps a small negative number from being shown as -0.0.
 fn points_text(points: F64) -> Text { ((points * 10.0).round() / 10.0 + 0.0).to_fixed(1) }
@@ -74,12 +74,13 @@ fn total_text(total: Total) -> Text {
   "{if total.is_partial { "partial " } else { "" }}{estimate_text(total.sum)}"
 }
 
-fn evidence_text(to_watch: [Entry], robot: Robot) -> Text {
-  entry = to_watch.first_where(one => one.robot == robot) else return "fair"
-  if entry.reasons == [:close_call] { "close call" } else { "thin" }
+table evidence_text(evidence: Evidence) -> Str {
+  :fair       => "fair"
+  :thin       => "thin"
+  :close_call => "close call"
 }
 
-fn shortlist_lines(findings: Analysis, to_watch: [Entry]) -> List<Text> {
+fn shortlist_lines(findings: Analysis, evidence: Map<Robot, Evidence>) -> List<Text> {
   if findings.shortlist.chosen.is_empty() {
     if findings.picks.have_begun() { return ["No free robot's share is known."] }
     return ["No other robot's share is known yet."]
@@ -92,7 +93,7 @@ fn shortlist_lines(findings: Analysis, to_watch: [Entry]) -> List<Text> {
       "{index + 1}",
       "{candidate.robot}",
       total_text(candidate.fit),
-      evidence_text(to_watch, candidate.robot),
+      evidence_text(evidence[candidate.robot]),
     ]
     rows.push(cells + findings.shares.by_robot[candidate.robot].map(share => share_text(share)))
   }
@@ -235,16 +236,16 @@ fn moves_summary(moved_count: Int?) -> Text {
 
 // `moved_count` is none if no move was asked for.
 pub fn render(findings: Analysis, unreadable: [Unreadable], moved_count: Int?) -> Text {
-  to_watch = watchlist.entries(findings)
+  to_watch = Watchlist.of(findings)
   results_summary(findings.event)
     + notes_summary(findings, unreadable)
     + moves_summary(moved_count)
     + section(
       "Partners for {numbers(findings.picks.our_group)}",
-      shortlist_lines(findings, to_watch),
+      shortlist_lines(findings, to_watch.evidence),
     )
     + section("Groups so far", group_lines(findings))
-    + section("Worth watching again", to_watch.map(entry => watch_line(entry)))
+    + section("Worth watching again", to_watch.entries.map(entry => watch_line(entry)))
     + section("Each robot's points per match (± one standard error)", share_lines(findings))
     + section("Can't be separated", findings.shares.tangles.map(tangle => tangle_line(tangle)))
     + section("Notes to check, which weren't used", unused_note_lines(findings, unreadable))

@@ -1,5 +1,5 @@
 // The robots that are worth watching again: those whose evidence is thin, where that could change
-// our choice.
+// our choice, and the close calls.
 import ./analysis { Analysis }
 import ./fraction { Fraction }
 import ./results { Robot, Schedule }
@@ -20,6 +20,17 @@ pub type Reason =
   | close_call
 
 pub data Entry { robot: Robot, reasons: List<Reason>, schedule: Schedule }
+
+pub type Evidence = fair | thin | close_call
+
+// `evidence` covers the robots that could change our choice, which include the whole shortlist.
+pub data Watchlist { entries: List<Entry>, evidence: Map<Robot, Evidence> }
+
+table evidence_of(has_gaps: Bool, is_close_call: Bool) -> Evidence {
+  true  | _     => :thin
+  false | true  => :close_call
+  false | false => :fair
+}
 
 fn gaps_in_evidence(findings: Analysis, robot: Robot) -> List<Reason> {
   played = findings.event.times_played(robot)
@@ -71,15 +82,21 @@ fn could_change_choice(findings: Analysis, robot: Robot) -> Bool {
 }
 
 // The ranked robots come first, best first, and then the others by number.
-pub fn entries(findings: Analysis) -> List<Entry> {
+pub fn Watchlist.of(findings: Analysis) -> Watchlist {
   list = findings.shortlist
   var robots = Set.of((list.chosen + list.passed_over).map(one => one.robot))
   robots.extend(findings.event.robots())
-  robots.filter_map(robot => {
-    if not could_change_choice(findings, robot) { return none }
+
+  var entries = List<Entry>(), evidence = Map<Robot, Evidence>()
+  for robot in robots {
+    if not could_change_choice(findings, robot) { continue }
     var reasons = gaps_in_evidence(findings, robot)
-    if is_near_cut(list, robot, errors: 1) { reasons.push(:close_call) }
-    if reasons.is_empty() { return none }
-    Entry { robot, reasons, schedule: findings.event.schedule(robot) }
-  })
+    is_close_call = is_near_cut(list, robot, errors: 1)
+    evidence[robot] = evidence_of(has_gaps: not reasons.is_empty(), is_close_call)
+    if is_close_call { reasons.push(:close_call) }
+    if reasons.is_empty() { continue }
+    entries.push(Entry { robot, reasons, schedule: findings.event.schedule(robot) })
+  }
+
+  Watchlist { entries, evidence }
 }

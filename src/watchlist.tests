@@ -25,7 +25,7 @@ fn to_watch(
   scouted: [Note],
   picked: Picks = alone(),
 ) -> List<(Robot, List<Reason>)> {
-  entries(Analysis.of(event_of(matches), scouted, picked, 1))
+  Watchlist.of(Analysis.of(event_of(matches), scouted, picked, 1)).entries
     .map(entry => (entry.robot, entry.reasons))
 }
 
@@ -44,6 +44,18 @@ test "both sides of a close call are worth watching" {
   usual: [Points; 4] = [10, 49, 50, 5]
   expect to_watch(solo_matches(usual), thorough_notes(usual))
     == [(3, [:close_call]), (2, [:close_call])]
+}
+
+test "a shortlisted robot's evidence is thin if it has gaps, whether or not it's a close call" {
+  close: [Points; 4] = [10, 50, 49, 5]
+  (usual, scouted, expected) = each<([Points; 4], List<Note>, Evidence)>(
+    (clear_winner, thorough_notes(clear_winner), :fair),
+    (clear_winner, [], :thin),
+    (close, thorough_notes(close), :close_call),
+    (close, [], :thin),
+  )
+  findings = Analysis.of(event_of(solo_matches(usual)), scouted, alone(), 1)
+  expect Watchlist.of(findings).evidence[2] == expected
 }
 
 test "a close call is judged at the cut among free robots" {
@@ -78,7 +90,7 @@ test "a robot with an unknown share is always listed, with its next match" {
     1,
   )
   tangled: List<Reason> = [:inseparable(["cargo", "climb"]), :few_matches(1), :seldom_watched(0)]
-  expect entries(findings) == [
+  expect Watchlist.of(findings).entries == [
     Entry { robot: 7, reasons: tangled, schedule: Schedule { next: 6 } },
     Entry { robot: 8, reasons: tangled, schedule: Schedule {} },
     Entry { robot: 9, reasons: [:not_played], schedule: Schedule { next: 9 } },
