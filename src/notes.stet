@@ -1,6 +1,6 @@
 // The scouts' notes, and whether each one fits the official results.
 import json { Json }
-import ./results { Event, Group, Match, MatchNumber, Play, Points, Robot, Score }
+import ./results { Event, Match, MatchNumber, Play, Points, Robot, Score }
 
 // What one scout saw one robot score in one match. A task that's missing or null wasn't recorded.
 pub data Note {
@@ -35,10 +35,24 @@ pub type Flaw =
   | above_score(task: Text)
   | no_points
 
+// A note that's set aside through no fault of its scout's has nothing to check, and is only
+// counted.
+pub type Pile = to_check | on_replaced_play | awaiting_score
+
+pub fn Flaw.pile(self) -> Pile {
+  match self {
+    :replaced => :on_replaced_play
+    :not_scored => :awaiting_score
+    else => :to_check
+  }
+}
+
 pub data SetAside { note: Note, flaw: Flaw }
 
 // Both lists keep the order that the notes came in.
 pub data Review { usable: List<Note>, set_aside: List<SetAside> }
+
+pub fn Review.count_in(self, pile: Pile) -> Int { @set_aside.count(one => one.flaw.pile() == pile) }
 
 // The note is about the play that stands, and its robot's group scored at least what it says.
 pub spec fn agrees_with_results(event: Event, note: Note) -> Bool {

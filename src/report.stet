@@ -5,7 +5,7 @@ import ./analysis { Analysis }
 import ./doubts { Doubt }
 import ./notes { Flaw, SetAside }
 import ./picks { RobotList }
-import ./results { Event, Robot, Schedule }
+import ./results { Event, Robot, Schedule, Tally }
 import ./servers { Unreadable }
 import ./shares { Estimate, Share, Tangle }
 import ./slips { Guess }
@@ -50,13 +50,8 @@ fn section(title: Str, lines: [Text]) -> Text {
 }
 
 fn results_summary(event: Event) -> Text {
-  scored = event.matches.values().filter(played => played.is_scored())
-  replayed = scored.count(played => played.play > 1)
-  corrected = scored.count(played => played.revision > 0)
-  penalty_points = scored
-    .flat_map(played => played.groups.filter_map(group => group.score))
-    .sum(score => Int(score.penalty_points))
-  "{scored.size.with_noun("match", "matches")} scored ({replayed} replayed, {corrected} corrected), "
+  Tally { scored, replayed, corrected, penalty_points } = event.tally()
+  "{scored.with_noun("match", "matches")} scored ({replayed} replayed, {corrected} corrected), "
     + "with {penalty_points.with_noun("penalty point", "penalty points")} credited to no robot.\n"
 }
 
@@ -171,12 +166,12 @@ fn tangle_line(tangle: Tangle) -> Text {
   "{tangle.task}: {numbers(tangle.robots)}{together}"
 }
 
-// Some notes are set aside through no fault of the scout's, and there's nothing to check in them.
-fn flaw_text(flaw: Flaw) -> Text? {
+fn flaw_text(flaw: Flaw) -> Text {
   match flaw {
-    :replaced | :not_scored => none
     :no_such_match => "there's no such match"
     :no_such_play => "there's no such play of that match"
+    :replaced => "that play was replaced"
+    :not_scored => "that match has no score yet"
     :robot_absent => "that robot isn't in that match"
     :wrong_play => "that robot is only in another play of that match"
     :unclear_play => "the match was replayed, and the note doesn't say which play it saw"
@@ -195,7 +190,8 @@ fn guess_text(guess: Guess) -> Text {
 fn set_aside_line(event: Event, set_aside: SetAside) -> Text? {
   claim (result is none) == (set_aside.flaw is :replaced | :not_scored)
 
-  reason = try flaw_text(set_aside.flaw)
+  if set_aside.flaw.pile() is not :to_check { return none }
+  reason = flaw_text(set_aside.flaw)
   guesses = slips.guesses(event, set_aside).map(guess => guess_text(guess))
   question = if guesses.is_empty() { "" } else { " Was it {listed(guesses, "or")}?" }
   note = set_aside.note
@@ -221,9 +217,8 @@ fn doubt_line(doubt: Doubt) -> Text {
 
 fn notes_summary(findings: Analysis, unreadable: [Unreadable]) -> Text {
   review = findings.review
-  replaced = review.set_aside.count(set_aside => set_aside.flaw is :replaced)
-  waiting = review.set_aside.count(set_aside => set_aside.flaw is :not_scored)
-  faulty = review.set_aside.size - replaced - waiting + unreadable.size
+  faulty = review.count_in(:to_check) + unreadable.size
+  (replaced, waiting) = (review.count_in(:on_replaced_play), review.count_in(:awaiting_score))
   "{review.usable.size.with_noun("note", "notes")} used, of "
     + "{findings.seen.size.with_noun("appearance", "appearances")}. "
     + "Not used: {faulty} to check, {replaced} on replaced plays, {waiting} awaiting a score.\n"

@@ -277,6 +277,21 @@ pub fn Event.times_played(self, robot: Robot) -> Int {
   @matches.count((_, played) => played.is_scored() and played.robots().has(robot))
 }
 
+// These count just the matches that have a score.
+pub data Tally { scored: Int, replayed: Int, corrected: Int, penalty_points: Int }
+
+pub fn Event.tally(self) -> Tally {
+  scored = @matches.values().filter(played => played.is_scored())
+  Tally {
+    scored: scored.size,
+    replayed: scored.count(played => played.play > 1),
+    corrected: scored.count(played => played.revision > 0),
+    penalty_points: scored
+      .flat_map(played => played.groups.filter_map(group => group.score))
+      .sum(score => Int(score.penalty_points)),
+  }
+}
+
 // The robot is in that match, which has no score.
 pub spec fn Event.awaits_score(self, number: MatchNumber, robot: Robot) -> Bool {
   @matches.get(number) is some(due) and due.lists(robot) and not due.has_score()
