@@ -8,6 +8,7 @@ import ./picks { RobotList }
 import ./results { Event, Robot, Schedule, Tally }
 import ./servers { Unreadable }
 import ./shares { Estimate, Share, Tangle }
+import ./shortlist { Candidate }
 import ./slips { Guess }
 import ./totals { Total }
 import ./watchlist { Entry, Evidence, Reason, Watchlist }
@@ -36,9 +37,15 @@ fn listed(words: [Text], conjunction: Str = "and") -> Text {
 
 fn numbers(robots: [Robot]) -> Text { listed(robots.map(robot => "{robot}")) }
 
-fn table_lines(rows: [List<Text>]) -> List<Text> {
+// Each table has some columns of its own, and then a share for each task.
+fn table_lines(headings: [Text], tasks: [Text], take rows: List<List<Text>>) -> List<Text> {
+  rows.insert(0, headings + tasks)
   alignments = List.filled(rows[0].size, unicode.Align.right)
   unicode.format_table(rows, alignments).lines().map(line => copy line)
+}
+
+fn table_row(cells: [Text], own: [Share]) -> List<Text> {
+  cells + own.map(share => share_text(share))
 }
 
 // A section with no lines is left out. Names come from the servers, so they're made safe to show.
@@ -81,19 +88,16 @@ fn shortlist_lines(findings: Analysis, evidence: Map<Robot, Evidence>) -> List<T
     return ["No other robot's share is known yet."]
   }
 
-  var rows: List<List<Text>> = [["Rank", "Robot", "Fit", "Evidence"]]
-  rows[0].extend(findings.event.tasks)
-  for index, candidate in findings.shortlist.chosen {
-    cells: List<Text> = [
-      "{index + 1}",
-      "{candidate.robot}",
-      total_text(candidate.fit),
-      evidence_text(evidence[candidate.robot]),
-    ]
-    rows.push(cells + findings.shares.by_robot[candidate.robot].map(share => share_text(share)))
-  }
+  rows = List.filled_by(findings.shortlist.chosen.size, index => {
+    Candidate { robot, fit } = findings.shortlist.chosen[index]
+    table_row(
+      ["{index + 1}", "{robot}", total_text(fit), evidence_text(evidence[robot])],
+      findings.shares.by_robot[robot],
+    )
+  })
 
-  var lines = table_lines(rows) + [weights_line(findings)]
+  var lines = table_lines(["Rank", "Robot", "Fit", "Evidence"], findings.event.tasks, rows)
+  lines.push(weights_line(findings))
   if findings.shortlist.chosen.any(candidate => candidate.fit.is_partial) {
     lines.push("A partial fit leaves out the inseparable tasks, which could raise or lower it.")
   }
@@ -103,15 +107,12 @@ fn shortlist_lines(findings: Analysis, evidence: Map<Robot, Evidence>) -> List<T
 
 fn group_lines(findings: Analysis) -> List<Text> {
   if not findings.picks.have_groups() { return [] }
-  var rows: List<List<Text>> = [["Group", "Total"]]
-  rows[0].extend(findings.event.tasks)
-  for robots, group_shares in findings.shares.by_group {
-    total = totals.unweighted(group_shares).map(known => total_text(known)) else "-"
-    cells: List<Text> = ["{RobotList { robots }}", total]
-    rows.push(cells + group_shares.map(share => share_text(share)))
-  }
+  rows = findings.shares.by_group.map((robots, own) => {
+    total = totals.unweighted(own).map(known => total_text(known)) else "-"
+    table_row(["{RobotList { robots }}", total], own)
+  })
 
-  table_lines(rows)
+  table_lines(["Group", "Total"], findings.event.tasks, rows)
 }
 
 fn reason_text(reason: Reason) -> Text {
@@ -142,18 +143,12 @@ fn watch_line(entry: Entry) -> Text {
 }
 
 fn share_lines(findings: Analysis) -> List<Text> {
-  var rows: List<List<Text>> = [["Robot", "Played", "Watched"]]
-  rows[0].extend(findings.event.tasks)
-  for robot, robot_shares in findings.shares.by_robot {
-    counts: List<Text> = [
-      "{robot}",
-      "{findings.event.times_played(robot)}",
-      "{findings.times_watched(robot)}",
-    ]
-    rows.push(counts + robot_shares.map(share => share_text(share)))
-  }
+  rows = findings.shares.by_robot.map((robot, own) => {
+    (played, watched) = (findings.event.times_played(robot), findings.times_watched(robot))
+    table_row(["{robot}", "{played}", "{watched}"], own)
+  })
 
-  table_lines(rows)
+  table_lines(["Robot", "Played", "Watched"], findings.event.tasks, rows)
 }
 
 fn tangle_line(tangle: Tangle) -> Text {
