@@ -1,12 +1,26 @@
 // Ranks partners by how well they complement our group.
 import ./fraction { Fraction, Ratio, is_less }
 import ./picks { Picks }
+import ./ranking { Ranked, best_first, is_in_order }
 import ./results { Robot }
 import ./shares { Shares, points_in }
 import ./totals { Total, has_known_share, is_total }
 
 // `fit` is the weighted total of the robot's shares.
 pub data Candidate { robot: Robot, fit: Total }
+
+// One ranks above another if it fits better, or just as well and has the lower number.
+pub Candidate is Ranked {
+  spec fn ranks_above(self, other: Candidate) -> Bool {
+    is_less(other.fit.sum.points, @fit.sum.points)
+      or (not is_less(@fit.sum.points, other.fit.sum.points) and @robot < other.robot)
+  }
+
+  fn beats(self, other: Candidate) -> Bool {
+    if other.fit.sum.points.is_below(@fit.sum.points) { return true }
+    @robot < other.robot and not @fit.sum.points.is_below(other.fit.sum.points)
+  }
+}
 
 // `chosen` and `passed_over` each have the best first. `weights` has one for each task.
 pub data Shortlist {
@@ -43,17 +57,25 @@ fn weight(ours: Fraction?, best: Fraction) -> Fraction {
   Fraction.of(1).sub(Fraction.of(1, 2).mul(points.div(best)))
 }
 
+// A robot's share of one task.
+pub data Scorer { robot: Robot, share: Fraction }
+
+pub Scorer is Ranked {
+  spec fn ranks_above(self, other: Scorer) -> Bool { is_less(other.share, @share) }
+
+  fn beats(self, other: Scorer) -> Bool { other.share.is_below(@share) }
+}
+
 pub spec fn scores_in(estimates: Shares, robot: Robot, task: Int) -> Bool {
   estimates.by_robot.get(robot) is some(own)
     and points_in(own, task) is some(points)
     and points.ratio().top > 0
 }
 
-// Each robot that's known to score in the task is here once, free or not, and its fit is that
-// share.
-pub spec fn are_scorers(scorers: [Candidate], estimates: Shares, task: Int) -> Bool {
+// Each robot that's known to score in the task is here once, free or not, with that share.
+pub spec fn are_scorers(scorers: [Scorer], estimates: Shares, task: Int) -> Bool {
   (every one in scorers {
-    estimates.by_robot.get(one.robot) is some(own) and points_in(own, task) == one.fit.sum.points
+    estimates.by_robot.get(one.robot) is some(own) and points_in(own, task) == one.share
   })
     and every robot: Robot {
       scorers.count(one => one.robot == robot)
@@ -61,29 +83,29 @@ pub spec fn are_scorers(scorers: [Candidate], estimates: Shares, task: Int) -> B
     }
 }
 
-fn scorers_in(estimates: Shares, task: Size) -> List<Candidate> {
+fn scorers_in(estimates: Shares, task: Size) -> List<Scorer> {
   claim are_scorers(result, estimates, task)
 
-  var scorers = List<Candidate>()
+  var scorers = List<Scorer>()
   for robot, robot_shares in estimates.by_robot {
-    if robot_shares[task] is :known(fit) and fit.points.is_positive() {
-      scorers.push(Candidate { robot, fit: Total { sum: fit, is_partial: false } })
+    if robot_shares[task] is :known(share) and share.points.is_positive() {
+      scorers.push(Scorer { robot, share: share.points })
     }
   }
 
   scorers
 }
 
-// Adds up the first `count` fits, or all of them if there are fewer.
-pub spec fn sum_of_first(ranked: [Candidate], count: Int) -> Ratio {
+// Adds up the first `count` shares, or all of them if there are fewer.
+pub spec fn sum_of_first(ranked: [Scorer], count: Int) -> Ratio {
   if count <= 0 { return Ratio { top: 0, bottom: 1 } }
   earlier = sum_of_first(ranked, count - 1)
   one = ranked.get(count - 1) else return earlier
-  earlier.plus(one.fit.sum.points.ratio())
+  earlier.plus(one.share.ratio())
 }
 
 pub spec fn is_best_share(best: Fraction, estimates: Shares, task: Int, count: Int) -> Bool {
-  any ranked: List<Candidate> {
+  any ranked: List<Scorer> {
     are_scorers(ranked, estimates, task)
       and is_in_order(ranked)
       and best.ratio() == sum_of_first(ranked, count)
@@ -99,7 +121,7 @@ fn best_share(estimates: Shares, task: Size, count: Size) -> Fraction {
   for place in 0..count {
     invariant best.ratio() == sum_of_first(ranked, place)
 
-    if ranked.get(place) is some(one) { best = best.add(one.fit.sum.points) }
+    if ranked.get(place) is some(one) { best = best.add(one.share) }
   }
 
   best
@@ -124,53 +146,6 @@ fn task_weights(estimates: Shares, our_group: List<Robot>) -> List<Fraction> {
     own_shares.size,
     task => weight(own_shares[task].points(), best_share(estimates, task, our_group.size)),
   )
-}
-
-// `a` fits better than `b`, or just as well and has the lower number.
-pub spec fn ranks_above(a: Candidate, b: Candidate) -> Bool {
-  is_less(b.fit.sum.points, a.fit.sum.points)
-    or (not is_less(a.fit.sum.points, b.fit.sum.points) and a.robot < b.robot)
-}
-
-pub spec fn is_in_order(ranked: [Candidate]) -> Bool {
-  every j in 0..ranked.size {
-    every i in 0..j { not ranks_above(ranked[j], ranked[i]) }
-  }
-}
-
-fn Candidate.beats(self, other: Candidate) -> Bool {
-  claim result == ranks_above(self, other)
-
-  if other.fit.sum.points.is_below(@fit.sum.points) { return true }
-  @robot < other.robot and not @fit.sum.points.is_below(other.fit.sum.points)
-}
-
-fn place_for(newcomer: Candidate, ranked: [Candidate]) -> Size {
-  proved require is_in_order(ranked)
-  claim result <= ranked.size
-  claim every i in 0..ranked.size { ranks_above(newcomer, ranked[i]) == (i >= result) }
-
-  var low: Size = 0, high = ranked.size
-  while low < high {
-    invariant every i in 0..low { not ranks_above(newcomer, ranked[i]) }
-    invariant every i in high..ranked.size { ranks_above(newcomer, ranked[i]) }
-
-    middle = (low + high) / 2
-    if newcomer.beats(ranked[middle]) { high = middle } else { low = middle + 1 }
-  }
-
-  low
-}
-
-// std's sorts promise an order only if the comparison is proved to return, and one that multiplies
-// big numbers can't be.
-fn best_first(candidates: [Candidate]) -> List<Candidate> {
-  claim is_permutation(result, candidates) and is_in_order(result)
-
-  var ranked = List<Candidate>()
-  for one in candidates { ranked.insert(place_for(one, ranked), one) }
-
-  ranked
 }
 
 fn choose(candidates: [Candidate], picked: Picks, size: Int) -> (List<Candidate>, List<Candidate>) {
