@@ -6,6 +6,7 @@ import ./picks { Picks }
 import ./results { Event, Robot }
 import ./shares { Shares }
 import ./shortlist { Shortlist }
+import ./weights
 
 pub data Analysis {
   event: Event,
@@ -30,7 +31,7 @@ pub spec fn follows_from(findings: Analysis, scouted: [Note], size: Int) -> Bool
     and (every one in review.set_aside { notes.has_flaw(event, one.note, one.flaw) })
     and appearances.are_gathered(seen, review.usable)
     and shares.are_right(estimates, event, seen, [picked.our_group] + picked.rivals)
-    and shortlist.are_weights(list.weights, estimates, picked.our_group)
+    and weights.are_weights(list.weights, estimates, picked.our_group)
     and shortlist.have_right_fits(list.chosen + list.passed_over, estimates, list.weights)
     and shortlist.is_ranking(list, estimates, picked, size)
 }

@@ -1,7 +1,8 @@
 // Short ways to write a contest in a test. Its tasks are cargo and climb.
+import ./fraction { Fraction }
 import ./notes { Note }
 import ./results { Event, Group, Match, MatchNumber, Points, Published, Robot, Score }
-import ./shares { Estimate }
+import ./shares { Estimate, Share }
 
 pub fn scored(
   take robots: List<Robot>,
@@ -30,6 +31,10 @@ pub fn note(
 ) -> Note {
   tasks = Map<Text, Points?>.of_pairs([("cargo", cargo), ("climb", climb)])
   Note { scout, match_number, robot, tasks }
+}
+
+pub fn known(points: Int, margin: Int? = 0) -> Share {
+  :known(Estimate { points: Fraction.of(points), variance: margin.map(it => Fraction.of(it * it)) })
 }
 
 pub fn margin(estimate: Estimate) -> F64? { (try estimate.variance).to_float().sqrt() }

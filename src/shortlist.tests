@@ -1,9 +1,5 @@
-import ./samples
-import ./shares { Estimate, Share }
-
-fn known(points: Int, margin: Int? = 0) -> Share {
-  :known(Estimate { points: Fraction.of(points), variance: margin.map(it => Fraction.of(it * it)) })
-}
+import ./samples { known }
+import ./shares { Share }
 
 // The robots are numbered from 1, and robot 1 is ours.
 fn shortlist_of(robots: [List<Share>], size: Size = 9) -> Shortlist {
@@ -20,27 +16,6 @@ test "a robot that does what we can't beats a higher scorer that does what we do
   list = shortlist_of([[known(30), known(0)], [known(25), known(0)], [known(0), known(15)]])
   expect list.weights.map(one => one.to_float()) == [0.5, 1.0]
   expect fits(list.chosen) == [(3, 15.0), (2, 12.5)]
-}
-
-fn weight_for(ours: Int?, best: Int) -> F64 {
-  weight(ours.map(points => Fraction.of(points)), Fraction.of(best)).to_float()
-}
-
-test "a task's weight stays from a half to one" {
-  expect weight_for(5, 20) == 0.875
-  expect weight_for(-3, 20) == 1.0 and weight_for(-3, -1) == 1.0 and weight_for(0, 0) == 1.0
-  expect weight_for(none, 20) == 0.75
-
-  // A group of inseparable robots can outscore all the known shares, if there are any.
-  expect weight_for(20, 20) == 0.5 and weight_for(50, 20) == 0.5 and weight_for(1, 0) == 0.5
-}
-
-test "the best share adds up the largest, and a negative or missing one counts as zero" {
-  cargo: [Share] = [known(5), known(-4), :inseparable, known(7), :not_played, known(5), known(0)]
-  by_robot = Map.of_pairs(List.filled_by(7, i => (Robot(i + 1), List.filled(1, cargo[i]))))
-  estimates = Shares { by_robot, by_group: Map(), tangles: [] }
-  expect List.filled_by(7, i => best_share(estimates, 0, i + 1).to_float())
-    == [7.0, 12.0, 17.0, 17.0, 17.0, 17.0, 17.0]
 }
 
 test "a tie goes to the lower number, even if floats would round the two fits differently" {
