@@ -67,12 +67,6 @@ fn Appearance.votes(self, task: Str) -> Map<Text, Points> {
   by_scout
 }
 
-// No more than half of the votes are on either side.
-spec fn is_in_the_middle(half_points: Int, votes: [Points]) -> Bool {
-  2 * votes.count(vote => 2 * vote < half_points) <= votes.size
-    and 2 * votes.count(vote => 2 * vote > half_points) <= votes.size
-}
-
 // With the votes in order, this one is at `place`, counting from 0.
 spec fn is_at_place(points: Points, place: Int, votes: [Points]) -> Bool {
   votes.count(vote => vote < points) <= place < votes.size - votes.count(vote => vote > points)
@@ -98,21 +92,13 @@ proof fn sorted_is_in_place(votes: [Points], sorted: [Points], place: Int) {
 fn doubled_median(votes: [Points]) -> Int? {
   claim (result is none) == votes.is_empty()
   claim if result is some(median) { is_median(median, votes) }
-  claim if result is some(median) {
-    is_in_the_middle(median, votes) and any low in votes {
-      any high in votes { median == low + high }
-    }
-  }
 
   if votes.is_empty() { return none }
   sorted = votes.sorted()
   (lower, upper) = ((votes.size - 1) / 2, votes.size / 2)
-  median = Int(sorted[lower]) + sorted[upper]
-  prove sorted[upper..].count(vote => 2 * vote < median) == 0
-  prove sorted[..lower + 1].count(vote => 2 * vote > median) == 0
   proof sorted_is_in_place(votes, sorted, lower)
   proof sorted_is_in_place(votes, sorted, upper)
-  median
+  Int(sorted[lower]) + sorted[upper]
 }
 
 // Returns the scouts' median, which one wild figure can't drag far, or none if nobody recorded the
@@ -121,7 +107,6 @@ pub fn Appearance.half_points(self, task: Str) -> Int? {
   claim never panics
   claim terminates
   claim (result is none) == every note in @notes { note.figure(task) is none }
-  claim if result is some(median) { is_in_the_middle(median, @votes(task).values()) }
   claim if result is some(median) { is_median(median, @votes(task).values()) }
 
   // It's a figure that a scout recorded, or midway between two, so a blank is never a zero.

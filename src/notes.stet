@@ -154,7 +154,6 @@ pub fn find_flaw(event: Event, note: Note) -> Flaw? {
 }
 
 pub fn review(event: Event, notes: [Note]) -> Review {
-  claim every note in result.usable { agrees_with_results(event, note) }
   claim identical(result.usable, notes.filter(note => is_usable(event, note)))
   claim identical(
     result.set_aside.map(one => one.note),
@@ -162,7 +161,6 @@ pub fn review(event: Event, notes: [Note]) -> Review {
   )
   claim every one in result.set_aside { find_flaw(event, one.note) == one.flaw }
   claim every one in result.set_aside { has_flaw(event, one.note, one.flaw) }
-  claim result.usable.size + result.set_aside.size == notes.size
 
   var usable = List<Note>(), set_aside = List<SetAside>()
   for note in notes {

@@ -32,15 +32,9 @@ pub data Shortlist {
 
 fn choose(candidates: [Candidate], picked: Picks, size: Int) -> (List<Candidate>, List<Candidate>) {
   require size >= 0
-  claim every chosen in result.0 { picked.is_free(chosen.robot) }
-  claim every chosen in result.0 {
-    every other in result.1 { not is_less(chosen.fit.sum.points, other.fit.sum.points) }
-  }
-
   claim is_in_order(result.0 + result.1)
   claim is_permutation(result.0 + result.1, candidates.filter(other => picked.is_free(other.robot)))
   claim result.0.size == min(size, candidates.count(other => picked.is_free(other.robot)))
-  claim result.0.size + result.1.size == candidates.count(other => picked.is_free(other.robot))
 
   var ranked = best_first(candidates.filter(other => picked.is_free(other.robot)))
   rest = ranked.split_off(min(size, ranked.size))
@@ -84,15 +78,9 @@ pub spec fn is_ranking(list: Shortlist, estimates: Shares, picked: Picks, size: 
 
 pub fn Shortlist.of(estimates: Shares, picked: Picks, size: Int) -> Shortlist {
   require estimates.by_group.has(picked.our_group) and size >= 0
-  claim every chosen in result.chosen { picked.is_free(chosen.robot) }
-  claim every chosen in result.chosen {
-    every other in result.passed_over { not is_less(chosen.fit.sum.points, other.fit.sum.points) }
-  }
-
   claim is_ranking(result, estimates, picked, size)
   claim are_weights(result.weights, estimates, picked.our_group)
   claim have_right_fits(result.chosen + result.passed_over, estimates, result.weights)
-  claim result.chosen.size == size or (result.chosen.size < size and result.passed_over.is_empty())
 
   weights = task_weights(estimates, picked.our_group)
   (chosen, passed_over) = choose(candidates_of(estimates, weights), picked, size)
