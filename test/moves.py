@@ -7,9 +7,10 @@ import re
 import sys
 from collections import Counter
 
+from comparison import check
+from drawing import MATCHES, ROBOTS, drawn_contest
 from model import Contest
 from program import printed_report
-from reports import MATCHES, ROBOTS, check, drawn_contest
 
 
 def drawn_moves(rng, contest):

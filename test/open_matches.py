@@ -4,8 +4,9 @@
 import random
 import sys
 
+from comparison import check
+from drawing import MATCHES, ROBOTS, drawn_contest
 from program import printed_report
-from reports import MATCHES, ROBOTS, check, drawn_contest
 
 
 def with_open_matches(rng, results, robots):

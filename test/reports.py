@@ -6,62 +6,10 @@ import re
 import sys
 from collections import Counter
 
+from comparison import check, sections_of
+from drawing import ROBOTS, drawn_contest
 from model import Contest, has_score
 from program import printed_report
-
-# Many of these numbers are one slip apart.
-ROBOTS = [1, 2, 11, 12, 21, 25, 112, 121, 245, 254, 2540, 971]
-MATCHES = [*range(1, 15), 21, 31, 41, 120]
-SCOUTS = ["Işık", "işik ", " IŞİK", "Isik", "Cy", "Di"]
-
-# The order of these sections' lines isn't specified.
-UNORDERED = ["Can't be separated", "Notes to check, which were used"]
-
-
-def drawn_contest(rng):
-    """Small scores and little noise make ties, and few matches or notes make thin evidence."""
-    tasks = ["cargo", "auto", "climb"][:rng.randint(1, 3)]
-    robots = rng.sample(ROBOTS, rng.randint(4, 9))
-    ceiling, noise = rng.choice([(3, 0), (4, 0), (3, 1), (3, 2), (12, 3), (40, 9)])
-    skill = {robot: {task: rng.randrange(ceiling) for task in tasks} for robot in robots}
-    size, watched, sloppy = rng.randint(1, 3), rng.choice([0, 0.2, 0.9]), rng.choice([0, 0.1, 0.4])
-    noted_tasks = rng.choice([tasks, tasks, tasks[:1], tasks[:2]])
-    results, notes = [], []
-
-    def note(number, play, robot, did):
-        figures = {task: max(0, did[task] + rng.randint(-noise, noise) // 2) for task in noted_tasks}
-        right = {"scout": rng.choice(SCOUTS), "match": number, "robot": robot, "tasks": figures}
-        if play > 1 or rng.random() < 0.5:
-            right["play"] = play
-        slips = [
-            {"match": rng.choice(MATCHES)},
-            {"match": int(str(number)[::-1])},
-            {"robot": rng.choice(ROBOTS)},
-            {"play": rng.choice([None, 1, 2, 3])},
-            {"tasks": {task: rng.choice([None, 0, points, 2 * points]) for task, points in figures.items()}},
-            {"tasks": {rng.choice([*tasks, "defense"]): rng.randrange(ceiling)}},
-        ]
-        return {**right, **rng.choice(slips)} if rng.random() < sloppy else right
-
-    for number in rng.sample(MATCHES, rng.randint(1, rng.choice([5, len(MATCHES)]))):
-        for play in range(1, rng.choice([1, 1, 1, 1, 2, 3]) + 1):
-            playing = rng.sample(robots, min(2 * size, len(robots)))
-            sides = playing[::2], playing[1::2]
-            for revision in range(rng.choice([1, 1, 1, 2, 3])):
-                did = {r: {task: skill[r][task] + rng.randint(0, noise) for task in tasks} for r in playing}
-                groups = [{"robots": side} for side in sides]
-                if rng.random() < 0.9:
-                    for group in groups:
-                        totals = {task: sum(did[r][task] for r in group["robots"]) for task in tasks}
-                        group["score"] = {"tasks": totals, "penalty_points": rng.choice([0, 1, 50])}
-                results += [{"match": number, "play": play, "revision": revision, "groups": groups}] * rng.randint(1, 2)
-            for robot in playing:
-                if rng.random() < watched:
-                    notes += [note(number, play, robot, did[robot]) for _ in range(rng.randint(1, 4))]
-    rng.shuffle(results)
-    rng.shuffle(notes)
-    latest = max(results, key=lambda r: (r["match"], r["play"], r["revision"]))
-    return tasks, results, notes, latest["groups"][0]["robots"][0], rng.choice([1, 2, 3, 4, 8])
 
 
 def drawn_picks(rng, contest):
@@ -101,34 +49,6 @@ def reordered(rng, results):
         return changed
 
     return [{**r, "groups": [regrouped(g) for g in shuffled(r["groups"])]} for r in shuffled(results)]
-
-
-def sections_of(report):
-    summary, *rest = (part.splitlines() for part in report.split("\n\n"))
-    return {"": summary, **{title: lines for title, *lines in rest}}
-
-
-def is_printed_as(expected, line):
-    """Spacing aside, the line has to be the model's, with each <number> rounded to a tenth or a percent."""
-    parts = re.split(r"<(.*?)>", " ".join(expected.split()))
-    words, numbers = parts[::2], parts[1::2]
-    shapes = [r"(\d+)" if after.startswith("%") else r"((?!-0\.0)-?\d+\.\d)" for after in words[1:]]
-    found = re.fullmatch("".join(re.escape(w) + shape for w, shape in zip(words, shapes + [""])), " ".join(line.split()))
-    return found and all(
-        abs(float(text) - float(number)) <= (0.05 if "." in text else 0.5) + 1e-9
-        for text, number in zip(found.groups(), numbers)
-    )
-
-
-def check(name, inputs):
-    contest, report = Contest(*inputs), printed_report(*inputs)
-    expected, printed = contest.report(), sections_of(report)
-    assert list(printed) == list(expected), f"{name}: expected the sections {list(expected)} in\n{report}"
-    for title in expected:
-        arrange = sorted if title in UNORDERED else list
-        for wanted, line in zip(arrange(expected[title]), arrange(printed[title]), strict=True):
-            assert is_printed_as(wanted, line), f"{name}: expected\n  {wanted}\nfor\n{line}\nin\n{report}"
-    return contest, report
 
 
 # Each of these has to turn up, or the drawn contests wouldn't be testing it.
@@ -199,8 +119,7 @@ def order_and_kept_schedules_change_nothing(count):
             assert first == second, f"seed {seed}: the same results gave\n{first}\nand\n{second}"
 
 
-if __name__ == "__main__":
-    count = int(sys.argv[1]) if len(sys.argv) > 1 else 500
-    drawn_contests_match_the_model(count)
-    picking_days_match_the_model(count // 2)
-    order_and_kept_schedules_change_nothing(count)
+count = int(sys.argv[1]) if len(sys.argv) > 1 else 500
+drawn_contests_match_the_model(count)
+picking_days_match_the_model(count // 2)
+order_and_kept_schedules_change_nothing(count)
