@@ -26,7 +26,7 @@ def is_printed_as(expected, line):
 
 
 def check(name, inputs):
-    contest, report = Contest(*inputs), printed_report(*inputs)
+    contest, report = Contest(inputs), printed_report(inputs)
     expected, printed = contest.report(), sections_of(report)
     assert list(printed) == list(expected), f"{name}: expected the sections {list(expected)} in\n{report}"
     for title in expected:
@@ -34,3 +34,10 @@ def check(name, inputs):
         for wanted, line in zip(arrange(expected[title]), arrange(printed[title]), strict=True):
             assert is_printed_as(wanted, line), f"{name}: expected\n  {wanted}\nfor\n{line}\nin\n{report}"
     return contest, report
+
+
+def expect_each_met(cases, met):
+    """Each case has to turn up a few times, or the drawn contests wouldn't be testing it. No other may."""
+    rare = {case: met[case] for case in cases if met[case] < 3}
+    unnamed = set(met) - set(cases)
+    assert not rare and not unnamed, (rare, unnamed)

@@ -10,7 +10,7 @@ import time
 from fractions import Fraction
 
 from model import least_squares
-from program import printed_report
+from program import Inputs, printed_report
 
 TASKS = ["auto", "cargo", "panels", "climb", "park"]
 
@@ -18,7 +18,7 @@ TASKS = ["auto", "cargo", "panels", "climb", "park"]
 def printed_shares(results, notes, moves=()):
     """Returns each robot's cells: matches played, matches watched, and a share for each task."""
     team = next(r for r in results if r["play"] == 2)["groups"][0]["robots"][0]
-    report = printed_report(TASKS, results, notes, team, moves=moves)
+    report = printed_report(Inputs(TASKS, results, notes, team, moves=moves))
     table = report.split("Each robot's")[1].split("\n\n")[0].splitlines()[2:]
     rows = [re.split(r"\s{2,}", line.strip()) for line in table]
     return {int(row[0]): row[1:] for row in rows}
@@ -134,7 +134,7 @@ def large_groups_get_their_true_totals(count):
     ours, others = robots[:count // 2], robots[count // 2:]
     rivals = [others[i:i + 4] for i in range(0, len(others), 4)]
     start = time.monotonic()
-    report = printed_report(TASKS, results, notes, ours[0], partners=ours[1:], rivals=rivals)
+    report = printed_report(Inputs(TASKS, results, notes, ours[0], partners=ours[1:], rivals=rivals))
     print(f"{count} robots, with {len(ours)} in our group: {time.monotonic() - start:.1f} s")
     table = report.split("Groups so far")[1].split("\n\n")[0].splitlines()[2:]
     for group, line in zip([ours, *rivals], table, strict=True):

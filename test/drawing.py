@@ -1,4 +1,5 @@
 # Draws small contests with replays, corrections, ties and faulty notes.
+from program import Inputs
 
 # Many of these numbers are one slip apart.
 ROBOTS = [1, 2, 11, 12, 21, 25, 112, 121, 245, 254, 2540, 971]
@@ -14,7 +15,7 @@ def drawn_contest(rng):
     skill = {robot: {task: rng.randrange(ceiling) for task in tasks} for robot in robots}
     size, watched, sloppy = rng.randint(1, 3), rng.choice([0, 0.2, 0.9]), rng.choice([0, 0.1, 0.4])
     noted_tasks = rng.choice([tasks, tasks, tasks[:1], tasks[:2]])
-    results, notes = [], []
+    listings, notes = [], []
 
     def note(number, play, robot, did):
         figures = {task: max(0, did[task] + rng.randint(-noise, noise) // 2) for task in noted_tasks}
@@ -42,11 +43,11 @@ def drawn_contest(rng):
                     for group in groups:
                         totals = {task: sum(did[r][task] for r in group["robots"]) for task in tasks}
                         group["score"] = {"tasks": totals, "penalty_points": rng.choice([0, 1, 50])}
-                results += [{"match": number, "play": play, "revision": revision, "groups": groups}] * rng.randint(1, 2)
+                listings += [{"match": number, "play": play, "revision": revision, "groups": groups}] * rng.randint(1, 2)
             for robot in playing:
                 if rng.random() < watched:
                     notes += [note(number, play, robot, did[robot]) for _ in range(rng.randint(1, 4))]
-    rng.shuffle(results)
+    rng.shuffle(listings)
     rng.shuffle(notes)
-    latest = max(results, key=lambda r: (r["match"], r["play"], r["revision"]))
-    return tasks, results, notes, latest["groups"][0]["robots"][0], rng.choice([1, 2, 3, 4, 8])
+    latest = max(listings, key=lambda r: (r["match"], r["play"], r["revision"]))
+    return Inputs(tasks, listings, notes, team=latest["groups"][0]["robots"][0], top=rng.choice([1, 2, 3, 4, 8]))

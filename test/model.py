@@ -132,20 +132,21 @@ def scout_of(note):
 
 
 def after_moves(note, moves):
-    """A move is a pair of (match, robot) pairs."""
     for source, (number, robot) in moves:
         if source == (note["match"], note["robot"]):
-            return {**note, "match": number, "robot": robot, "moved": True}
+            return {**note, "match": number, "robot": robot}
     return note
 
 
 class Contest:
-    def __init__(self, tasks, listings, notes, ours, top, partners=(), rivals=(), skipped=(), moves=()):
-        notes = [after_moves(note, moves) for note in notes]
+    def __init__(self, inputs):
+        tasks, listings, top = inputs.tasks, inputs.listings, inputs.top
+        notes = [after_moves(note, inputs.moves) for note in inputs.notes]
+        self.moved = [note for note, written in zip(notes, inputs.notes) if note != written]
         scored_versions = {version_of(r) for r in listings if has_score(r)}
         results = [r for r in listings if has_score(r) or version_of(r) not in scored_versions]
-        self.tasks, self.results, self.notes, self.moves = tasks, results, notes, moves
-        self.our_group, self.rivals, self.skipped = [ours, *partners], rivals, skipped
+        self.tasks, self.results, self.notes, self.moves = tasks, results, notes, inputs.moves
+        self.our_group, self.rivals, self.skipped = [inputs.team, *inputs.partners], inputs.rivals, inputs.skipped
         self.matches = {
             number: max((r for r in results if r["match"] == number), key=lambda r: (r["play"], r["revision"]))
             for number in (r["match"] for r in results)
@@ -165,7 +166,7 @@ class Contest:
             for task in tasks
         }
         self.shares = {task: least_squares(sorted(self.played), self.equations[task]) for task in tasks}
-        self.free = set(self.robots).difference(self.our_group, *rivals, skipped)
+        self.free = set(self.robots).difference(self.our_group, *self.rivals, self.skipped)
         self.our_shares = self.shares_of(self.our_group)
         self.weights = {task: self.weight(task) for task in tasks}
         self.fits = {r: self.fit(r) for r in self.robots if r in self.free and self.known(r)}
@@ -303,7 +304,7 @@ class Contest:
             f"Not used: {flaws.total()} to check, {replaced} on replaced plays, {waiting} awaiting a score."
         )
         if self.moves:
-            yield f"{counted(sum('moved' in note for note in self.notes), 'note', 'notes')} moved."
+            yield f"{counted(len(self.moved), 'note', 'notes')} moved."
 
     def partners(self):
         if not self.chosen:

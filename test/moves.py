@@ -6,11 +6,27 @@ import random
 import re
 import sys
 from collections import Counter
+from dataclasses import replace
 
-from comparison import check
+from comparison import check, expect_each_met
 from drawing import MATCHES, ROBOTS, drawn_contest
 from model import Contest
 from program import printed_report
+
+# What can become of a moved note.
+CASES = [
+    "used",
+    "replaced",
+    "waiting",
+    "there's no such match",
+    "there's no such play of that match",
+    "that robot isn't in that match",
+    "that robot is only in another play of that match",
+    "the match was replayed, and the note doesn't say which play it saw",
+    "that's more than its whole group scored",
+    "it has no points for any official task",
+    "moved to another FROM",
+]
 
 
 def drawn_moves(rng, contest):
@@ -34,22 +50,20 @@ def moves_match_the_model(count):
     for seed in range(count):
         rng = random.Random(seed)
         inputs = drawn_contest(rng)
-        moves = drawn_moves(rng, Contest(*inputs))
-        contest, report = check(f"seed {seed}, moving", (*inputs, (), (), (), moves))
-        shuffled = printed_report(*inputs, moves=rng.sample(moves, len(moves)))
+        moves = drawn_moves(rng, Contest(inputs))
+        contest, report = check(f"seed {seed}, moving", replace(inputs, moves=moves))
+        shuffled = printed_report(replace(inputs, moves=rng.sample(moves, len(moves))))
         assert shuffled == report, f"seed {seed}: the same moves gave\n{report}\nand\n{shuffled}"
 
         # This compares the program with itself, and owes the model only the mended notes.
-        tasks, results, _, *options = inputs
-        mended = [{field: value for field, value in note.items() if field != "moved"} for note in contest.notes]
-        on_the_server = printed_report(tasks, results, mended, *options)
+        on_the_server = printed_report(replace(inputs, notes=contest.notes))
         but_for_the_count = re.sub(r"(?m)^[\d,]+ notes? moved\.\n", "", report)
         assert but_for_the_count == on_the_server, f"seed {seed}: moves gave\n{report}\nand mending\n{on_the_server}"
 
-        for note in (note for note in contest.notes if "moved" in note):
-            met[re.sub("more .*", "more", contest.flaw(note) or "used")] += 1
+        for note in contest.moved:
+            met[re.sub(r"more \w+ than", "more than", contest.flaw(note) or "used")] += 1
             met["moved to another FROM"] += (note["match"], note["robot"]) in dict(moves)
-    assert len(met) == 11 and min(met.values()) >= 3, met
+    expect_each_met(CASES, met)
 
 
 moves_match_the_model(int(sys.argv[1]) if len(sys.argv) > 1 else 250)

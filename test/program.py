@@ -4,8 +4,23 @@ import json
 import os
 import subprocess
 import threading
+from dataclasses import dataclass
 
 bodies = {}
+
+
+@dataclass(frozen=True)
+class Inputs:
+    """What the servers send, and the options. A move is a pair of (match, robot) pairs."""
+    tasks: list
+    listings: list
+    notes: list
+    team: int
+    top: int = 8
+    partners: list = ()
+    rivals: list = ()
+    skipped: list = ()
+    moves: list = ()
 
 
 class Servers(http.server.BaseHTTPRequestHandler):
@@ -24,15 +39,22 @@ server = http.server.ThreadingHTTPServer(("127.0.0.1", int(os.environ["PORT"])),
 threading.Thread(target=server.serve_forever, daemon=True).start()
 
 
-def printed_report(tasks, results, notes, team, top=8, partners=(), rivals=(), skipped=(), moves=()):
-    bodies["/events/e/results"] = {"tasks": tasks, "results": results}
-    bodies["/events/e/notes"] = {"notes": notes}
+def options_of(inputs):
+    yield from ("--team", str(inputs.team), "--top", str(inputs.top))
+    lists = [("--with", inputs.partners), *(("--rival", group) for group in inputs.rivals), ("--skip", inputs.skipped)]
+    for name, robots in lists:
+        if robots:
+            yield from (name, ",".join(map(str, robots)))
+    for source, target in inputs.moves:
+        yield from ("--move", "{}:{}={}:{}".format(*source, *target))
+
+
+def printed_report(inputs):
+    bodies["/events/e/results"] = {"tasks": inputs.tasks, "results": inputs.listings}
+    bodies["/events/e/notes"] = {"notes": inputs.notes}
     url = f"http://127.0.0.1:{server.server_port}"
-    lists = [("--with", partners), *(("--rival", group) for group in rivals), ("--skip", skipped)]
-    options = [word for name, robots in lists if robots for word in (name, ",".join(map(str, robots)))]
-    options += [word for source, target in moves for word in ("--move", "{}:{}={}:{}".format(*source, *target))]
     return subprocess.run(
-        [os.environ["PROGRAM"], "e", "--team", str(team), "--top", str(top), *options],
+        [os.environ["PROGRAM"], "e", *options_of(inputs)],
         env={"RESULTS_URL": url, "SCOUTING_URL": url},
         check=True, stdout=subprocess.PIPE, encoding="utf-8",
     ).stdout
