@@ -7,6 +7,7 @@ import re
 import statistics
 import sys
 import time
+from dataclasses import dataclass, replace
 from fractions import Fraction
 
 from model import least_squares
@@ -15,18 +16,25 @@ from program import Inputs, printed_report
 TASKS = ["auto", "cargo", "panels", "climb", "park"]
 
 
-def printed_shares(results, notes, moves=()):
+@dataclass(frozen=True)
+class MadeUpContest:
+    skill: dict  # each robot's true points in each task
+    inputs: Inputs
+    equations: dict  # for each task, those that ought to count
+    counts: dict  # each robot's Played and Watched cells
+
+
+def table_under(title, report):
+    return [re.split(r"\s{2,}", line.strip()) for line in report.split(title)[1].split("\n\n")[0].splitlines()[2:]]
+
+
+def shares_in(report):
     """Returns each robot's cells: matches played, matches watched, and a share for each task."""
-    team = next(r for r in results if r["play"] == 2)["groups"][0]["robots"][0]
-    report = printed_report(Inputs(TASKS, results, notes, team, moves=moves))
-    table = report.split("Each robot's")[1].split("\n\n")[0].splitlines()[2:]
-    rows = [re.split(r"\s{2,}", line.strip()) for line in table]
-    return {int(row[0]): row[1:] for row in rows}
+    return {int(robot): cells for robot, *cells in table_under("Each robot's", report)}
 
 
-def contest(rng, skill, matches, group_size, noise, watched):
-    """Returns what the servers send, and for each task the equations that ought to count."""
-    results, notes, equations = [], [], {task: [] for task in TASKS}
+def made_up_contest(rng, skill, matches, group_size, noise, watched):
+    listings, notes, equations = [], [], {task: [] for task in TASKS}
     played, seen = dict.fromkeys(skill, 0), dict.fromkeys(skill, 0)
     for number in range(1, matches + 1):
         robots = rng.sample(sorted(skill), 2 * group_size)
@@ -44,29 +52,31 @@ def contest(rng, skill, matches, group_size, noise, watched):
                 if rng.random() >= watched:
                     continue
                 seen[robot] += 1
-                counts = [
+                figures = [
                     {t: max(0, did[robot][t] - rng.randint(0, noise)) for t in rng.sample(TASKS, 3)}
                     for _ in range(rng.randint(1, 4))
                 ]
-                notes += [{**about, "scout": f"S{i}", "robot": robot, "tasks": c} for i, c in enumerate(counts)]
+                notes += [{**about, "scout": f"S{i}", "robot": robot, "tasks": c} for i, c in enumerate(figures)]
                 for task in TASKS:
-                    if votes := [Fraction(c[task]) for c in counts if task in c]:
+                    if votes := [Fraction(c[task]) for c in figures if task in c]:
                         equations[task].append(([robot], statistics.median(votes)))
-        results.append({**about, "revision": revision, "groups": groups})
+        listings.append({**about, "revision": revision, "groups": groups})
 
         # None of these may count.
         wrong = [{"robots": robots, "score": {"tasks": dict.fromkeys(TASKS, 999)}}]
         if revision:
-            results.append({**about, "groups": wrong})
+            listings.append({**about, "groups": wrong})
         stray = {**about, "scout": "Stray", "robot": robots[0], "tasks": {"auto": 0}}
         if play == 2:
-            results.append({"match": number, "play": 1, "revision": 3, "groups": wrong})
+            listings.append({"match": number, "play": 1, "revision": 3, "groups": wrong})
             notes += [{**stray, "play": 1}, {**stray, "play": None}]
         notes.append({**stray, "robot": rng.choice([r for r in skill if r not in robots])})
         notes.append({**stray, "tasks": {"auto": 0, "climb": 5000}})
-    rng.shuffle(results)
+    rng.shuffle(listings)
     rng.shuffle(notes)
-    return results, notes, equations, {r: [str(played[r]), str(seen[r])] for r in skill if played[r]}
+    team = next(r for r in listings if r["play"] == 2)["groups"][0]["robots"][0]
+    counts = {r: [str(played[r]), str(seen[r])] for r in skill if played[r]}
+    return MadeUpContest(skill, Inputs(TASKS, listings, notes, team), equations, counts)
 
 
 def made_up_skill(rng, count):
@@ -81,13 +91,13 @@ def small_contests_match_the_model():
     separable = inseparable = 0
     for seed in range(40):
         rng = random.Random(seed)
-        results, notes, equations, counts = contest(
+        contest = made_up_contest(
             rng, made_up_skill(rng, 12), rng.randint(2, 12), rng.randint(1, 3), 6, rng.choice([0, 0.1, 0.5])
         )
-        shares = printed_shares(results, notes)
-        assert {robot: cells[:2] for robot, cells in shares.items()} == counts, seed
+        shares = shares_in(printed_report(contest.inputs))
+        assert {robot: cells[:2] for robot, cells in shares.items()} == contest.counts, seed
         for index, task in enumerate(TASKS):
-            expected = least_squares(sorted(counts), equations[task])
+            expected = least_squares(sorted(contest.counts), contest.equations[task])
             for robot, cells in shares.items():
                 cell = cells[2 + index]
                 if robot in expected:
@@ -101,54 +111,56 @@ def small_contests_match_the_model():
     assert separable > 200 and inseparable > 200, (separable, inseparable)
 
 
-def a_large_contest_gives_back_the_true_skills(count):
+def large_contest(count):
+    """It has no noise, so every share ought to be the robot's true skill."""
     rng = random.Random(0)
-    skill = made_up_skill(rng, count)
-    results, notes, _, counts = contest(rng, skill, 2 * count, 3, 0, 0.7)
+    return made_up_contest(rng, made_up_skill(rng, count), matches=2 * count, group_size=3, noise=0, watched=0.7)
+
+
+def timed_report(about, inputs):
     start = time.monotonic()
-    shares = printed_shares(results, notes)
-    print(f"{count} robots, {2 * count} matches and {len(notes)} notes: {time.monotonic() - start:.1f} s")
-    assert shares == {r: counts[r] + [f"{skill[r][task]}.0 ±0.0" for task in TASKS] for r in counts}
+    report = printed_report(inputs)
+    print(f"{about}: {time.monotonic() - start:.1f} s")
+    return report
 
 
-def moves_put_a_large_contest_right(count):
+def expect_true_skills(contest, report):
+    assert shares_in(report) == {
+        robot: counts + [f"{contest.skill[robot][task]}.0 ±0.0" for task in TASKS]
+        for robot, counts in contest.counts.items()
+    }
+
+
+def a_large_contest_gives_back_the_true_skills(contest):
+    about = f"{len(contest.skill)} robots, with {len(contest.inputs.notes)} notes"
+    expect_true_skills(contest, timed_report(about, contest.inputs))
+
+
+def moves_put_a_large_contest_right(contest):
     """Every note names a match and a robot that don't exist, until it's moved back."""
-    rng = random.Random(0)
-    skill = made_up_skill(rng, count)
-    results, notes, _, counts = contest(rng, skill, 2 * count, 3, 0, 0.7)
-    slip = 10_000
+    notes, slip = contest.inputs.notes, 10_000
     wrong = [{**note, "match": note["match"] + slip, "robot": note["robot"] + slip} for note in notes]
     moves = {(n["match"] + slip, n["robot"] + slip): (n["match"], n["robot"]) for n in notes}
-    start = time.monotonic()
-    shares = printed_shares(results, wrong, moves.items())
-    print(f"{count} robots, with {len(moves)} moves: {time.monotonic() - start:.1f} s")
-    assert shares == {r: counts[r] + [f"{skill[r][task]}.0 ±0.0" for task in TASKS] for r in counts}
+    moving = replace(contest.inputs, notes=wrong, moves=list(moves.items()))
+    expect_true_skills(contest, timed_report(f"{len(contest.skill)} robots, with {len(moves)} moves", moving))
 
 
-def large_groups_get_their_true_totals(count):
+def large_groups_get_their_true_totals(contest):
     """Half of the robots are in our group, and the others but ten are in rival groups of four."""
-    rng = random.Random(0)
-    skill = made_up_skill(rng, count)
-    results, notes, _, _ = contest(rng, skill, 2 * count, 3, 0, 0.7)
-    robots = list(skill)[10:]
+    count, robots = len(contest.skill), list(contest.skill)[10:]
     ours, others = robots[:count // 2], robots[count // 2:]
     rivals = [others[i:i + 4] for i in range(0, len(others), 4)]
-    start = time.monotonic()
-    report = printed_report(Inputs(TASKS, results, notes, ours[0], partners=ours[1:], rivals=rivals))
-    print(f"{count} robots, with {len(ours)} in our group: {time.monotonic() - start:.1f} s")
-    table = report.split("Groups so far")[1].split("\n\n")[0].splitlines()[2:]
-    for group, line in zip([ours, *rivals], table, strict=True):
-        shares = [sum(skill[robot][task] for robot in group) for task in TASKS]
+    picking = replace(contest.inputs, team=ours[0], partners=ours[1:], rivals=rivals)
+    report = timed_report(f"{count} robots, with {len(ours)} in our group", picking)
+    for group, row in zip([ours, *rivals], table_under("Groups so far", report), strict=True):
+        shares = [sum(contest.skill[robot][task] for robot in group) for task in TASKS]
         cells = [f"{points}.0 ±0.0" for points in (sum(shares), *shares)]
-        assert re.split(r"\s{2,}", line.strip()) == [",".join(map(str, group)), *cells], line
+        assert row == [",".join(map(str, group)), *cells], row
 
 
-if len(sys.argv) > 1:
-    a_large_contest_gives_back_the_true_skills(int(sys.argv[1]))
-    moves_put_a_large_contest_right(int(sys.argv[1]))
-    large_groups_get_their_true_totals(int(sys.argv[1]))
-else:
+if len(sys.argv) == 1:
     small_contests_match_the_model()
-    a_large_contest_gives_back_the_true_skills(100)
-    moves_put_a_large_contest_right(100)
-    large_groups_get_their_true_totals(100)
+large = large_contest(int(sys.argv[1]) if len(sys.argv) > 1 else 100)
+a_large_contest_gives_back_the_true_skills(large)
+moves_put_a_large_contest_right(large)
+large_groups_get_their_true_totals(large)
