@@ -142,7 +142,8 @@ def wrong_settings_are_named(server):
         expect_message(server, "https://far.invalid", f"{server}_TOKEN", 2, **{f"{server}_TOKEN": token})
 
 
-def https_is_explained(server, folder):
+def self_signed(folder):
+    """Returns a server's TLS settings, and the path of its certificate."""
     key, certificate = f"{folder}/key.pem", f"{folder}/certificate.pem"
     subprocess.run(
         ["openssl", "req", "-x509", "-newkey", "rsa:2048", "-nodes", "-keyout", key, "-out", certificate,
@@ -151,25 +152,34 @@ def https_is_explained(server, folder):
     )
     tls = ssl.SSLContext(ssl.PROTOCOL_TLS_SERVER)
     tls.load_cert_chain(certificate, key)
+    return tls, certificate
+
+
+def https_is_explained(server, tls, certificate):
     good = as_json(ANSWERS[server])
     with serving(response(good), tls) as url:
         expect_message(server, url, "SSL_CERT_FILE")
         expect_report(server, url, SSL_CERT_FILE=certificate)
-        expect_message(server, url, "SSL_CERT_FILE", SSL_CERT_FILE=f"{folder}/missing.pem")
+        expect_message(server, url, "SSL_CERT_FILE", SSL_CERT_FILE=f"{certificate}.missing")
         expect_message(server, url.replace("127.0.0.1", "localhost"), f"{server}_URL", SSL_CERT_FILE=certificate)
     with serving(response(good)) as url:
         expect_message(server, url.replace("http", "https"), f"{server}_URL")
 
-    # These are unusual, but aren't faults.
+
+def unusual_answers_are_read(server, tls, certificate):
+    """One ends when its connection closes, and one is compressed. Each comes by http and by https."""
+    good = as_json(ANSWERS[server])
     for reply in b"HTTP/1.0 200 OK\r\n\r\n" + good, response(gzip.compress(good), header="Content-Encoding: gzip"):
         for secured in None, tls:
             with serving(reply, secured) as url:
                 expect_report(server, url, SSL_CERT_FILE=certificate)
 
 
-for name in ANSWERS:
-    faulty_answers_are_explained(name)
-    every_null_is_named(name)
-    wrong_settings_are_named(name)
-    with tempfile.TemporaryDirectory() as temporary:
-        https_is_explained(name, temporary)
+with tempfile.TemporaryDirectory() as temporary:
+    tls_settings, certificate_path = self_signed(temporary)
+    for name in ANSWERS:
+        faulty_answers_are_explained(name)
+        every_null_is_named(name)
+        wrong_settings_are_named(name)
+        https_is_explained(name, tls_settings, certificate_path)
+        unusual_answers_are_read(name, tls_settings, certificate_path)
