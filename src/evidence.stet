@@ -1,4 +1,4 @@
-// What a share has to be, for claims to use. It's said in terms of the standing results and
+// What a share has to be, for claims to use. It's said in terms of the standing listings and
 // the appearances alone, so penalty points and the number of scouts have no way in.
 //
 // A trial here gives each robot a value, by its number and in half points.

@@ -94,14 +94,14 @@ fn fetch(options: Options) -> (Published, Scouting) {
 }
 
 fn run(options: Options) {
-  // A report is only made from the results that stand, and the notes that the scouts sent, with
+  // A report is only made from the listings that stand, and the notes that the scouts sent, with
   // the moves that we asked for.
   claim before report.render(findings, _, _) {
     any ResultsServer.fetch(_, code) returned published {
       code == options.event
         and findings.event.tasks == published.tasks
-        and results.are_latest(findings.event.matches, published.results)
-        and results.are_replaced(findings.event.replaced, published.results)
+        and results.are_latest(findings.event.matches, published.listings)
+        and results.are_replaced(findings.event.replaced, published.listings)
     }
   }
 

@@ -1,6 +1,6 @@
 // The scouts' notes, and whether each one fits the official results.
 import json { Json }
-import ./results { Event, Match, MatchNumber, Play, Points, Robot, Score }
+import ./results { Event, Listing, MatchNumber, Play, Points, Robot, Score }
 
 // What one scout saw one robot score in one match. A task that's missing or null wasn't recorded.
 pub data Note {
@@ -71,13 +71,13 @@ pub spec fn is_usable(event: Event, note: Note) -> Bool {
   agrees_with_results(event, note) and any task in event.tasks { note.figure(task) is not none }
 }
 
-spec fn was_in_any_play(event: Event, played: Match, robot: Robot) -> Bool {
+spec fn was_in_any_play(event: Event, played: Listing, robot: Robot) -> Bool {
   played.lists(robot)
     or any earlier in event.replaced { earlier.number == played.number and earlier.lists(robot) }
 }
 
 // A replaced play that the server doesn't list is taken to have had the same robots as the replay.
-spec fn was_in_play(event: Event, played: Match, play: Play, robot: Robot) -> Bool {
+spec fn was_in_play(event: Event, played: Listing, play: Play, robot: Robot) -> Bool {
   named = event.replaced.filter(earlier => earlier.number == played.number and earlier.play == play)
   if play >= played.play or named.is_empty() { return played.lists(robot) }
   any earlier in named { earlier.lists(robot) }
@@ -125,18 +125,18 @@ pub fn find_flaw(event: Event, note: Note) -> Flaw? {
   if play > played.play { return :no_such_play }
 
   is_in_standing_play = played.robots().has(note.robot)
-  earlier = event.replaced.filter(version => version.number == played.number)
-  if not is_in_standing_play and not earlier.any(version => version.robots().has(note.robot)) {
+  earlier = event.replaced.filter(listing => listing.number == played.number)
+  if not is_in_standing_play and not earlier.any(listing => listing.robots().has(note.robot)) {
     return :robot_absent
   }
 
   if play < played.play {
     if note.play is none { return :unclear_play }
-    named = earlier.filter(version => version.play == play)
+    named = earlier.filter(listing => listing.play == play)
     was_there = if named.is_empty() {
       is_in_standing_play
     } else {
-      named.any(version => version.robots().has(note.robot))
+      named.any(listing => listing.robots().has(note.robot))
     }
 
     return if was_there { :replaced } else { :wrong_play }

@@ -1,4 +1,4 @@
-import ./results { Group, Match }
+import ./results { Group, Listing }
 import ./samples { event_of, first_play, note, scored }
 
 fn contest() -> Event {
@@ -7,7 +7,7 @@ fn contest() -> Event {
     first_play(13, [scored([1678, 33], 30, 10)]),
     first_play(21, [scored([1678, 118], 6, 10)]),
     first_play(30, [scored([254, 971], 90, 90)]),
-    Match { number: 30, play: 2, groups: [scored([254, 971], 9, 9)] },
+    Listing { number: 30, play: 2, groups: [scored([254, 971], 9, 9)] },
     first_play(40, [Group { robots: [254, 33] }]),
   ])
 }
@@ -49,7 +49,7 @@ test "every note is used or set aside" {
 fn replayed_contest() -> Event {
   event_of([
     first_play(30, [scored([254, 971], 90, 90)]),
-    Match { number: 30, play: 2, groups: [scored([254, 33], 9, 9)] },
+    Listing { number: 30, play: 2, groups: [scored([254, 33], 9, 9)] },
     first_play(31, [scored([118, 1678], 20, 5)]),
   ])
 }
@@ -73,8 +73,8 @@ test "a note that names the wrong play for its robot has to be checked" {
 test "a replaced play has the robots of its last correction, or the replay's if it isn't listed" {
   event = event_of([
     first_play(30, [scored([254, 917], 0, 0)]),
-    Match { number: 30, revision: 1, groups: [scored([254, 971], 0, 0)] },
-    Match { number: 30, play: 3, groups: [scored([254, 33], 9, 9)] },
+    Listing { number: 30, revision: 1, groups: [scored([254, 971], 0, 0)] },
+    Listing { number: 30, play: 3, groups: [scored([254, 33], 9, 9)] },
   ])
   (robot, play, flaw) = each(
     (971, 1, Flaw.replaced),

@@ -5,7 +5,7 @@ import ./analysis { Analysis }
 import ./doubts { Doubt }
 import ./notes { Flaw, SetAside }
 import ./picks { RobotList }
-import ./results { Event, Robot, Schedule, Tally }
+import ./results { Event, MatchesDue, Robot, Tally }
 import ./servers { Unreadable }
 import ./shares { Estimate, Share, Tangle }
 import ./shortlist { Candidate }
@@ -128,8 +128,8 @@ fn reason_text(reason: Reason) -> Text {
   }
 }
 
-fn schedule_text(schedule: Schedule) -> Text {
-  match (schedule.next, schedule.overdue) {
+fn due_text(due: MatchesDue) -> Text {
+  match (due.next, due.overdue) {
     (some(next), none) => "next in match {next}"
     (some(next), some(overdue)) => "next in match {next}; match {overdue} has no score"
     (none, some(overdue)) => "match {overdue} has no score"
@@ -139,7 +139,7 @@ fn schedule_text(schedule: Schedule) -> Text {
 
 fn watch_line(entry: Entry) -> Text {
   reasons = entry.reasons.map(reason => reason_text(reason))
-  "{entry.robot} ({schedule_text(entry.schedule)}): {reasons.join("; ")}"
+  "{entry.robot} ({due_text(entry.due)}): {reasons.join("; ")}"
 }
 
 fn share_lines(findings: Analysis) -> List<Text> {

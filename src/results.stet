@@ -1,4 +1,4 @@
-// The official results, and which of them stand after replays and corrections.
+// The official results, and which of their listings stand after replays and corrections.
 import json { Json }
 
 pub type Robot = Int where it >= 1  // A robot goes by its team's number.
@@ -13,26 +13,28 @@ pub data Score is Json { tasks: Map<Text, Points>, penalty_points: Points = 0 }
 // be no robots yet.
 pub data Group is Json { robots: List<Robot>, score: Score? = none }
 
-// One version of a match's result. A replay has a higher `play`, and a correction to a play has a
-// higher `revision`. A first score needs neither, and its schedule may still be listed beside it.
-pub data Match { number: MatchNumber, play: Play = 1, revision: u32 = 0, groups: List<Group> }
+// What the server says of one match, which it may list several times. A replay has a higher `play`,
+// and a correction to a play has a higher `revision`. A listing with no score is a schedule. A
+// first score needs no higher play or revision, and its schedule may still be listed beside it.
+pub data Listing { number: MatchNumber, play: Play = 1, revision: u32 = 0, groups: List<Group> }
 
-pub Match is Json { number as "match" }
+pub Listing is Json { number as "match" }
 
 // All that the results server has published, in any order.
-pub data Published is Json { tasks: List<Text>, results: List<Match> }
+pub data Published { tasks: List<Text>, listings: List<Listing> }
+pub Published is Json { listings as "results" }
 
-// `matches` has the results that stand. `replaced` has the earlier plays, which only say who was
+// `matches` has the listings that stand. `replaced` has the earlier plays, which only say who was
 // there to be watched.
 pub type Event {
   pub readonly tasks: List<Text>,
-  pub readonly matches: Map<MatchNumber, Match>,
-  pub readonly replaced: List<Match>,
+  pub readonly matches: Map<MatchNumber, Listing>,
+  pub readonly replaced: List<Listing>,
 }
   claim every _, played in @matches { is_sound(played, @tasks) }
 
 // No robot is in two groups, all the groups are scored or none is, and each score has every task.
-pub spec fn is_sound(played: Match, tasks: [Text]) -> Bool {
+pub spec fn is_sound(played: Listing, tasks: [Text]) -> Bool {
   has_separate_groups(played.groups)
     and (played.groups.all(group => group.score is none)
       or played.groups.all(group => group.score is not none))
@@ -51,53 +53,53 @@ pub spec fn has_separate_groups(groups: [Group]) -> Bool {
   }
 }
 
-pub spec fn Match.has_score(self) -> Bool {
+pub spec fn Listing.has_score(self) -> Bool {
   any group in @groups { group.score is not none }
 }
 
-pub spec fn Match.lists_a_robot_twice(self) -> Bool {
+pub spec fn Listing.lists_a_robot_twice(self) -> Bool {
   not @groups.flat_map(group => group.robots).all_distinct(robot => robot)
 }
 
 // `later` is a correction to this play, or the score for which this was only the schedule.
-pub spec fn Match.is_updated_by(self, later: Match) -> Bool {
+pub spec fn Listing.is_updated_by(self, later: Listing) -> Bool {
   later.number == @number
     and later.play == @play
     and (later.revision > @revision
       or (later.revision == @revision and later.has_score() and not @has_score()))
 }
 
-pub spec fn Match.is_last_of_its_play(self, versions: [Match]) -> Bool {
-  versions.has(self) and every other in versions { not @is_updated_by(other) }
+pub spec fn Listing.is_last_of_its_play(self, listings: [Listing]) -> Bool {
+  listings.has(self) and every other in listings { not @is_updated_by(other) }
 }
 
-pub spec fn Match.was_replayed(self, versions: [Match]) -> Bool {
-  any other in versions { other.number == @number and other.play > @play }
+pub spec fn Listing.was_replayed(self, listings: [Listing]) -> Bool {
+  any other in listings { other.number == @number and other.play > @play }
 }
 
-pub spec fn Match.stands(self, versions: [Match]) -> Bool {
-  @is_last_of_its_play(versions) and not @was_replayed(versions)
+pub spec fn Listing.stands(self, listings: [Listing]) -> Bool {
+  @is_last_of_its_play(listings) and not @was_replayed(listings)
 }
 
 // Each match that was published is here once, as the latest correction of its latest play. That has
 // a score if any listing of it does.
-pub spec fn are_latest(matches: Map<MatchNumber, Match>, versions: [Match]) -> Bool {
-  (every number, kept in matches { kept.number == number and kept.stands(versions) })
-    and every version in versions { matches.has(version.number) }
+pub spec fn are_latest(matches: Map<MatchNumber, Listing>, listings: [Listing]) -> Bool {
+  (every number, kept in matches { kept.number == number and kept.stands(listings) })
+    and every listing in listings { matches.has(listing.number) }
 }
 
 // Just the plays that were replayed are here, each as it was last corrected or scored.
-pub spec fn are_replaced(replaced: [Match], versions: [Match]) -> Bool {
-  every version: Match {
-    replaced.has(version)
-      == (version.is_last_of_its_play(versions) and version.was_replayed(versions))
+pub spec fn are_replaced(replaced: [Listing], listings: [Listing]) -> Bool {
+  every listing: Listing {
+    replaced.has(listing)
+      == (listing.is_last_of_its_play(listings) and listing.was_replayed(listings))
   }
 }
 
 // Once a listing has a score, it makes no difference which unscored ones are listed beside it.
-pub proof fn schedule_changes_nothing(some_sent: [Match], more_sent: [Match], scored: Match) {
+pub proof fn schedule_changes_nothing(some_sent: [Listing], more_sent: [Listing], scored: Listing) {
   require some_sent.has(scored) and scored.has_score()
-  require every version in some_sent { more_sent.has(version) }
+  require every listing in some_sent { more_sent.has(listing) }
   require every added in more_sent {
     some_sent.has(added)
       or (not added.has_score()
@@ -105,64 +107,64 @@ pub proof fn schedule_changes_nothing(some_sent: [Match], more_sent: [Match], sc
           == (scored.number, scored.play, scored.revision))
   }
 
-  claim every version: Match { version.stands(some_sent) == version.stands(more_sent) }
-  claim every matches: Map<MatchNumber, Match> {
+  claim every listing: Listing { listing.stands(some_sent) == listing.stands(more_sent) }
+  claim every matches: Map<MatchNumber, Listing> {
     are_latest(matches, some_sent) == are_latest(matches, more_sent)
   }
 
-  claim every replaced: List<Match> {
+  claim every replaced: List<Listing> {
     are_replaced(replaced, some_sent) == are_replaced(replaced, more_sent)
   }
 
-  prove every version: Match {
-    version.is_last_of_its_play(some_sent) == version.is_last_of_its_play(more_sent)
-      and version.was_replayed(some_sent) == version.was_replayed(more_sent)
+  prove every listing: Listing {
+    listing.is_last_of_its_play(some_sent) == listing.is_last_of_its_play(more_sent)
+      and listing.was_replayed(some_sent) == listing.was_replayed(more_sent)
   }
 }
 
 pub type Inconsistent { pub readonly message: Text }
 
 // Keeps the latest correction of each match's latest play.
-fn latest_versions(versions: [Match]) -> Map<MatchNumber, Match> {
-  claim are_latest(result, versions)
+fn latest_listings(listings: [Listing]) -> Map<MatchNumber, Listing> {
+  claim are_latest(result, listings)
 
-  var latest = Map<MatchNumber, Match>()
-  for version in versions {
-    if latest.get(version.number) is some(kept) and not version.is_after(kept) { continue }
-    latest[version.number] = version
+  var latest = Map<MatchNumber, Listing>()
+  for listing in listings {
+    if latest.get(listing.number) is some(kept) and not listing.is_after(kept) { continue }
+    latest[listing.number] = listing
   }
 
   latest
 }
 
-fn replaced_plays(versions: [Match], latest: Map<MatchNumber, Match>) -> List<Match> {
-  proved require are_latest(latest, versions)
-  claim are_replaced(result, versions)
+fn replaced_plays(listings: [Listing], latest: Map<MatchNumber, Listing>) -> List<Listing> {
+  proved require are_latest(latest, listings)
+  claim are_replaced(result, listings)
 
-  prove every version in versions {
-    version.was_replayed(versions) == (version.play < latest[version.number].play)
+  prove every listing in listings {
+    listing.was_replayed(listings) == (listing.play < latest[listing.number].play)
   }
 
-  earlier = versions.filter(version => version.play < latest[version.number].play)
-  earlier.filter(version => not earlier.any(other => other.updates(version)))
+  earlier = listings.filter(listing => listing.play < latest[listing.number].play)
+  earlier.filter(listing => not earlier.any(other => other.updates(listing)))
 }
 
-fn Match.updates(self, other: Match) -> Bool {
+fn Listing.updates(self, other: Listing) -> Bool {
   @number == other.number and @play == other.play and @is_after(other)
 }
 
 // Within one play and revision, the score comes after the schedule.
-fn Match.is_after(self, other: Match) -> Bool {
+fn Listing.is_after(self, other: Listing) -> Bool {
   (@play, @revision, @is_scored()) > (other.play, other.revision, other.is_scored())
 }
 
-pub fn Match.robots(self) -> List<Robot> {
+pub fn Listing.robots(self) -> List<Robot> {
   claim every robot: Robot { result.has(robot) == @lists(robot) }
 
   @groups.flat_map(group => group.robots)
 }
 
-pub fn Match.is_scored(self) -> Bool { @groups.any(group => group.score is not none) }
+pub fn Listing.is_scored(self) -> Bool { @groups.any(group => group.score is not none) }
 
 proof fn distinct_robots_make_separate_groups(groups: [Group]) {
   require groups.flat_map(group => group.robots).all_distinct(robot => robot)
@@ -173,8 +175,8 @@ proof fn distinct_robots_make_separate_groups(groups: [Group]) {
   }
 }
 
-// Says what makes this result unusable, if anything does.
-fn Match.defect(self, tasks: [Text]) -> Str? {
+// Says what makes this listing unusable, if anything does.
+fn Listing.defect(self, tasks: [Text]) -> Str? {
   claim if result is none { is_sound(self, tasks) }
   claim if not @has_score() { (result is not none) == @lists_a_robot_twice() }
 
@@ -196,18 +198,18 @@ fn Match.defect(self, tasks: [Text]) -> Str? {
 }
 
 // The order in which a server lists groups or robots means nothing.
-pub fn Match.sorted_groups(self) -> List<Group> {
+pub fn Listing.sorted_groups(self) -> List<Group> {
   @groups
     .map(group => Group { ..group, robots: group.robots.sorted() })
     .sorted_by(group => group.robots)
 }
 
-// Only the results that stand are checked, so that a correction can mend a faulty one.
+// Only the listings that stand are checked, so that a correction can mend a faulty one.
 pub fn Event.of(published: Published) -> Event fails Inconsistent {
   claim if succeeds {
     result.tasks == published.tasks
-      and are_latest(result.matches, published.results)
-      and are_replaced(result.replaced, published.results)
+      and are_latest(result.matches, published.listings)
+      and are_replaced(result.replaced, published.listings)
   }
 
   // A listing that doesn't stand never costs us the report. Nor does one with no score, however
@@ -215,13 +217,13 @@ pub fn Event.of(published: Published) -> Event fails Inconsistent {
   claim if fails {
     published.tasks.is_empty()
       or Set.of(published.tasks).size < published.tasks.size
-      or any one: Match {
-        one.stands(published.results)
+      or any one: Listing {
+        one.stands(published.listings)
           and ((one.has_score() and one.defect(published.tasks) is not none)
             or one.lists_a_robot_twice()
-            or any twin in published.results {
+            or any twin in published.listings {
               twin.number == one.number
-                and twin.stands(published.results)
+                and twin.stands(published.listings)
                 and twin.sorted_groups() != one.sorted_groups()
             })
       }
@@ -231,11 +233,11 @@ pub fn Event.of(published: Published) -> Event fails Inconsistent {
   if tasks.is_empty() { fail Inconsistent { message: "no tasks are listed" } }
   if Set.of(tasks).size < tasks.size { fail Inconsistent { message: "a task is listed twice" } }
 
-  matches = latest_versions(published.results)
-  for version in published.results {
-    kept = matches[version.number]
-    if kept.is_after(version) { continue }
-    if version.sorted_groups() != kept.sorted_groups() {
+  matches = latest_listings(published.listings)
+  for listing in published.listings {
+    kept = matches[listing.number]
+    if kept.is_after(listing) { continue }
+    if listing.sorted_groups() != kept.sorted_groups() {
       fail Inconsistent {
         message: "match {kept.number} has two results with the same play and revision",
       }
@@ -246,10 +248,10 @@ pub fn Event.of(published: Published) -> Event fails Inconsistent {
     }
   }
 
-  Event { tasks, replaced: replaced_plays(published.results, matches), matches }
+  Event { tasks, replaced: replaced_plays(published.listings, matches), matches }
 }
 
-pub spec fn Match.lists(self, robot: Robot) -> Bool {
+pub spec fn Listing.lists(self, robot: Robot) -> Bool {
   any group in @groups { group.robots.has(robot) }
 }
 
@@ -317,9 +319,9 @@ fn Event.unscored_matches(self, robot: Robot) -> List<MatchNumber> {
 
 // A robot's matches with no score. Such a match is overdue once a higher one has a score. `overdue`
 // is the lowest that is, and `next` is the lowest that isn't.
-pub data Schedule { next: MatchNumber? = none, overdue: MatchNumber? = none }
+pub data MatchesDue { next: MatchNumber? = none, overdue: MatchNumber? = none }
 
-pub fn Event.schedule(self, robot: Robot) -> Schedule {
+pub fn Event.matches_due(self, robot: Robot) -> MatchesDue {
   // Scouts are never sent to a match that the contest has gone past, or past one that's to come.
   claim if result.next is some(next) { @awaits_score(next, robot) and not @has_score_after(next) }
   claim if result.overdue is some(late) { @awaits_score(late, robot) and @has_score_after(late) }
@@ -331,7 +333,7 @@ pub fn Event.schedule(self, robot: Robot) -> Schedule {
   }
 
   (reached, unscored) = (@highest_scored(), @unscored_matches(robot))
-  Schedule {
+  MatchesDue {
     next: unscored.filter(number => number > reached).min(),
     overdue: unscored.filter(number => number < reached).min(),
   }

@@ -1,7 +1,7 @@
 // Short ways to write a contest in a test. Its tasks are cargo and climb.
 import ./fraction { Fraction }
 import ./notes { Note }
-import ./results { Event, Group, Match, MatchNumber, Points, Published, Robot, Score }
+import ./results { Event, Group, Listing, MatchNumber, Points, Published, Robot, Score }
 import ./shares { Estimate, Share }
 
 pub fn scored(
@@ -14,12 +14,12 @@ pub fn scored(
   Group { robots, score: Score { tasks, penalty_points: penalty } }
 }
 
-pub fn first_play(number: MatchNumber, take groups: List<Group>) -> Match {
-  Match { number, groups }
+pub fn first_play(number: MatchNumber, take groups: List<Group>) -> Listing {
+  Listing { number, groups }
 }
 
-pub fn event_of(take versions: List<Match>) -> Event {
-  Event.of(Published { tasks: ["cargo", "climb"], results: versions })
+pub fn event_of(take listings: List<Listing>) -> Event {
+  Event.of(Published { tasks: ["cargo", "climb"], listings })
 }
 
 pub fn note(

@@ -6,7 +6,7 @@ import ./best_fit { Equation, Trial, error, is_best, is_fixed_at, is_unfixed, mi
 import ./evidence { appearance_error, fits_best, group_error, is_inseparable, is_share, misfit }
 import ./fraction { Fraction, is_less }
 import ./least_squares
-import ./results { Event, Group, Match, Robot }
+import ./results { Event, Group, Listing, Robot }
 
 // `variance` is the square of the standard error, and is none if there's too little data to tell.
 pub data Estimate { points: Fraction, variance: Fraction? }
@@ -86,7 +86,7 @@ fn scouted_measurements(seen: [Appearance], task: Str) -> List<Measurement> {
   measurements
 }
 
-proof fn sum_by_matches(matches: [Match], task: Str, trial: Trial) {
+proof fn sum_by_matches(matches: [Listing], task: Str, trial: Trial) {
   claim matches.flat_map(played => played.groups).sum(group => group_error(group, task, trial))
     == matches.sum(played => played.groups.sum(group => group_error(group, task, trial)))
 

@@ -1,5 +1,5 @@
 import ./notes { Note }
-import ./results { Match }
+import ./results { Listing }
 import ./samples { event_of, first_play, margin, note, scored }
 
 fn points(shares: Shares, robot: Robot) -> List<F64?> {
@@ -10,14 +10,14 @@ fn tangles(shares: Shares) -> List<(Text, List<Robot>, F64?)> {
   shares.tangles.map(one => (copy one.task, copy one.robots, one.total.map(sum => sum.to_float())))
 }
 
-fn with_notes(take versions: List<Match>, usable: [Note]) -> Shares {
-  estimate(event_of(versions), appearances.gather(usable))
+fn with_notes(take listings: List<Listing>, usable: [Note]) -> Shares {
+  estimate(event_of(listings), appearances.gather(usable))
 }
 
-fn from_results(take versions: List<Match>) -> Shares { with_notes(versions, []) }
+fn from_results(take listings: List<Listing>) -> Shares { with_notes(listings, []) }
 
 // Robots 1, 2 and 3 score 10, 4 and 0 in cargo, and 0, 5 and 15 in climb.
-fn triangle(penalties: [u32; 3]) -> List<Match> {
+fn triangle(penalties: [u32; 3]) -> List<Listing> {
   [
     first_play(1, [scored([1, 2], 14, 5, penalties[0])]),
     first_play(2, [scored([2, 3], 4, 20, penalties[1])]),
@@ -34,8 +34,8 @@ test "each task is shared out, and penalties go to nobody" (penalties: [u32; 3])
 }
 
 test "a play that was replaced leaves no trace" (cargo: u32, climb: u32) {
-  replays = triangle([0, 0, 0]).map(played => Match { ..played, play: 2 })
-  original = Match { number: 2, revision: 9, groups: [scored([1, 4], cargo, climb)] }
+  replays = triangle([0, 0, 0]).map(played => Listing { ..played, play: 2 })
+  original = Listing { number: 2, revision: 9, groups: [scored([1, 4], cargo, climb)] }
   expect from_results(replays + [original]) == from_results(replays)
 }
 

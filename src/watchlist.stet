@@ -2,7 +2,7 @@
 // our choice, and the close calls.
 import ./analysis { Analysis }
 import ./fraction { Fraction }
-import ./results { Robot, Schedule }
+import ./results { MatchesDue, Robot }
 import ./shares { Estimate }
 import ./shortlist { Shortlist }
 import ./totals
@@ -19,7 +19,7 @@ pub type Reason =
   | doubtful_notes
   | close_call
 
-pub data Entry { robot: Robot, reasons: List<Reason>, schedule: Schedule }
+pub data Entry { robot: Robot, reasons: List<Reason>, due: MatchesDue }
 
 pub type Evidence = fair | thin | close_call
 
@@ -95,7 +95,7 @@ pub fn Watchlist.of(findings: Analysis) -> Watchlist {
     evidence[robot] = evidence_of(has_gaps: not reasons.is_empty(), is_close_call)
     if is_close_call { reasons.push(:close_call) }
     if reasons.is_empty() { continue }
-    entries.push(Entry { robot, reasons, schedule: findings.event.schedule(robot) })
+    entries.push(Entry { robot, reasons, due: findings.event.matches_due(robot) })
   }
 
   Watchlist { entries, evidence }

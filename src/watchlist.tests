@@ -1,10 +1,10 @@
 import ./notes { Note }
 import ./picks { Picks }
-import ./results { Group, Match, Points }
+import ./results { Group, Listing, Points }
 import ./samples { event_of, first_play, note, scored }
 
 // Robots 1 to 4 each play alone three times, and score their usual cargo, give or take 2.
-fn solo_matches(usual: [Points; 4]) -> List<Match> {
+fn solo_matches(usual: [Points; 4]) -> List<Listing> {
   List.filled_by(3, round => {
     groups = List.filled_by(4, i => scored([Robot(i + 1)], usual[i] + Points(2 * round) - 2, 0))
     first_play(round + 1, groups)
@@ -21,7 +21,7 @@ fn alone() -> Picks { Picks { our_group: [1] } }
 
 // Robot 1 is ours, and the shortlist has one place.
 fn to_watch(
-  take matches: List<Match>,
+  take matches: List<Listing>,
   scouted: [Note],
   picked: Picks = alone(),
 ) -> List<(Robot, List<Reason>)> {
@@ -78,7 +78,7 @@ test "notes that disagree are a reason to watch again" {
 }
 
 test "a robot with an unknown share is always listed, with its next match" {
-  later: List<Match> = [
+  later: List<Listing> = [
     first_play(4, [scored([7, 8], 1, 0)]),
     first_play(9, [Group { robots: [7, 9] }]),
     first_play(6, [Group { robots: [7] }]),
@@ -91,9 +91,9 @@ test "a robot with an unknown share is always listed, with its next match" {
   )
   tangled: List<Reason> = [:inseparable(["cargo", "climb"]), :few_matches(1), :seldom_watched(0)]
   expect Watchlist.of(findings).entries == [
-    Entry { robot: 7, reasons: tangled, schedule: Schedule { next: 6 } },
-    Entry { robot: 8, reasons: tangled, schedule: Schedule {} },
-    Entry { robot: 9, reasons: [:not_played], schedule: Schedule { next: 9 } },
+    Entry { robot: 7, reasons: tangled, due: MatchesDue { next: 6 } },
+    Entry { robot: 8, reasons: tangled, due: MatchesDue {} },
+    Entry { robot: 9, reasons: [:not_played], due: MatchesDue { next: 9 } },
   ]
 }
 

@@ -118,7 +118,7 @@ def conflict(a, b):
     return abs(a - b) > max(3, Fraction(max(a, b)) / 3)
 
 
-def version_of(listing):
+def play_and_revision(listing):
     return listing["match"], listing["play"], listing["revision"]
 
 
@@ -143,13 +143,13 @@ class Contest:
         tasks, listings, top = inputs.tasks, inputs.listings, inputs.top
         notes = [after_moves(note, inputs.moves) for note in inputs.notes]
         self.moved = [note for note, written in zip(notes, inputs.notes) if note != written]
-        scored_versions = {version_of(r) for r in listings if has_score(r)}
-        results = [r for r in listings if has_score(r) or version_of(r) not in scored_versions]
-        self.tasks, self.results, self.notes, self.moves = tasks, results, notes, inputs.moves
+        with_a_score = {play_and_revision(r) for r in listings if has_score(r)}
+        kept = [r for r in listings if has_score(r) or play_and_revision(r) not in with_a_score]
+        self.tasks, self.listings, self.notes, self.moves = tasks, kept, notes, inputs.moves
         self.our_group, self.rivals, self.skipped = [inputs.team, *inputs.partners], inputs.rivals, inputs.skipped
         self.matches = {
-            number: max((r for r in results if r["match"] == number), key=lambda r: (r["play"], r["revision"]))
-            for number in (r["match"] for r in results)
+            number: max((r for r in kept if r["match"] == number), key=lambda r: (r["play"], r["revision"]))
+            for number in (r["match"] for r in kept)
         }
         self.groups = [(number, g) for number, m in self.matches.items() for g in m["groups"]]
         self.scored = [(number, g) for number, g in self.groups if "score" in g]
@@ -175,8 +175,8 @@ class Contest:
         self.doubts = list(self.find_doubts())
 
     def lineup(self, number, play):
-        versions = [r for r in self.results if (r["match"], r["play"]) == (number, play)]
-        last = max(versions, key=lambda r: r["revision"], default=self.matches[number])
+        of_the_play = [r for r in self.listings if (r["match"], r["play"]) == (number, play)]
+        last = max(of_the_play, key=lambda r: r["revision"], default=self.matches[number])
         return [robot for group in last["groups"] for robot in group["robots"]]
 
     def flaw(self, note):
@@ -345,9 +345,9 @@ class Contest:
             if self.is_near_cut(robot, 1):
                 reasons.append("a close call for the shortlist")
             if reasons:
-                yield f"{robot} ({'; '.join(self.schedule(robot)) or 'no match scheduled'}): {'; '.join(reasons)}"
+                yield f"{robot} ({'; '.join(self.matches_due(robot)) or 'no match scheduled'}): {'; '.join(reasons)}"
 
-    def schedule(self, robot):
+    def matches_due(self, robot):
         unscored = {number for number, g in self.groups if "score" not in g and robot in g["robots"]}
         overdue = {number for number in unscored if any(later > number for later, _ in self.scored)}
         if unscored - overdue:

@@ -1,23 +1,23 @@
 // The events that the scenes serve.
-import /src/results { Group, Match, MatchNumber, Points, Published, Robot, Score }
+import /src/results { Group, Listing, MatchNumber, Points, Published, Robot, Score }
 import /src/samples { first_play, scored }
 
 pub const demo_results: Str = embed "../../demo/events/spring/results"
 pub const demo_notes: Str = embed "../../demo/events/spring/notes"
 
-pub fn cargo_only(take listings: List<Match>) -> Published {
-  Published { tasks: ["cargo"], results: listings }
+pub fn cargo_only(take listings: List<Listing>) -> Published {
+  Published { tasks: ["cargo"], listings }
 }
 
-pub fn cargo_and_climb(take listings: List<Match>) -> Published {
-  Published { tasks: ["cargo", "climb"], results: listings }
+pub fn cargo_and_climb(take listings: List<Listing>) -> Published {
+  Published { tasks: ["cargo", "climb"], listings }
 }
 
 pub fn on_cargo(take robots: List<Robot>, points: Points) -> Group {
   Group { robots, score: Score { tasks: Map.of_pairs([("cargo", points)]) } }
 }
 
-pub fn schedule(number: MatchNumber, groups: [List<Robot>]) -> Match {
+pub fn schedule(number: MatchNumber, groups: [List<Robot>]) -> Listing {
   first_play(number, groups.map(robots => Group { robots }))
 }
 
@@ -31,8 +31,8 @@ pub fn solo_robots() -> Published {
 }
 
 // Robots 1 and 2 have only played together, and so have 3 and 4.
-pub fn cargo_pairs(more_listings: [Match] = []) -> Published {
-  listings: List<Match> = [
+pub fn cargo_pairs(more_listings: [Listing] = []) -> Published {
+  listings: List<Listing> = [
     first_play(1, [on_cargo([1, 2], 10), on_cargo([3, 4], 20)]),
     first_play(2, [on_cargo([1, 2], 14), on_cargo([3, 4], 22)]),
     first_play(3, [on_cargo([5], 9), on_cargo([6], 6)]),
@@ -51,11 +51,11 @@ pub fn climbing_pairs() -> Published {
 }
 
 pub fn without_scores(published: Published, numbers: [MatchNumber]) -> Published {
-  listings = published.results.map(listing => if numbers.has(listing.number) {
-    Match { ..listing, groups: listing.groups.map(group => Group { robots: group.robots }) }
+  listings = published.listings.map(listing => if numbers.has(listing.number) {
+    Listing { ..listing, groups: listing.groups.map(group => Group { robots: group.robots }) }
   } else {
     listing
   })
 
-  Published { ..published, results: listings }
+  Published { ..published, listings }
 }

@@ -3,7 +3,7 @@ import json
 import server/scenarios { CommandResult, run_command }
 import /src/main { with_servers }
 import /src/notes { Note }
-import /src/results { Group, Match, Points, Published }
+import /src/results { Group, Listing, Points, Published }
 import /src/samples { first_play, note }
 import ./events { cargo_only, cargo_pairs, on_cargo, schedule }
 import ./helpers { send, serve, usual_command }
@@ -34,13 +34,13 @@ const twins_refusal = "real-share: the results can't be used: "
   + "match 1 has two results with the same play and revision\n"
 
 // Robot 1 plays robot 2 in match 1.
-fn duel(ours: Points, theirs: Points) -> Match {
+fn duel(ours: Points, theirs: Points) -> Listing {
   first_play(1, [on_cargo([1], ours), on_cargo([2], theirs)])
 }
 
 // Has the test run once for each order of the listings.
-fn in_any_order(listings: [Match]) -> Published {
-  var sent = List<Match>()
+fn in_any_order(listings: [Listing]) -> Published {
+  var sent = List<Listing>()
   for listing in listings { sent.insert(each(0..=sent.size), listing) }
   cargo_only(sent)
 }
@@ -72,8 +72,8 @@ test "a note is checked against the robots that scored, and not those on the sch
 
 test "a higher play or revision takes over even if it has no score" {
   later = each(
-    Match { ..schedule(1, [[1], [2]]), play: 2 },
-    Match { ..schedule(1, [[1], [2]]), revision: 1 },
+    Listing { ..schedule(1, [[1], [2]]), play: 2 },
+    Listing { ..schedule(1, [[1], [2]]), revision: 1 },
   )
   with_servers(() => {
     serve(in_any_order([schedule(1, [[1], [2]]), duel(4, 6), later]))
@@ -120,7 +120,7 @@ test "once there's a score, its schedules needn't agree or make sense" {
 }
 
 test "the score says who was in a play that was later replayed" {
-  replay = Match { ..duel(5, 7), play: 2 }
+  replay = Listing { ..duel(5, 7), play: 2 }
   scouted = [2, 3].map(robot => Note { ..note("Ana", 1, robot, 3), play: 1 })
   with_servers(() => {
     serve(in_any_order([schedule(1, [[1], [3]]), duel(4, 6), replay]), scouted)
@@ -149,7 +149,7 @@ test "a score for an empty group is refused, and so is a schedule that has a rob
 }
 
 test "a listing that can't be read stops the report, even once it's corrected" {
-  correction = Match { number: 3, revision: 1, groups: [on_cargo([5], 9), on_cargo([6], 6)] }
+  correction = Listing { number: 3, revision: 1, groups: [on_cargo([5], 9), on_cargo([6], 6)] }
   (before, after) = json.encode(cargo_pairs([correction])).cut_text(`"cargo":9`)
   with_servers(() => {
     send("results", before + `"cargo":-10` + (after else panic("robot 5 scored 9")))

@@ -3,7 +3,7 @@ import json
 import server/scenarios { run_command }
 import /src/main { with_servers }
 import /src/notes { Note }
-import /src/results { Group, Match, Play, Points }
+import /src/results { Group, Listing, Play, Points }
 import /src/samples { first_play, note }
 import ./events { cargo_only, cargo_pairs, climbing_pairs, demo_notes, demo_results, on_cargo }
 import ./helpers { lines_under, report_with, robots_to_watch, send, serve, share_rows, watch_lines }
@@ -15,10 +15,10 @@ fn with_third_line(line: Str, printed: Str) -> Text {
 }
 
 // Match 4 was replayed, with robot 3 in place of 2, and match 5 has no score.
-fn replay_and_schedule() -> List<Match> {
+fn replay_and_schedule() -> List<Listing> {
   [
     first_play(4, [on_cargo([1, 2], 12)]),
-    Match { number: 4, play: 2, groups: [on_cargo([1, 3], 15)] },
+    Listing { number: 4, play: 2, groups: [on_cargo([1, 3], 15)] },
     first_play(5, [Group { robots: [1, 7] }]),
   ]
 }

@@ -1,7 +1,7 @@
 // Options that are refused.
 import server/scenarios { CommandResult, run_command }
 import /src/main { with_servers }
-import /src/results { Match }
+import /src/results { Listing }
 import ./events { cargo_pairs, on_cargo, solo_robots }
 import ./helpers { expect_wrong_option, serve, usual_command }
 
@@ -95,7 +95,7 @@ test "of the robots that aren't at the event, ours is named, or else the lowest"
 }
 
 test "a robot that was only in a replaced play isn't at the event" {
-  replay = Match { number: 3, play: 2, groups: [on_cargo([5], 9), on_cargo([7], 6)] }
+  replay = Listing { number: 3, play: 2, groups: [on_cargo([5], 9), on_cargo([7], 6)] }
   with_servers(() => {
     serve(cargo_pairs([replay]))
     expect run_command("{usual_command} --skip 6") == CommandResult {

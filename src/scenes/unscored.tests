@@ -2,7 +2,7 @@
 import json
 import server/scenarios { CommandResult, run_command }
 import /src/main { with_servers }
-import /src/results { Match, Published }
+import /src/results { Listing, Published }
 import /src/samples { note }
 import ./events { cargo_only, cargo_pairs, demo_notes, demo_results, schedule, without_scores }
 import ./helpers { lines_under, matches_due, report_with, send, serve, usual_command, watch_lines }
@@ -51,7 +51,7 @@ test "filling in a final that's still listed as open takes a higher revision" {
         + "match 4 has two results with the same play and revision\n",
     }
 
-    serve(cargo_pairs([open, Match { ..filled_in, revision: 1 }]))
+    serve(cargo_pairs([open, Listing { ..filled_in, revision: 1 }]))
     expect matches_due([3, 5], report_with("")) == ["next in match 4", "next in match 4"]
   })
 }
@@ -93,7 +93,7 @@ test "a match is only overdue once a higher one has a score" {
 }
 
 test "a match stops being overdue if the only higher score is replaced by an unscored replay" {
-  replay = Match { ..schedule(3, [[5], [6]]), play: 2 }
+  replay = Listing { ..schedule(3, [[5], [6]]), play: 2 }
   with_servers(() => {
     serve(without_scores(cargo_pairs(), [2]))
     expect matches_due([1, 2, 3, 4], report_with("")).all(due => due == "match 2 has no score")
