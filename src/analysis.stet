@@ -55,4 +55,6 @@ pub fn Analysis.of(take event: Event, scouted: [Note], take picked: Picks, size:
   }
 }
 
-pub fn Analysis.times_watched(self, robot: Robot) -> Int { @seen.count(one => one.robot == robot) }
+pub fn Analysis.times_watched(self, robot: Robot) -> Int {
+  @seen.count(one => one.performance.robot == robot)
+}

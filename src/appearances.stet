@@ -1,24 +1,20 @@
-// An appearance is one robot's performance in one match, however many scouts watched it.
+// An appearance is a performance with the usable notes on it, however many scouts wrote them.
 import unicode
 import ./notes { Note }
-import ./results { MatchNumber, Points, Robot }
+import ./performance { Performance }
+import ./results { Points }
 
-pub data Appearance { match_number: MatchNumber, robot: Robot, notes: List<Note> }
+pub data Appearance { performance: Performance, notes: List<Note> }
 
 // No performance appears twice, none that was watched is missing, and each has just its own notes.
 pub spec fn are_gathered(seen: [Appearance], usable: [Note]) -> Bool {
-  seen.all_distinct(one => (one.match_number, one.robot))
+  seen.all_distinct(one => one.performance)
     and (every note in usable {
-      any one in seen {
-        one.match_number == note.match_number and one.robot == note.robot
-      }
+      any one in seen { note.is_about(one.performance) }
     })
     and every one in seen {
       one.notes.size > 0
-        and identical(
-          one.notes,
-          usable.filter(note => note.match_number == one.match_number and note.robot == one.robot),
-        )
+        and identical(one.notes, usable.filter(note => note.is_about(one.performance)))
     }
 }
 
@@ -26,8 +22,8 @@ pub fn gather(usable: [Note]) -> List<Appearance> {
   claim are_gathered(result, usable)
 
   usable
-    .group_by(note => (note.match_number, note.robot))
-    .map((key, same) => Appearance { match_number: key.0, robot: key.1, notes: same })
+    .group_by(note => note.performance())
+    .map((performance, same) => Appearance { performance, notes: same })
 }
 
 const dot_above = '\u{307}'

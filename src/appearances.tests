@@ -6,7 +6,7 @@ fn cargo_seen(seen: [Note]) -> F64? { F64(try gather(seen)[0].half_points("cargo
 test "scouts of one performance make one appearance" {
   seen =
     gather([note("Ana", 1, 7, 4), note("Ana", 2, 7, 4), note("Bo", 1, 8, 4), note("Cy", 1, 7, 6)])
-  expect seen.map(one => (one.match_number, one.robot, one.notes.size))
+  expect seen.map(one => (one.performance.match_number, one.performance.robot, one.notes.size))
     == [(1, 7, 2), (2, 7, 1), (1, 8, 1)]
 }
 

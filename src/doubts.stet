@@ -23,8 +23,8 @@ fn difference(seen: Appearance, task: Str) -> Doubt? {
   (low, high) = (try figures.min(), try figures.max())
   if not are_far_apart(2 * Int(low), 2 * Int(high)) { return none }
   Doubt {
-    match_number: seen.match_number,
-    robots: [seen.robot],
+    match_number: seen.performance.match_number,
+    robots: [seen.performance.robot],
     task,
     conflict: :notes_differ(low, high),
   }
@@ -35,8 +35,8 @@ fn wrong_sum(match_number: MatchNumber, group: Group, seen: [Appearance], task: 
   scored = (try group.score).tasks[task]
   var robots = List<Robot>(), noted = 0
   for one in seen {
-    if group.robots.has(one.robot) and one.half_points(task) is some(half_points) {
-      robots.push(one.robot)
+    if group.robots.has(one.performance.robot) and one.half_points(task) is some(half_points) {
+      robots.push(one.performance.robot)
       noted += half_points
     }
   }
@@ -48,7 +48,7 @@ fn wrong_sum(match_number: MatchNumber, group: Group, seen: [Appearance], task: 
 
 pub fn find(event: Event, seen: [Appearance]) -> List<Doubt> {
   var found = List<Doubt>()
-  for number, in_match in seen.group_by(one => one.match_number) {
+  for number, in_match in seen.group_by(one => one.performance.match_number) {
     groups = event.matches[number].sorted_groups()
     for task in event.tasks {
       found.append(in_match.filter_map(one => difference(one, task)))

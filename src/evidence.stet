@@ -15,7 +15,7 @@ pub spec fn group_error(group: Group, task: Str, trial: Trial) -> Int {
 
 pub spec fn appearance_error(one: Appearance, task: Str, trial: Trial) -> Int {
   half_points = one.half_points(task) else return 0
-  square(trial.at(one.robot) - trial.denominator * half_points)
+  square(trial.at(one.performance.robot) - trial.denominator * half_points)
 }
 
 // The sum of the squared errors, times the square of the trial's denominator. Each group's score

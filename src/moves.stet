@@ -1,23 +1,6 @@
 // Putting right the notes that name the wrong match or robot, as the user asks.
 import ./notes { Note }
-import ./results { MatchNumber, Robot }
-
-// One robot in one match, written as MATCH:ROBOT.
-pub data Performance { match_number: MatchNumber, robot: Robot }
-
-pub Performance is Ordered
-
-pub Performance is Shown, FromText {
-  fn text(self) -> Text { "{@match_number}:{@robot}" }
-
-  fn read(text: Str) -> Performance? {
-    (match_number, some(robot)) = text.cut(':') else return none
-    Performance {
-      match_number: try MatchNumber.of(try match_number.to_int()),
-      robot: try Robot.of(try robot.to_int()),
-    }
-  }
-}
+import ./performance { Performance }
 
 // The notes that name `from` are really about `to`.
 pub data Move { from: Performance, to: Performance }
@@ -51,17 +34,13 @@ pub fn repeated(moves: [Move]) -> Performance? {
   repeats.min()
 }
 
-spec fn Move.finds(self, note: Note) -> Bool {
-  note.match_number == @from.match_number and note.robot == @from.robot
-}
-
 // Each note keeps its place. One that names a FROM gets that move's TO, and keeps all else, just
 // as if it had been mended on the server. Any other is as it was.
 pub spec fn are_applied(moves: [Move], scouted: [Note], mended: [Note]) -> Bool {
   mended.size == scouted.size and every at, note in scouted {
-    (identical(mended[at], note) or any move in moves { move.finds(note) })
+    (identical(mended[at], note) or any move in moves { note.is_about(move.from) })
       and every move in moves {
-        if move.finds(note) {
+        if note.is_about(move.from) {
           identical(mended[at], Note {
             ..note,
             match_number: move.to.match_number,
@@ -72,16 +51,12 @@ pub spec fn are_applied(moves: [Move], scouted: [Note], mended: [Note]) -> Bool 
   }
 }
 
-fn named_by(note: Note) -> Performance {
-  Performance { match_number: note.match_number, robot: note.robot }
-}
-
 // Returns how many notes `apply` moves.
 pub fn count_moved(moves: [Move], scouted: [Note]) -> Int {
-  claim result == scouted.count(note => any move in moves { move.finds(note) })
+  claim result == scouted.count(note => any move in moves { note.is_about(move.from) })
 
   sources = Set.of(moves.map(move => move.from))
-  scouted.count(note => sources.has(named_by(note)))
+  scouted.count(note => sources.has(note.performance()))
 }
 
 // Each note is looked up once, by what its scout wrote, so none moves twice.
@@ -92,7 +67,7 @@ pub fn apply(moves: [Move], take scouted: List<Note>) -> List<Note> {
 
   destinations = Map.of(moves, move => (move.from, move.to))
   for edit note in scouted {
-    to = destinations.get(named_by(note)) else continue
+    to = destinations.get(note.performance()) else continue
     note.match_number = to.match_number
     note.robot = to.robot
   }

@@ -1,5 +1,6 @@
 // The scouts' notes, and whether each one fits the official results.
 import json { Json }
+import ./performance { Performance }
 import ./results { Event, Listing, MatchNumber, Play, Points, Robot, Score }
 
 // What one scout saw one robot score in one match. A task that's missing or null wasn't recorded.
@@ -12,6 +13,14 @@ pub data Note {
 }
 
 pub Note is Json { match_number as "match" }
+
+pub fn Note.performance(self) -> Performance {
+  Performance { match_number: @match_number, robot: @robot }
+}
+
+pub spec fn Note.is_about(self, named: Performance) -> Bool {
+  @match_number == named.match_number and @robot == named.robot
+}
 
 pub spec fn Note.figure(self, task: Str) -> Points? {
   if @tasks.get(task) is some(some(points)) { points } else { none }

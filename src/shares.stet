@@ -80,7 +80,7 @@ fn scouted_measurements(seen: [Appearance], task: Str) -> List<Measurement> {
     }
 
     half_points = one.half_points(task) else continue
-    measurements.push(Measurement { robots: [one.robot], half_points })
+    measurements.push(Measurement { robots: [one.performance.robot], half_points })
   }
 
   measurements

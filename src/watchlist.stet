@@ -47,7 +47,9 @@ fn gaps_in_evidence(findings: Analysis, robot: Robot) -> List<Reason> {
   watched = findings.times_watched(robot)
   if watched < enough_watched { reasons.push(:seldom_watched(watched)) }
   unrecorded = findings.event.tasks.filter(task => {
-    not findings.seen.any(one => one.robot == robot and one.half_points(task) is not none)
+    not findings.seen.any(
+      one => one.performance.robot == robot and one.half_points(task) is not none
+    )
   })
 
   if watched > 0 and not unrecorded.is_empty() { reasons.push(:never_recorded(unrecorded)) }
