@@ -1,6 +1,7 @@
 // Putting right the notes that name the wrong match or robot, as the user asks.
 import ./notes { Note }
 import ./performance { Performance }
+import ./repeats
 
 // The notes that name `from` are really about `to`.
 pub data Move { from: Performance, to: Performance }
@@ -20,18 +21,7 @@ pub Move is Shown, FromText {
 pub fn repeated(moves: [Move]) -> Performance? {
   claim (result is none) == moves.all_distinct(move => move.from)
 
-  var met = Set<Performance>(), repeats = List<Performance>()
-  for at, move in moves {
-    invariant every from: Performance {
-      met.has(from) == moves[..at].any(done => done.from == from)
-    }
-
-    invariant repeats.is_empty() == moves[..at].all_distinct(done => done.from)
-
-    if not met.add(move.from) { repeats.push(move.from) }
-  }
-
-  repeats.min()
+  repeats.lowest(moves.map(move => move.from))
 }
 
 // Each note keeps its place. One that names a FROM gets that move's TO, and keeps all else, just

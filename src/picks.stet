@@ -1,4 +1,5 @@
 // How picking stands: who is in a group so far, and who is still free to be picked.
+import ./repeats
 import ./results { Event, Robot }
 
 // `our_group` has our own robot first, and `rivals` has the groups that other teams have formed.
@@ -33,18 +34,7 @@ pub fn Picks.repeated(self) -> Robot? {
     if @times_grouped(robot) > 1 { result is some(lowest) and lowest <= robot }
   }
 
-  members = @in_groups()
-  var met = Set<Robot>(), repeats = List<Robot>()
-  for at, robot in members {
-    invariant every done: Robot {
-      met.has(done) == (members[..at].count(member => member == done) > 0)
-        and repeats.has(done) == (members[..at].count(member => member == done) > 1)
-    }
-
-    if not met.add(robot) { repeats.push(robot) }
-  }
-
-  repeats.min()
+  repeats.lowest(@in_groups())
 }
 
 // Returns a robot that's in no match of the event: ours if it's one, and else the lowest.
