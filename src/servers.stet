@@ -11,8 +11,11 @@ import ./results { Published }
 // `setting` is the one that has its address.
 type Server { api: web.Client, setting: Text }
 
+// Each server has a type of its own, so that one can't be asked for the other's data. The claims on
+// `run` in main.stet also tell the results from the notes by which type's `fetch` returned them.
 pub type ResultsServer { server: Server }
 pub type ScoutingServer { server: Server }
+
 pub type NotFetched { pub readonly message: Text }
 
 fn Server.from_settings(setting: Literal, token_setting: Literal) -> Server {
@@ -30,6 +33,7 @@ fn Server.from_settings(setting: Literal, token_setting: Literal) -> Server {
     none
   }
 
+  // Each try has the client's usual 10 seconds.
   retry = web.Retry { max_attempts: 3, statuses: [429, 500, 502, 503, 504], time_limit: 1m }
   Server { api: web.Client { site, auth, retry }, setting }
 }
@@ -42,6 +46,8 @@ fn Server.get<T: Json + Owned>(self, path: Url) -> T {
     allow_close_delimited: true,  // JSON that was cut off can't be read.
   }
 
+  // The usual pool logs a failed call in a programmer's words, and we explain each failure
+  // ourselves. A quiet one logs nothing. Each server is fetched from once, so no reuse is lost.
   sent = with Http = client.new_pool(quiet: true) { @api.send(path, call) }
   if explanations.of_call(sent, @setting) is some(message) { fail NotFetched { message } }
   response = sent.require_success(call) catch e {
