@@ -49,12 +49,18 @@ def options_of(inputs):
         yield from ("--move", "{}:{}={}:{}".format(*source, *target))
 
 
-def printed_report(inputs):
-    bodies["/events/e/results"] = {"tasks": inputs.tasks, "results": inputs.listings}
-    bodies["/events/e/notes"] = {"notes": inputs.notes}
+def printed_by(arguments, results, notes):
+    """`arguments` begins with the event's code. `results` and `notes` are the servers' whole answers."""
+    bodies[f"/events/{arguments[0]}/results"] = results
+    bodies[f"/events/{arguments[0]}/notes"] = notes
     url = f"http://127.0.0.1:{server.server_port}"
     return subprocess.run(
-        [os.environ["PROGRAM"], "e", *options_of(inputs)],
+        [os.environ["PROGRAM"], *arguments],
         env={"RESULTS_URL": url, "SCOUTING_URL": url},
         check=True, stdout=subprocess.PIPE, encoding="utf-8",
     ).stdout
+
+
+def printed_report(inputs):
+    results = {"tasks": inputs.tasks, "results": inputs.listings}
+    return printed_by(["e", *options_of(inputs)], results, {"notes": inputs.notes})
