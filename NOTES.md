@@ -26,55 +26,51 @@ None.
 12. No token is ever printed.
 
 ## Other rules
+*Results*
 - Robots and matches go by positive whole numbers, and points are whole and never negative.
-- The results are refused if one that stands makes no sense, or has a different twin with the same
-  play and revision, both scored or both unscored. A replaced one only has to be well formed, and so
-  does a schedule that's ignored for its score. A listing with a score for any of its groups counts
-  as scored here. An open listing and a filled-in one are different twins too, so filling one in takes
-  a higher revision if the server keeps both.
+- The results are refused if they list no tasks or a task twice, or if a listing that stands makes no
+  sense or has a different twin. A twin has the same match, play and revision, and both are scored or
+  both unscored. A listing with a score for any of its groups counts as scored here.
+
+*Notes*
 - A note that can't be read is reported, and the others are still used, as long as the whole list is
-  JSON in UTF-8. A note that's ruled out in one task is set aside whole, since it may be about
-  another robot.
+  JSON in UTF-8.
 - A note is checked only against its own match, and not against the robot's others.
-- A note on a replayed match that doesn't say which play it saw is set aside.
 - A note on a replaced play is only counted, and not listed, if its robot was in that play as last
   corrected or scored. Its points aren't checked. A play that the server doesn't list is taken to
   have had the same robots as the one that stands.
-- An appearance has the median of its scouts' figures. A scout has one vote, which is their last
-  usable figure, and their name's case and outer spaces don't matter. I, İ, ı and i are one letter, so
-  a dot above an i never tells names apart, though other accents do. Notes with a blank name are one
-  scout's.
-- In the least squares, an appearance weighs the same as a group's score. A share may be negative.
+- The outer spaces of a scout's name don't matter. I, İ, ı and i are one letter, so a dot above an i
+  never tells names apart, though other accents do.
 - A guess at what a note meant changes one number, and has to fit the scores: a match within two or
   with two digits swapped, or a robot with one digit changed, added or dropped, or two swapped.
   Guesses are listed by number, and not by how likely they are. The program never repairs a note on
-  its own guess. A person mends it, on the scouting server or with `--move`.
-- "N notes moved." counts every readable note that names a FROM, whether or not it's then used.
-- A number in a move is read as `--team`'s is, so `01:+21` is the same FROM or TO as `1:21`. If several
-  FROMs are given twice, the lowest is named, by match and then by robot.
+  its own guess.
 - Notes on one performance conflict if they differ by over 3 points and over a third of the larger.
   So do teammates' notes whose sum is that far from their group's score, unless an unwatched teammate
   could make up the rest. Such notes are used, and reported.
-- A robot that's inseparable in some tasks is ranked by the others, and its fit says "partial". One
-  with no known share isn't ranked. Fits are compared exactly, and not as they're printed. A tie
-  goes to the lower number.
-- If our group's share of a task is unknown, that task counts for 75% in a fit.
-- A robot that's in groups twice, counting `--team`, is a wrong option, and no server is called. If
-  there are several, the lowest is named. Of the robots in the options that aren't at the event, ours
-  is named if it's one, and else the lowest.
-- A number in a LIST is read as `--team`'s is, and a LIST has no spaces.
+- "N notes moved." counts every readable note that names a FROM, whether or not it's then used.
+
+*The shortlist and the watch list*
 - If nobody can be ranked, the shortlist says "No free robot's share is known." whenever `--with`,
   `--rival` or `--skip` is given, even if that only skips our own robot.
-- Evidence is thin if a share is unknown, the robot has played under 3 matches or been watched in
-  under 2, a task was never recorded for it, or its notes conflict.
 - A robot with thin evidence is worth watching again if it's in our group, or if it's free and is
   shortlisted, has an unknown share, or is within two standard errors of the shortlist's last place.
-  So is any free robot within one standard error of the nearest free one on the other side of the
-  cut, which is a "close call". An unknown margin counts as within both.
+  So is any close call. An unknown margin counts as within one standard error, and so within two.
+
+*Options*
+- A number in a LIST or a move is read as `--team`'s is, so `01:+21` is the same FROM or TO as `1:21`.
+  A LIST has no spaces.
+- A robot that's in groups twice, counting `--team`, is a wrong option, and no server is called. If
+  there are several, the lowest is named. So is the lowest FROM that's given twice, by match and then
+  by robot.
+- A robot is at the event if it's in a listing that stands. Of the robots in the options that aren't,
+  ours is named if it's one, and else the lowest.
 - An EVENT that can't be sent in an address, such as `..` or `%2e%2e`, is a wrong option, and no
   server is called. Any other is sent as it is, percent-encoded.
-- Each server is tried up to three times. If either can't be read, or sends over 16 MiB, there's no
-  report.
+
+*Servers and messages*
+- The statuses that get another try are 429, 500, 502, 503 and 504. If a server sends over 16 MiB,
+  there's no report.
 - A message says what's wrong in a user's words, just once, and advises only what a user can do. A null
   is named by its place, as in "results[0].groups is null". A redirect's target isn't shown, since it
   could hold a token. A certificate that has expired, or is for another host, gets its own message,
