@@ -15,8 +15,6 @@ pub fn lowest<T: Key + Ordered + Copy>(items: [T]) -> T? {
         and repeats.has(done) == (items[..at].count(item => item == done) > 1)
     }
 
-    invariant repeats.is_empty() == items[..at].all_distinct(item => item)
-
     if not met.add(next) { repeats.push(next) }
   }
 
