@@ -47,14 +47,17 @@ def serving(reply, tls=None):
                 call.recv(65536)
                 call.sendall(reply)
 
+    answering = threading.Thread(target=answer, daemon=True)
     with socket.socket() as listener:
         listener.bind(("127.0.0.1", 0))
         if reply is not None:
             listener.listen()
-            threading.Thread(target=answer, daemon=True).start()
+            answering.start()
         yield f"{'https' if tls else 'http'}://127.0.0.1:{listener.getsockname()[1]}"
-        with suppress(OSError):
+        if reply is not None:
+            # A thread that outlived its socket could answer the next server's calls, on the same descriptor.
             listener.shutdown(socket.SHUT_RDWR)
+            answering.join()
 
 
 def run(server, url, **settings):
